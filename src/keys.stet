@@ -1,0 +1,51 @@
+// An assignment's answer key, as a teacher writes it. The rules on these types are checked as a key
+// is read, so the rest of the program never meets a key that breaks them.
+import json { Json }
+
+pub type Name = Text
+  where not it.is_empty() and it == it.trim(), "can't be empty, or begin or end with a space"
+
+// Mathematics in whatever notation the checker reads.
+pub type Expression = Text where not it.is_blank(), "can't be blank"
+
+pub type Marks = u32
+
+pub data AnswerKey is Json { assignment: Name, due: Moment, problems: List<Problem> }
+  where not problems.is_empty(), "needs at least one problem",
+    are_distinct(problems.map(problem => problem.name)), "has two problems of the same name"
+
+pub data Problem is Json { name: Name, parts: List<Part> }
+  where not parts.is_empty(), "needs at least one part",
+    are_distinct(parts.map(part => part.name)), "has two parts of the same name",
+    uses_only_earlier_parts(parts), "has a part that uses something other than an earlier part"
+
+pub data Part is Json {
+  name: Name,
+  marks: Marks,
+  answer: Expression,
+  method: Text? = none,  // Tells the checker how to compare, as in "within 0.01".
+  follow_through: FollowThrough? = none,
+} where (follow_through?.marks else 0) <= marks, "gives more for following through than it's worth"
+
+// How a part's answer is worked out from earlier parts. `formula` refers to them by name.
+pub data FollowThrough is Json { uses: List<Name>, formula: Expression, marks: Marks? = none }
+  where not uses.is_empty(), "has to use at least one earlier part"
+
+fn are_distinct(names: [Name]) -> Bool { Set.of(names).size == names.size }
+
+fn uses_only_earlier_parts(parts: [Part]) -> Bool {
+  for index, part in parts {
+    follow = part.follow_through else continue
+    if not follow.uses.all(name => parts[..index].any(earlier => earlier.name == name)) {
+      return false
+    }
+  }
+
+  true
+}
+
+pub fn Part.follow_through_marks(self) -> Marks {
+  claim result <= @marks
+
+  @follow_through?.marks else @marks
+}
