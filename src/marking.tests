@@ -1,0 +1,89 @@
+import json
+
+// a is 12, b is 3a, c is b + 1, and d is a + b.
+fn sample_problem() -> Problem {
+  text = """
+    \{"name": "1", "parts": [
+      \{"name": "a", "marks": 2, "answer": "12"},
+      \{"name": "b", "marks": 3, "answer": "36",
+        "follow_through": \{"uses": ["a"], "formula": "3*a", "marks": 2}},
+      \{"name": "c", "marks": 1, "answer": "37", "follow_through": \{"uses": ["b"], "formula": "b+1"}},
+      \{"name": "d", "marks": 4, "answer": "48",
+        "follow_through": \{"uses": ["b", "a"], "formula": "a+b"}}
+    ]}
+    """
+  json.decode_strict<Problem>(text) catch e { panic("{e}") }
+}
+
+// Plays a checker that times out on the questions that expect one of `too_hard`.
+fn check(question: Question, too_hard: [Str]) -> Verdict {
+  if too_hard.has(question.expected) { return :undecided("timed out") }
+  values = question.given.map(given => given.value.to_int() else panic("not a number"))
+  expected = match question.expected {
+    "3*a" => "{3 * values[0]}"
+    "b+1" => "{values[0] + 1}"
+    "a+b" => "{values[0] + values[1]}"
+    else => question.expected
+  }
+
+  if question.answer == expected { :right } else { :wrong }
+}
+
+// Marks answers such as "12 36 - 48", where a dash is a blank part, until no check is left to do.
+fn mark(written: Str, too_hard: [Str] = []) -> Text {
+  problem = sample_problem()
+  var answers = Answers(), verdicts = Verdicts()
+  for index, word in written.words().list() {
+    if word != "-" { answers[problem.parts[index].name] = word }
+  }
+
+  for part in problem.parts {
+    while Attempt { problem, answers, verdicts }.outcome(part) is :unchecked(question) {
+      verdicts[question] = check(question, too_hard)
+    }
+  }
+
+  attempt = Attempt { problem, answers, verdicts }
+  problem.parts.map(part => describe(part, attempt.outcome(part))).join(" ")
+}
+
+fn describe(part: Part, outcome: Outcome) -> Text {
+  if marks_for(part, outcome) is some(marks) { return "{marks}" }
+  if outcome is :held(earlier) { "held:{earlier}" } else { "flagged" }
+}
+
+test "right answers earn full marks, and blank ones none" {
+  expect mark("12 36 37 48") == "2 3 1 4"
+  expect mark("- - - -") == "0 0 0 0"
+}
+
+test "a mistake that's carried correctly through every part costs only itself" {
+  expect mark("10 30 31 40") == "0 2 1 4"
+}
+
+test "a second mistake costs its own part, and can be followed in turn" {
+  expect mark("10 29 30 39") == "0 0 1 4"
+}
+
+test "the key's answer earns full marks even after a mistake" {
+  expect mark("10 36 37 48") == "0 3 1 4"
+}
+
+test "there's no second look without a mistake to follow" {
+  expect mark("12 30 37 48", too_hard: ["3*a"]) == "2 0 1 4"
+  expect mark("- 30 37 48", too_hard: ["3*a"]) == "0 0 1 4"
+}
+
+test "a blank part doesn't stop another part's mistake from being followed" {
+  expect mark("- 30 31 42") == "0 0 1 4"
+}
+
+test "a timeout is flagged, on the first look or the second" {
+  expect mark("12 36 37 48", too_hard: ["36"]) == "2 flagged 1 4"
+  expect mark("10 30 31 40", too_hard: ["3*a"]) == "0 flagged 1 4"
+}
+
+test "a part that may follow from a flagged one is held, unless it builds on a known mistake too" {
+  expect mark("10 30 31 40", too_hard: ["12"]) == "flagged held:a 1 4"
+  expect mark("10 36 37 46", too_hard: ["12"]) == "flagged 3 1 held:a"
+}
