@@ -53,7 +53,61 @@ fn Attempt.against_own_values(self, part: Part, follow: FollowThrough, answer: S
   Question { expected: follow.formula, given: @own_values(follow), answer, method: part.method }
 }
 
+// The claims use these in place of the code's helpers, so that one slip can't change both.
+spec fn first_verdict(attempt: Attempt, part: Part) -> Verdict? {
+  opaque
+  answer = attempt.answers.get(part.name) else return none
+  attempt.verdicts.get(Question { expected: part.answer, given: [], answer, method: part.method })
+}
+
+spec fn second_verdict(attempt: Attempt, part: Part) -> Verdict? {
+  opaque
+  answer = attempt.answers.get(part.name) else return none
+  follow = part.follow_through else return none
+  given = attempt.problem.parts
+    .filter(used => follow.uses.has(used.name))
+    .map(used => Given { part: used.name, value: attempt.answers.get(used.name) else used.answer })
+  attempt.verdicts.get(Question { expected: follow.formula, given, answer, method: part.method })
+}
+
+spec fn builds_on(part: Part, earlier: Part) -> Bool {
+  part.follow_through is some(follow) and follow.uses.has(earlier.name)
+}
+
+spec fn builds_on_mistake(attempt: Attempt, part: Part) -> Bool {
+  any earlier in attempt.problem.parts {
+    builds_on(part, earlier) and first_verdict(attempt, earlier) is some(:wrong)
+  }
+}
+
+spec fn builds_only_on_right_answers(attempt: Attempt, part: Part) -> Bool {
+  every earlier in attempt.problem.parts {
+    if builds_on(part, earlier) and attempt.answers.has(earlier.name) {
+      first_verdict(attempt, earlier) is some(:right)
+    }
+  }
+}
+
 pub fn Attempt.outcome(self, part: Part) -> Outcome {
+  spec first = first_verdict(self, part)
+  spec second = second_verdict(self, part)
+  spec is_rechecked = first is some(:wrong) and builds_on_mistake(self, part)
+
+  claim (result is :blank) == not @answers.has(part.name)
+  claim (result is :correct) == (first is some(:right))
+
+  // Continuing correctly from a mistake is follow-through, and nothing else is.
+  claim (result is :followed_through) == (is_rechecked and second is some(:right))
+
+  // A part is wrong once it has been found to differ from the key, and no mistake can explain that.
+  claim (result is :wrong)
+    == ((is_rechecked and second is some(:wrong))
+      or (first is some(:wrong) and builds_only_on_right_answers(self, part)))
+
+  // A timeout on either look goes to a teacher.
+  claim (result is :flagged(_))
+    == (first is some(:undecided(_)) or (is_rechecked and second is some(:undecided(_))))
+
   answer = @answers.get(part.name) else return :blank
   question = against_key(part, answer)
   match @verdicts.get(question) {
@@ -66,6 +120,8 @@ pub fn Attempt.outcome(self, part: Part) -> Outcome {
 
 // An answer that differs from the key is checked again if it builds on a mistake.
 fn Attempt.second_look(self, part: Part, answer: Str) -> Outcome {
+  require @answers.get(part.name) == answer
+
   follow = part.follow_through else return :wrong
   if not @problem.parts.any(earlier => follow.uses.has(earlier.name) and @is_mistake(earlier)) {
     doubtful =
@@ -74,6 +130,7 @@ fn Attempt.second_look(self, part: Part, answer: Str) -> Outcome {
   }
 
   question = @against_own_values(part, follow, answer)
+  prove @verdicts.get(question) == second_verdict(self, part)
   match @verdicts.get(question) {
     none => :unchecked(question)
     some(:undecided(_)) => :flagged(question)
@@ -84,10 +141,48 @@ fn Attempt.second_look(self, part: Part, answer: Str) -> Outcome {
 
 // Returns none for a part that can't be scored yet, which isn't the same as no marks.
 pub fn marks_for(part: Part, outcome: Outcome) -> Marks? {
+  claim (result is none) == (outcome is :unchecked(_) | :flagged(_) | :held(_))
+  claim if outcome is :correct { result == part.marks }
+  claim if outcome is :followed_through and part.follow_through is some(follow) {
+    result == (follow.marks else part.marks)
+  }
+
+  claim if result is some(marks) { marks <= part.marks }
+
   match outcome {
     :correct => part.marks
     :followed_through => part.follow_through_marks()
     :wrong | :blank => 0
     :unchecked(_) | :flagged(_) | :held(_) => none
+  }
+}
+
+// The harm that a timeout mustn't do. If a part has been given a mark, then it would have got the
+// same had the checks that timed out, or haven't been made, come out any other way.
+pub proof fn a_timeout_costs_no_marks(actual: Attempt, otherwise: Attempt, part: Part) {
+  require actual.problem == otherwise.problem, identical(actual.answers, otherwise.answers)
+  require every question: Question {
+    if actual.verdicts.get(question) is some(:right | :wrong) {
+      otherwise.verdicts.get(question) == actual.verdicts.get(question)
+    }
+  }
+
+  claim if marks_for(part, actual.outcome(part)) is some(marks) {
+    marks_for(part, otherwise.outcome(part)) == marks
+  }
+
+  prove every other: Part {
+    if first_verdict(actual, other) is some(:right | :wrong) {
+      first_verdict(otherwise, other) == first_verdict(actual, other)
+    }
+  }
+
+  prove if second_verdict(actual, part) is some(:right | :wrong) {
+    second_verdict(otherwise, part) == second_verdict(actual, part)
+  }
+
+  prove if builds_on_mistake(actual, part) { builds_on_mistake(otherwise, part) }
+  prove if builds_only_on_right_answers(actual, part) {
+    builds_only_on_right_answers(otherwise, part)
   }
 }
