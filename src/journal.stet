@@ -1,0 +1,87 @@
+// A file of records that only grows, and that several processes may read and add to at once. Each
+// line is a checksum, a space and a record in JSON.
+//
+// Only one line is ever unsynced, so a crash can only tear the last one. Readers ignore that, and
+// the next writer cuts it off. A bad line anywhere else is damage, and is reported.
+import crc
+import error
+import io
+import json { Json }
+
+const checksum_size = 8
+
+// `end` and `lines_read` say how far this process has read.
+pub type Journal<T> { path: Path, end: Size = 0, lines_read: Size = 0 }
+
+pub fn Journal.new<T>(path: Path) -> Journal<T> { Journal<T> { path } }
+
+// Returns once the record would survive a power failure.
+pub fn Journal.append<T: Json>(self, record: T) {
+  text = json.encode(record)
+  var log = io.open_appender(@path)
+  end = end_of_whole_lines(log.file, log.size)
+  if end < log.size {
+    Log.line("{@path.display()}: dropping a last line that was never finished")
+  }
+
+  log.cut_to(end)
+  log.sync()  // The last writer may have been killed before its own sync.
+
+  log.add("{checksum(text)} {text}\n")
+  log.sync()
+}
+
+// Returns the records that have been added since the last call, by any process.
+pub fn Journal.read_new<T: Json + Owned>(edit self) -> List<T> {
+  size = io.stat(@path)?.size else 0
+  if size == @end { return [] }
+
+  // The lock keeps out a line whose writer may yet take it back. Those before it never change.
+  file = io.open(@path)
+  file.lock(shared: true)
+  end = end_of_whole_lines(file, file.size())
+  file.unlock()
+  if end < @end { fail file.error(:changed) }
+
+  var records = List<T>(), lines = file.reader(@end, end - @end)
+  while lines.read_until('\n') is some(line) {
+    number = @lines_read + records.size + 1
+    text = record_in(line) else fail error.other("{@path.display()}: line {number} is damaged")
+    records.push(json.decode_saved<T>(text) catch e {
+      fail error.other("{@path.display()}: line {number}: {e}")
+    })
+  }
+
+  (@end, @lines_read) = (end, @lines_read + records.size)
+  records
+}
+
+fn checksum(text: [u8]) -> Text { Int(crc.crc32(0, text)).hex(checksum_size) }
+
+fn record_in(line: [u8]) -> [u8]? {
+  (sum, some(text)) = line.cut(' ') else return none
+  if sum == checksum(text).bytes { text } else { none }
+}
+
+fn end_of_whole_lines(file: io.File, size: Size) -> Size {
+  end = start_of_line(file, size)
+  if end == 0 { return 0 }
+  start = start_of_line(file, end - 1)
+  if record_in(read_range(file, start, end - 1)) is none { start } else { end }
+}
+
+// Returns the offset just past the last line break before `position`, or 0 if there's none.
+fn start_of_line(file: io.File, position: Size) -> Size {
+  var end = position
+  while end > 0 {
+    start = max(end - 4096, 0)
+    if read_range(file, start, end).find_last('\n') is some(at) { return start + at + 1 }
+    end = start
+  }
+
+  0
+}
+
+fn read_range(file: io.File, start: Size, end: Size) -> List<u8> {
+  file.read_exact(start, end - start) else fail file.error(:changed)
+}

@@ -1,0 +1,64 @@
+import io
+import system { FakeDisk, FakeLog }
+
+with Fs, Disk, FileInfo, FileControl = FakeDisk.new(), Log = FakeLog.new()
+
+fn open() -> Journal<Text> { Journal<Text>.new("log") }
+
+fn read_all() -> List<Text> {
+  var reader = open()
+  reader.read_new()
+}
+
+test "a reader gets each record once, however long it is" {
+  var reader = open()
+  expect reader.read_new() == []
+  long = "x".repeat(10_000)
+  open().append("two\nlines")
+  open().append(long)
+  expect reader.read_new() == ["two\nlines", long]
+  open().append("last")
+  expect reader.read_new() == ["last"] and reader.read_new() == []
+}
+
+test "a torn last line is ignored, and then replaced" {
+  open().append("kept")
+  open().append("torn")
+  size = Fs.files["log"].size
+  place = size - each(1..=16)
+  if each(true, false) { Fs.files["log"].truncate(place) } else { Fs.files["log"][place] = 0 }
+  expect read_all() == ["kept"]
+  open().append("next")
+  expect read_all() == ["kept", "next"]
+}
+
+test "damage before the last line is reported, and doesn't stop new records from being saved" {
+  for record in ["a", "b", "c"] { open().append(record) }
+  Fs.files["log"] = Fs.files["log"].replace(`"b"`, `"x"`)
+  open().append("d")
+  expect Fs.files["log"].split('\n').count() == 5
+  _ = read_all() catch e {
+    expect "{e}".contains("line 2 is damaged")
+    return
+  }
+
+  expect false
+}
+
+test "a reader notices that what it has read is gone" {
+  var reader = open()
+  open().append("a")
+  _ = reader.read_new()
+  Fs.files["log"] = []
+  expect reader.read_new() fails io.Error { reason: :changed, .. }
+}
+
+test "a power failure loses no record that was confirmed" {
+  open().append("a")
+  Disk.power_loss_after = each(0..8)
+  var is_confirmed = true
+  open().append("b") catch _ { is_confirmed = false }
+  Disk.restart(each(0..10))
+  open().append("c")
+  expect read_all() == ["a", "b", "c"] or (not is_confirmed and read_all() == ["a", "c"])
+}
