@@ -1,0 +1,41 @@
+// What's saved in the department's journals.
+import json { Json }
+import ./keys { AnswerKey, Name }
+import ./marking { Answers }
+
+// A later publication of the same assignment is a correction, and replaces the key.
+pub data Publication { published: Moment, key: AnswerKey }
+pub Publication is Json { is_saved = true }
+
+// `answers` is by the name of the problem.
+pub data Submission {
+  student: Name,
+  assignment: Name,
+  arrived: Moment,
+  answers: Map<Text, Answers>,
+}
+
+pub Submission is Json { is_saved = true }
+
+// Returns none for work that was on time.
+pub fn lateness(submission: Submission, key: AnswerKey) -> Duration? {
+  claim (result is none) == (submission.arrived <= key.due)
+  claim if result is some(delay) { delay == submission.arrived - key.due }
+
+  if submission.arrived > key.due { submission.arrived - key.due } else { none }
+}
+
+// Rounds up to a whole second, so that nothing is "late by 0s".
+pub fn describe_lateness(delay: Duration?) -> Text {
+  var text = "late by", seconds = (delay else return "on time").micros().ceil_div(1_000_000)
+  for (unit, length) in [("d", 86_400), ("h", 3600), ("m", 60), ("s", 1)] {
+    if seconds >= length { text.add(" {seconds / length}{unit}") }
+    seconds %= length
+  }
+
+  text
+}
+
+expect describe_lateness(none) == "on time"
+expect describe_lateness(1us) == "late by 1s"
+expect describe_lateness(49h + 5s) == "late by 2d 1h 5s"
