@@ -1,6 +1,7 @@
 // The department's folder. The commands and the worker share nothing but its journals.
 import error
 import io
+import ./gradebook { Gradebook }
 import ./journal { Journal }
 import ./records { Publication, Submission }
 
@@ -16,4 +17,16 @@ pub fn Department.open(folder: Path) -> Department {
     publications: Journal<Publication>.new("{folder}/keys.log"),
     submissions: Journal<Submission>.new("{folder}/submissions.log"),
   }
+}
+
+// Brings `book` up to date with what has been saved since the last call.
+pub fn Department.read_into(edit self, edit book: Gradebook) {
+  for publication in @publications.read_new() { book.publish(publication) }
+  for submission in take @submissions.read_new() { book.receive(submission) }
+}
+
+pub fn read_gradebook(folder: Path) -> Gradebook {
+  var department = Department.open(folder), book = Gradebook.new()
+  department.read_into(edit book)
+  book
 }

@@ -4,8 +4,10 @@
 import cli
 import io
 import printf
+import ./department
 import ./intake
 import ./keys { Name }
+import ./reports
 
 // Marks multistep math homework through outside checkers.
 data Marker {
@@ -16,6 +18,7 @@ data Marker {
 type Command =
   | publish(key: cli.FileOrDash)  // publish an assignment's key, or correct it
   | submit(student: Name, assignment: Name, answers: cli.FileOrDash)  // hand in work, or redo it
+  | results(assignment: Name, student: Name?)  // list the marks for every part
 
 Marker is cli.Cli { folder as "--folder FOLDER", command as "COMMAND" }
 
@@ -28,6 +31,8 @@ fn run(folder: Path, command: Command) {
     :publish(key) => print_line(intake.publish(folder, read_input(key)))
     :submit(student, assignment, answers) =>
       print_line(intake.submit(folder, student, assignment, read_input(answers)))
+    :results(assignment, student) =>
+      io.write_stdout(reports.results(department.read_gradebook(folder), assignment, student))
   }
 }
 

@@ -88,3 +88,47 @@ test "bad keys and bad work are refused, with the reason" {
     expect run_command("submit '' hw -").exit_code == 2
   })
 }
+
+fn results(student: Str = "") -> Text {
+  listing = run_command("results hw {student}")
+  expect listing.exit_code == 0
+  listing.stdout
+}
+
+// The first line of each mark sheet.
+fn totals() -> List<Text> {
+  results().lines().filter(line => line != "" and not line.starts_with(" ")).map(line => copy line)
+}
+
+test "results list every part, and don't count unchecked ones as lost" {
+  with_department(() => {
+    expect results() == "nothing has been handed in\n"
+    _ = submit("bo", "12 36 37")
+    _ = submit("ann", "12 36 ")
+    expect results("ann") == """
+      ann, on time: 0/6 so far, with 5 still to be decided
+        1(a)  ?/2  waiting for a checker
+        1(b)  ?/3  waiting for a checker
+        1(c)  0/1  blank
+
+      """
+    expect results() == results("ann") + "\n" + results("bo")
+    expect refusal("results other") == "marker: there's no assignment other\n"
+  })
+}
+
+test "a resubmission replaces earlier work, but a late one doesn't replace what was on time" {
+  with_department(() => {
+    _ = submit("ann", "12 36 37")
+    _ = submit("ann", "12  ")
+    wait(2h)
+    _ = submit("ann", "12 36 37")
+    _ = submit("ann", " 36 ")
+    [on_time, late] = totals() else panic("there should be two mark sheets")
+    expect on_time == "ann, on time: 0/6 so far, with 2 still to be decided"
+    expect late.starts_with("ann, late by 1h") and late.contains("with 3 still")
+
+    publish(key.replace("T10:", "T12:"))  // An extension makes the last one count.
+    expect totals() == ["ann, on time: 0/6 so far, with 3 still to be decided"]
+  })
+}

@@ -1,0 +1,70 @@
+// All that the journals say, in memory, and the marks that follow from it.
+import ./keys { AnswerKey, Marks, Name }
+import ./marking { Answers, Attempt, Outcome, Verdicts }
+import ./records { Publication, Submission }
+
+pub type Gradebook {
+  keys: Map<Text, AnswerKey> = Map(),
+  // By student and then by assignment, in the order that they were handed in.
+  submissions: Map<Text, Map<Text, List<Submission>>> = Map(),
+  verdicts: Verdicts = Map(),
+}
+
+pub data MarkedPart { problem: Name, part: Name, outcome: Outcome, marks: Marks?, out_of: Marks }
+
+pub fn Gradebook.new() -> Gradebook { Gradebook {} }
+
+pub fn Gradebook.publish(edit self, publication: Publication) {
+  @keys[publication.key.assignment] = publication.key
+}
+
+pub fn Gradebook.receive(edit self, take submission: Submission) {
+  edit by_assignment = @submissions.get_or_insert(submission.student, Map())
+  by_assignment.get_or_insert(submission.assignment, []).push(submission)
+}
+
+pub fn Gradebook.key(self, assignment: Str) -> read AnswerKey? { @keys.get(assignment) }
+pub fn Gradebook.students(self) -> List<Text> { @submissions.keys() }
+
+pub fn Gradebook.counted_work(self, student: Str, key: AnswerKey) -> List<Submission> {
+  history = @submissions.get(student)?.get(key.assignment) else return []
+  (on_time, late) = counted(history, key)
+  [on_time, late].filter_map(position => history[try position])
+}
+
+// Returns the positions of the two submissions that count: the last that was on time, and the last
+// that was late. A resubmission after the deadline mustn't cost a student the work they did before.
+fn counted(history: [Submission], key: AnswerKey) -> (Size?, Size?) {
+  claim (result.0 is none) == every submission in history { submission.arrived > key.due }
+  claim if result.0 is some(on_time) {
+    on_time < history.size
+      and history[on_time].arrived <= key.due
+      and every later in on_time + 1..history.size { history[later].arrived > key.due }
+  }
+
+  claim (result.1 is none) == every submission in history { submission.arrived <= key.due }
+  claim if result.1 is some(late) {
+    late < history.size
+      and history[late].arrived > key.due
+      and every later in late + 1..history.size { history[later].arrived <= key.due }
+  }
+
+  (
+    history.find_last_where(submission => records.lateness(submission, key) is none),
+    history.find_last_where(submission => records.lateness(submission, key) is not none),
+  )
+}
+
+// Lists every part of the key, whether or not it was answered.
+pub fn Gradebook.mark(self, submission: Submission, key: AnswerKey) -> List<MarkedPart> {
+  no_answers = Answers()
+  key.problems.flat_map(problem => {
+    answers = submission.answers.get(problem.name) else no_answers
+    attempt = Attempt { problem, answers, verdicts: @verdicts }
+    problem.parts.map(part => {
+      outcome = attempt.outcome(part)
+      marks = marking.marks_for(part, outcome)
+      MarkedPart { problem: problem.name, part: part.name, outcome, marks, out_of: part.marks }
+    })
+  })
+}
