@@ -1,7 +1,7 @@
 // All that the journals say, in memory, and the marks that follow from it.
 import ./keys { AnswerKey, Marks, Name }
 import ./marking { Answers, Attempt, Outcome, Verdicts }
-import ./records { Publication, Submission }
+import ./records { Finding, Publication, Submission }
 
 pub type Gradebook {
   keys: Map<Text, AnswerKey> = Map(),
@@ -23,8 +23,18 @@ pub fn Gradebook.receive(edit self, take submission: Submission) {
   by_assignment.get_or_insert(submission.assignment, []).push(submission)
 }
 
+pub fn Gradebook.record(edit self, finding: Finding) {
+  @verdicts[finding.question] = finding.verdict
+}
+
 pub fn Gradebook.key(self, assignment: Str) -> read AnswerKey? { @keys.get(assignment) }
 pub fn Gradebook.students(self) -> List<Text> { @submissions.keys() }
+
+// Returns the key of each assignment that the student has handed in.
+pub fn Gradebook.assignments_of(self, student: Str) -> List<read AnswerKey> {
+  by_assignment = @submissions.get(student) else return []
+  by_assignment.filter_map((assignment, _) => @keys.get(assignment))
+}
 
 pub fn Gradebook.counted_work(self, student: Str, key: AnswerKey) -> List<Submission> {
   history = @submissions.get(student)?.get(key.assignment) else return []

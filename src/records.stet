@@ -1,7 +1,7 @@
 // What's saved in the department's journals.
 import json { Json }
 import ./keys { AnswerKey, Name }
-import ./marking { Answers }
+import ./marking { Answers, Question, Verdict }
 
 // A later publication of the same assignment is a correction, and replaces the key.
 pub data Publication { published: Moment, key: AnswerKey }
@@ -16,6 +16,8 @@ pub data Submission {
 }
 
 pub Submission is Json { is_saved = true }
+
+pub data Finding is Json { question: Question, verdict: Verdict }
 
 // Returns none for work that was on time.
 pub fn lateness(submission: Submission, key: AnswerKey) -> Duration? {

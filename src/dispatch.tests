@@ -1,0 +1,95 @@
+import ./keys { AnswerKey, Part, Problem }
+import ./records { Finding, Publication, Submission }
+
+const part_names = ["a", "b", "c", "d"]
+
+type Rig { book: Gradebook, dispatcher: Dispatcher }
+
+fn Rig.new(pool_size: PoolSize) -> Rig {
+  var rig = Rig { book: Gradebook.new(), dispatcher: Dispatcher.new(pool_size) }
+  rig.publish("first")
+  rig
+}
+
+fn Rig.publish(edit self, answer: Str) {
+  parts = part_names.map(name => Part { name, marks: 1, answer })
+  key = AnswerKey {
+    assignment: "hw",
+    due: Clock.now() + 1h,
+    problems: [Problem { name: "1", parts }],
+  }
+
+  @book.publish(Publication { published: Clock.now(), key })
+}
+
+// Each word is the answer to one part.
+fn Rig.submit(edit self, student: Str, written: Str) {
+  var by_part = Map<Text, Text>()
+  for index, word in written.words().list() { by_part[part_names[index]] = word }
+  answers = Map<Text, Map<Text, Text>>.of_pairs([("1", by_part)])
+  @book.receive(Submission { student, assignment: "hw", arrived: Clock.now(), answers })
+  @dispatcher.enqueue(@book, student)
+}
+
+fn Rig.start_all(edit self) -> List<Question> {
+  var started = List<Question>()
+  while @dispatcher.start_next(@book) is some(question) { started.push(question) }
+  started
+}
+
+fn Rig.finish(edit self, question: Question) {
+  @book.record(Finding { question, verdict: :wrong })
+  @dispatcher.finish(@book, question)
+}
+
+// Returns the answers in the order that they were checked.
+fn Rig.drain(edit self) -> Text {
+  var order = List<Text>()
+  while @dispatcher.start_next(@book) is some(question) {
+    order.push(question.answer)
+    @finish(question)
+  }
+
+  expect @dispatcher.is_idle()
+  order.join(" ")
+}
+
+test "students take turns, one question at a time" {
+  var rig = Rig.new(1)
+  rig.submit("ann", "a1 a2 a3")
+  rig.submit("bo", "b1")
+  rig.submit("cy", "c1 c2")
+  expect rig.drain() == "a1 b1 c1 a2 c2 a3"
+}
+
+test "resubmitting neither gains nor loses a place, and replaced work isn't checked" {
+  var rig = Rig.new(1)
+  rig.submit("ann", "old1 old2")
+  rig.submit("bo", "b1 b2")
+  for _ in 0..5 { rig.submit("ann", "a1 a2") }
+  expect rig.drain() == "a1 b1 a2 b2"
+}
+
+test "the pool is filled but not exceeded, and nobody holds two checkers" {
+  var rig = Rig.new(2)
+  rig.submit("ann", "a1 a2")
+  first = rig.start_all()
+  rig.submit("ann", "a3 a4")
+  rig.submit("bo", "b1")
+  rig.submit("cy", "c1")
+  expect first.map(question => question.answer) == ["a1"]
+  expect rig.start_all().map(question => question.answer) == ["b1"]
+  rig.finish(first[0])
+  expect rig.start_all().map(question => question.answer) == ["c1"]
+}
+
+test "an answer that several students give is checked once" {
+  var rig = Rig.new(4)
+  rig.submit("ann", "same a2")
+  rig.submit("bo", "same")
+  rig.submit("cy", "same c2")
+  started = rig.start_all()
+  expect started.map(question => question.answer) == ["same", "c2"]
+  for question in started { rig.finish(question) }
+  expect rig.drain() == "a2"
+}

@@ -1,0 +1,57 @@
+// A line in which students take turns. However much a student hands in, they have one place in it,
+// and they can't rejoin until their turn is over.
+
+type Place = waiting | served
+
+pub type Line { pub readonly waiting: Deque<Text> = Deque(), places: Map<Text, Place> = Map() }
+  claim every student: Text {
+    @waiting.count(name => name == student)
+      == if @places.get(student) is some(:waiting) { 1 } else { 0 }
+  }
+
+pub fn Line.new() -> Line { Line {} }
+
+// Does nothing for a student who is already waiting or being served.
+pub fn Line.join(edit self, student: Str) {
+  // Nobody who was waiting loses their place, and a newcomer goes to the back.
+  claim @waiting.size == old @waiting.size + if (old @places).has(student) { 0 } else { 1 }
+  claim every position in 0..old @waiting.size { @waiting[position] == (old @waiting)[position] }
+  claim if not (old @places).has(student) { @waiting.last() == student }
+
+  if @places.has(student) { return }
+  @places[student] = :waiting
+  @waiting.push_back(student)
+}
+
+pub fn Line.start_turn(edit self) -> Text? {
+  // It's the turn of whoever has waited longest, and everyone else moves up.
+  claim result == (old @waiting).first()
+  claim if result is some(student) {
+    @places.get(student) is some(:served)
+      and @waiting.size == old @waiting.size - 1
+      and every position in 0..@waiting.size { @waiting[position] == (old @waiting)[position + 1] }
+  }
+
+  student = try @waiting.pop_front()
+  @places[student] = :served
+  student
+}
+
+pub fn Line.end_turn(edit self, student: Str) {
+  require @places.get(student) is some(:served)
+  claim @waiting == old @waiting and not @places.has(student)
+
+  _ = @places.swap_remove(student)
+}
+
+test "joining again gets a student no further, and after a turn they go to the back" {
+  var line = Line.new()
+  for student in ["ann", "ann", "bo", "ann"] { line.join(student) }
+  expect line.start_turn() == "ann"
+  line.join("ann")
+  line.join("cy")
+  line.end_turn("ann")
+  line.join("ann")
+  for student in ["bo", "cy", "ann"] { expect line.start_turn() == student }
+  expect line.start_turn() is none
+}
