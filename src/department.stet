@@ -3,10 +3,14 @@ import error
 import io
 import ./gradebook { Gradebook }
 import ./journal { Journal }
-import ./records { Publication, Submission }
+import ./records { Decision, Publication, Submission }
 
 // The journals are separate so that handing in, which has to be quick, reads only the keys.
-pub data Department { publications: Journal<Publication>, submissions: Journal<Submission> }
+pub data Department {
+  publications: Journal<Publication>,
+  submissions: Journal<Submission>,
+  decisions: Journal<Decision>,
+}
 
 pub fn Department.open(folder: Path) -> Department {
   if not io.exists(folder) {
@@ -16,17 +20,35 @@ pub fn Department.open(folder: Path) -> Department {
   Department {
     publications: Journal<Publication>.new("{folder}/keys.log"),
     submissions: Journal<Submission>.new("{folder}/submissions.log"),
+    decisions: Journal<Decision>.new("{folder}/verdicts.log"),
   }
 }
 
-// Brings `book` up to date with what has been saved since the last call.
-pub fn Department.read_into(edit self, edit book: Gradebook) {
-  for publication in @publications.read_new() { book.publish(publication) }
-  for submission in take @submissions.read_new() { book.receive(submission) }
+// Brings `book` up to date with what has been saved since the last call. Returns the students who
+// may have something new to check, other than by a checker's finding.
+pub fn Department.read_into(edit self, edit book: Gradebook) -> List<Text> {
+  var students = List<Text>(), affects_everyone = false
+  for publication in @publications.read_new() {
+    book.publish(publication)
+    affects_everyone = true
+  }
+
+  for submission in take @submissions.read_new() {
+    students.push(submission.student)
+    book.receive(submission)
+  }
+
+  for decision in @decisions.read_new() {
+    match decision {
+      :checked(findings) => for finding in findings { book.record(finding) }
+    }
+  }
+
+  if affects_everyone { book.students() } else { students }
 }
 
 pub fn read_gradebook(folder: Path) -> Gradebook {
   var department = Department.open(folder), book = Gradebook.new()
-  department.read_into(edit book)
+  _ = department.read_into(edit book)
   book
 }

@@ -4,10 +4,15 @@
 import cli
 import io
 import printf
+import sockets
+import tasks
+import ./checker { Checker }
 import ./department
+import ./dispatch { PoolSize }
 import ./intake
 import ./keys { Name }
 import ./reports
+import ./worker
 
 // Marks multistep math homework through outside checkers.
 data Marker {
@@ -18,7 +23,21 @@ data Marker {
 type Command =
   | publish(key: cli.FileOrDash)  // publish an assignment's key, or correct it
   | submit(student: Name, assignment: Name, answers: cli.FileOrDash)  // hand in work, or redo it
+  | work(Work)  // mark work as it arrives
   | results(assignment: Name, student: Name?)  // list the marks for every part
+
+data Work {
+  checker: cli.Setting,    // the program that compares answers
+  pool: PoolSize = 4,      // how many checkers may run at once
+  timeout: Timeout = 30s,  // how long one check may take before it's flagged
+  until_idle: Bool,        // exit once there's nothing left to check
+}
+
+type Timeout = Duration where it > 0s, "has to be more than 0s"
+
+Work is cli.Cli {
+  checker as "--checker PROGRAM", timeout as "--timeout DURATION"
+}
 
 Marker is cli.Cli { folder as "--folder FOLDER", command as "COMMAND" }
 
@@ -26,11 +45,30 @@ fn read_input(file: cli.FileOrDash) -> List<u8> { io.reader_or_stdin(file.path()
 
 fn print_line(line: Str) { io.write_stdout("{printf.replace_control_chars(line)}\n") }
 
+fn run_worker(folder: Path, work: Work) {
+  options = worker.Options {
+    checker: Checker { program: work.checker, time_limit: work.timeout },
+    pool_size: work.pool,
+    stops_when_idle: work.until_idle,
+  }
+
+  // A signal cancels the work, which then needs long enough to stop its checkers.
+  (_, received) = sockets.until_signal([:int, :term, :hup], checker.grace * 5, () => {
+    // Canceling also makes file calls fail, which isn't worth reporting.
+    worker.run(folder, options) catch e {
+      if not tasks.is_canceled() { fail e }
+    }
+  })
+
+  if received is some(signal) { Signals.exit_with_signal(signal) }
+}
+
 fn run(folder: Path, command: Command) {
   match command {
     :publish(key) => print_line(intake.publish(folder, read_input(key)))
     :submit(student, assignment, answers) =>
       print_line(intake.submit(folder, student, assignment, read_input(answers)))
+    :work(work) => run_worker(folder, work)
     :results(assignment, student) =>
       io.write_stdout(reports.results(department.read_gradebook(folder), assignment, student))
   }

@@ -1,7 +1,10 @@
 // These tests run the real main on a simulated machine, whose clock starts just after 09:00.
+import exec
 import io
+import json
 import tasks
 import server/scenarios { CommandResult, run_command, start_command, wait }
+import ./marking { Question }
 
 with scenarios
 
@@ -15,9 +18,45 @@ const key = """
   ]}]}
   """
 
+// What the checkers have been asked, and how many have run at once.
+type CheckerLog { asked: List<Text> = [], running: Int = 0, most_running: Int = 0 }
+
+shared port Checkers = CheckerLog { begin, end, answers, peak }
+with Checkers = CheckerLog {}
+
+fn CheckerLog.begin(edit self, answer: Str) {
+  @asked.push(answer)
+  @running += 1
+  @most_running = max(@most_running, @running)
+}
+
+fn CheckerLog.end(edit self) { @running -= 1 }
+fn CheckerLog.answers(self) -> Text { @asked.join(" ") }
+fn CheckerLog.peak(self) -> Int { @most_running }
+
+// Takes a second, except that "slow" takes an hour over an answer that ends in a question mark.
+fn play_checker(program: Str) -> u8 {
+  question = json.decode<Question>(io.read_stdin()) catch _ { return 2 }
+  Checkers.begin(question.answer)
+  _ = tasks.sleep(if program == "slow" and question.answer.ends_with("?") { 1h } else { 1s })
+  Checkers.end()
+
+  given = question.given.map(each_given => number_in(each_given.value))
+  expected = match question.expected {
+    "3*a" => 3 * given[0]
+    "b+1" => given[0] + 1
+    else => number_in(question.expected)
+  }
+
+  Console.print(if number_in(question.answer) == expected { "right" } else { "wrong" })
+  0
+}
+
+fn number_in(text: Str) -> Int { text.trim_suffix("?").to_int() else panic("not a number") }
+
 // Runs a scene in a department that has published the key.
 fn with_department(scene: fn()) {
-  scenarios.run(main, autostart: false, () => {
+  scenarios.run(main, autostart: false, other_programs: play_checker, () => {
     publish(key)
     scene()
   })
@@ -130,5 +169,79 @@ test "a resubmission replaces earlier work, but a late one doesn't replace what 
 
     publish(key.replace("T10:", "T12:"))  // An extension makes the last one count.
     expect totals() == ["ann, on time: 0/6 so far, with 3 still to be decided"]
+  })
+}
+
+fn work(options: Str = "") {
+  expect run_command("work --checker slow --until-idle {options}").exit_code == 0
+}
+
+test "a mistake that's carried through costs only itself" {
+  with_department(() => {
+    _ = submit("ann", "10 30 31")
+    _ = submit("bo", "12 30 32")
+    work()
+    expect results() == """
+      ann, on time: 3/6
+        1(a)  0/2  wrong
+        1(b)  2/3  follow-through
+        1(c)  1/1  follow-through
+
+      bo, on time: 2/6
+        1(a)  2/2  correct
+        1(b)  0/3  wrong
+        1(c)  0/1  wrong
+
+      """
+  })
+}
+
+test "a rush shares the pool, and work that's marked after the deadline is still on time" {
+  with_department(() => {
+    wait(59m + 55s)
+    worker = start_command("work --checker slow --pool 3")
+    _ = tasks.map_index(8, i => submit("s{i}", "{100 + i} {300 + 3 * i} {301 + 3 * i}"))
+    wait(20s)
+    expect totals() == List.filled_by(8, i => "s{i}, on time: 3/6")
+    expect Checkers.peak() == 3
+    expect refusal("work --checker slow").contains("another worker")
+    worker.signal(:term)
+    expect worker.wait_for_exit(5s) == 143
+  })
+}
+
+test "a corrected key remarks old work, and only the parts that it changes" {
+  with_department(() => {
+    _ = submit("ann", "10 30 31")
+    _ = submit("bo", "12 36 37")
+    work()
+    before = Checkers.answers()
+    publish(key.replace(`"37"`, `"31"`))
+    expect results("bo").contains("1(c)  ?/1  waiting for a checker")
+    work("--pool 1")
+    expect Checkers.answers() == "{before} 31 37"
+    expect results("ann").contains("1(c)  1/1  correct") and results("bo").contains("0/1  wrong")
+  })
+}
+
+test "stopping the worker flags nothing, and the next run finishes the work" {
+  with_department(() => {
+    _ = submit("ann", "12 36? 37")
+    worker = start_command("work --checker slow")
+    wait(5s)
+    worker.signal(each(:term, :int, :kill))
+    expect worker.wait_for_exit(5s) is not none
+    expect results().contains("1(b)  ?/3  waiting for a checker")
+    expect run_command("work --checker quick --until-idle").exit_code == 0
+    expect totals() == ["ann, on time: 6/6"] and Checkers.answers() == "12 36? 36? 37"
+  })
+}
+
+test "a missing checker stops the worker, and flags nothing" {
+  with_department(() => {
+    _ = submit("ann", "12 36 37")
+    Exec.only_scripts = true
+    expect refusal("work --checker absent").contains("can't run absent")
+    expect not results().contains("flagged")
   })
 }

@@ -19,6 +19,10 @@ pub Submission is Json { is_saved = true }
 
 pub data Finding is Json { question: Question, verdict: Verdict }
 
+// The checks that finish together are saved together, so that they share one sync.
+pub type Decision = checked(List<Finding>)
+pub Decision is Json { is_saved = true }
+
 // Returns none for work that was on time.
 pub fn lateness(submission: Submission, key: AnswerKey) -> Duration? {
   claim (result is none) == (submission.arrived <= key.due)
