@@ -39,8 +39,11 @@ pub fn Department.read_into(edit self, edit book: Gradebook) -> List<Text> {
   }
 
   for decision in @decisions.read_new() {
+    if decision is not :checked(_) { affects_everyone = true }
     match decision {
       :checked(findings) => for finding in findings { book.record(finding) }
+      :ruled(finding) => book.rule(finding)
+      :retried(questions) => for question in questions { book.retry(question) }
     }
   }
 

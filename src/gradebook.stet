@@ -1,6 +1,6 @@
 // All that the journals say, in memory, and the marks that follow from it.
 import ./keys { AnswerKey, Marks, Name }
-import ./marking { Answers, Attempt, Outcome, Verdicts }
+import ./marking { Answers, Attempt, Outcome, Question, Verdicts }
 import ./records { Finding, Publication, Submission }
 
 pub type Gradebook {
@@ -8,9 +8,13 @@ pub type Gradebook {
   // By student and then by assignment, in the order that they were handed in.
   submissions: Map<Text, Map<Text, List<Submission>>> = Map(),
   verdicts: Verdicts = Map(),
+  // Every question that has ever been flagged, numbered from 1. A number is never used again.
+  flag_numbers: Map<Question, Int> = Map(),
 }
 
 pub data MarkedPart { problem: Name, part: Name, outcome: Outcome, marks: Marks?, out_of: Marks }
+
+pub fn MarkedPart.label(self) -> Text { "{@problem}({@part})" }
 
 pub fn Gradebook.new() -> Gradebook { Gradebook {} }
 
@@ -23,8 +27,38 @@ pub fn Gradebook.receive(edit self, take submission: Submission) {
   by_assignment.get_or_insert(submission.assignment, []).push(submission)
 }
 
+// Records a checker's finding, unless a teacher ruled while the checker was working.
 pub fn Gradebook.record(edit self, finding: Finding) {
+  claim @verdicts.get(finding.question)
+    == ((old @verdicts).get(finding.question) else finding.verdict)
+
+  if @verdicts.has(finding.question) { return }
   @verdicts[finding.question] = finding.verdict
+  if finding.verdict is :undecided(_) and not @flag_numbers.has(finding.question) {
+    @flag_numbers[finding.question] = @flag_numbers.size + 1
+  }
+}
+
+pub fn Gradebook.rule(edit self, finding: Finding) { @verdicts[finding.question] = finding.verdict }
+
+// Has an undecided question checked again. One that has just been ruled on stays settled.
+pub fn Gradebook.retry(edit self, question: Question) {
+  if @verdicts.get(question) is some(:undecided(_)) { _ = @verdicts.swap_remove(question) }
+}
+
+pub fn Gradebook.flag_number(self, flagged: Question) -> Int { @flag_numbers[flagged] }
+
+pub fn Gradebook.flag_reason(self, flagged: Question) -> Text {
+  :undecided(reason) = @verdicts[flagged] else panic("a flagged question is undecided")
+  reason
+}
+
+pub fn Gradebook.flagged_question(self, number: Int) -> Question? {
+  for question, its_number in @flag_numbers {
+    if its_number == number { return question }
+  }
+
+  none
 }
 
 pub fn Gradebook.key(self, assignment: Str) -> read AnswerKey? { @keys.get(assignment) }

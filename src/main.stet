@@ -9,6 +9,7 @@ import tasks
 import ./checker { Checker }
 import ./department
 import ./dispatch { PoolSize }
+import ./flags { Ruling }
 import ./intake
 import ./keys { Name }
 import ./reports
@@ -25,6 +26,9 @@ type Command =
   | submit(student: Name, assignment: Name, answers: cli.FileOrDash)  // hand in work, or redo it
   | work(Work)  // mark work as it arrives
   | results(assignment: Name, student: Name?)  // list the marks for every part
+  | flags  // list the checks that need a teacher
+  | rule(flag: Int, verdict: Ruling)  // settle a flag, as right or wrong
+  | retry(flags: List<Int>)  // send these flags back to the checkers, or else all of them
 
 data Work {
   checker: cli.Setting,    // the program that compares answers
@@ -71,6 +75,9 @@ fn run(folder: Path, command: Command) {
     :work(work) => run_worker(folder, work)
     :results(assignment, student) =>
       io.write_stdout(reports.results(department.read_gradebook(folder), assignment, student))
+    :flags => io.write_stdout(flags.list(folder))
+    :rule(number, ruling) => print_line(flags.rule(folder, number, ruling))
+    :retry(numbers) => print_line(flags.retry(folder, numbers))
   }
 }
 

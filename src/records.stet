@@ -19,8 +19,11 @@ pub Submission is Json { is_saved = true }
 
 pub data Finding is Json { question: Question, verdict: Verdict }
 
-// The checks that finish together are saved together, so that they share one sync.
-pub type Decision = checked(List<Finding>)
+pub type Decision =
+  | checked(List<Finding>)   // Checks that finish together are saved together, to share one sync.
+  | ruled(Finding)           // A teacher has settled a flag.
+  | retried(List<Question>)  // A teacher has sent flags back to the checkers.
+
 pub Decision is Json { is_saved = true }
 
 // Returns none for work that was on time.

@@ -22,7 +22,7 @@ fn mark_sheet(book: Gradebook, submission: Submission, key: AnswerKey) -> Text {
   heading = printf.replace_control_chars("{submission.student}, {timing}: {total(parts)}")
   rows: List<List<Text>> = parts.map(marked => {
     earned = marked.marks.map(marks => "{marks}") else "?"
-    ["", "{marked.problem}({marked.part})", "{earned}/{marked.out_of}", explain(marked)]
+    ["", marked.label(), "{earned}/{marked.out_of}", explain(book, marked)]
   })
 
   "{heading}\n{unicode.format_table(rows, [:left, :left, :right])}"
@@ -37,14 +37,14 @@ fn total(parts: [MarkedPart]) -> Text {
   "{earned}/{possible} so far, with {open.sum(marked => Int(marked.out_of))} still to be decided"
 }
 
-fn explain(marked: MarkedPart) -> Text {
+fn explain(book: Gradebook, marked: MarkedPart) -> Text {
   match marked.outcome {
     :correct => "correct"
     :followed_through => "follow-through"
     :wrong => "wrong"
     :blank => "blank"
     :unchecked(_) => "waiting for a checker"
-    :flagged(_) => "flagged for a teacher"
+    :flagged(question) => "waiting for a teacher (flag {book.flag_number(question)})"
     :held(earlier) => "waiting for {marked.problem}({earlier})"
   }
 }
