@@ -6,37 +6,80 @@ import ./turns { Line }
 
 pub type PoolSize = u16 where it >= 1
 
+// New work and the remarking of old work each have a line of their own.
+type Lane = new_work | remarking
+
+data Turn { lane: Lane, student: Text }
+
+const turns_between_remarks = 3
+
 pub type Dispatcher {
   pool_size: PoolSize,
-  line: Line = Line.new(),
-  // The questions that are with a checker, and the students whose turn each one is.
-  running: Map<Question, List<Text>> = Map(),
+  new_work: Line = Line.new(),
+  remarking: Line = Line.new(),
+  turns_since_remark: Int = 0,
+  // The questions that are with a checker, and whose turn each one is.
+  running: Map<Question, List<Turn>> = Map(),
 }
   claim @running.size <= @pool_size
 
 pub fn Dispatcher.new(pool_size: PoolSize) -> Dispatcher { Dispatcher { pool_size } }
 
-pub fn Dispatcher.is_idle(self) -> Bool { @running.is_empty() and @line.waiting.is_empty() }
+pub fn Dispatcher.is_idle(self) -> Bool { @running.is_empty() and @next_lane() is none }
+
+fn Dispatcher.line(self, lane: Lane) -> edit Line {
+  match lane {
+    :new_work => @new_work
+    :remarking => @remarking
+  }
+}
 
 // Call this whenever a student may have something new to check.
 pub fn Dispatcher.enqueue(edit self, book: Gradebook, student: Str) {
-  if not unchecked(book, student).is_empty() { @line.join(student) }
+  for (lane, _) in unchecked(book, student) { @line(lane).join(student) }
 }
 
-// A turn is one question. Returns none if every checker is busy or nobody is waiting.
+// Remarking gets any checker that new work doesn't want. So that a long rush can't put it off for
+// good, it also gets an occasional turn when it has no checker at all.
+fn Dispatcher.next_lane(self) -> Lane? {
+  claim (result is none) == (@new_work.waiting.is_empty() and @remarking.waiting.is_empty())
+  claim if result is some(lane) { not @line(lane).waiting.is_empty() }
+
+  if @remarking.waiting.is_empty() {
+    return if @new_work.waiting.is_empty() { none } else { :new_work }
+  }
+
+  is_overdue = @turns_since_remark >= turns_between_remarks and not @remarking.is_serving()
+  if is_overdue or @new_work.waiting.is_empty() { :remarking } else { :new_work }
+}
+
+// A turn is one question.
 pub fn Dispatcher.start_next(edit self, book: Gradebook) -> Question? {
+  // No checker is left idle while a student waits, and no question goes to two checkers.
+  claim if result is none {
+    @running.size == @pool_size or (@new_work.waiting.is_empty() and @remarking.waiting.is_empty())
+  }
+
+  claim if result is some(question) {
+    @running.has(question) and @running.size == old @running.size + 1
+  }
+
   while @running.size < @pool_size {
-    student = try @line.start_turn()
+    lane = try @next_lane()
+    student = @line(lane).start_turn() else panic("next_lane chooses a line that has someone in it")
+    turn = Turn { lane, student }
     questions = unchecked(book, student)
+      .filter_map(((its_lane, question)) => if its_lane == lane { question } else { none })
     if questions.first_where(question => not @running.has(question)) is some(question) {
-      @running[question] = [student]
+      @running[question] = [turn]
+      @turns_since_remark = if lane is :remarking { 0 } else { @turns_since_remark + 1 }
       return question
     }
 
     if questions.first() is some(question) {
-      @running[question].push(student)  // It's being checked for someone else, so they share that.
+      @running[question].push(turn)  // It's being checked for someone else, so they share that.
     } else {
-      @line.end_turn(student)  // Other students' checks have answered all of theirs.
+      @end_turn(book, turn)  // While they waited, other checks answered all that they had here.
     }
   }
 
@@ -45,19 +88,24 @@ pub fn Dispatcher.start_next(edit self, book: Gradebook) -> Question? {
 
 // `book` has to have the question's verdict by now.
 pub fn Dispatcher.finish(edit self, book: Gradebook, question: Question) {
-  students = @running.swap_remove(question) else panic("only a running question can finish")
-  for student in students {
-    @line.end_turn(student)
-    @enqueue(book, student)
-  }
+  served = @running.swap_remove(question) else panic("only a running question can finish")
+  for turn in served { @end_turn(book, turn) }
 }
 
-fn unchecked(book: Gradebook, student: Str) -> List<Question> {
-  var questions = List<Question>()
+fn Dispatcher.end_turn(edit self, book: Gradebook, turn: Turn) {
+  @line(turn.lane).end_turn(turn.student)
+  @enqueue(book, turn.student)
+}
+
+fn unchecked(book: Gradebook, student: Str) -> List<(Lane, Question)> {
+  var questions = List<(Lane, Question)>()
   for key in book.assignments_of(student) {
     for submission in book.counted_work(student, key) {
-      for marked in take book.mark(submission, key) {
-        if take marked.outcome is :unchecked(question) { questions.push(question) }
+      parts = book.mark(submission, key)
+      if not parts.any(marked => marked.outcome is :unchecked(_)) { continue }
+      lane: Lane = if book.is_old_work(submission) { :remarking } else { :new_work }
+      for marked in parts {
+        if marked.outcome is :unchecked(question) { questions.push((lane, question)) }
       }
     }
   }

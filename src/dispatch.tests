@@ -1,3 +1,4 @@
+import tasks
 import ./keys { AnswerKey, Part, Problem }
 import ./records { Finding, Publication, Submission }
 
@@ -12,6 +13,7 @@ fn Rig.new(pool_size: PoolSize) -> Rig {
 }
 
 fn Rig.publish(edit self, answer: Str) {
+  _ = tasks.sleep(1s)
   parts = part_names.map(name => Part { name, marks: 1, answer })
   key = AnswerKey {
     assignment: "hw",
@@ -20,10 +22,12 @@ fn Rig.publish(edit self, answer: Str) {
   }
 
   @book.publish(Publication { published: Clock.now(), key })
+  for student in @book.students() { @dispatcher.enqueue(@book, student) }
 }
 
 // Each word is the answer to one part.
 fn Rig.submit(edit self, student: Str, written: Str) {
+  _ = tasks.sleep(1s)
   var by_part = Map<Text, Text>()
   for index, word in written.words().list() { by_part[part_names[index]] = word }
   answers = Map<Text, Map<Text, Text>>.of_pairs([("1", by_part)])
@@ -92,4 +96,40 @@ test "an answer that several students give is checked once" {
   expect started.map(question => question.answer) == ["same", "c2"]
   for question in started { rig.finish(question) }
   expect rig.drain() == "a2"
+}
+
+test "remarking gives way to new work, but gets every fourth turn" {
+  var rig = Rig.new(1)
+  rig.submit("ann", "a1 a2 a3 a4")
+  _ = rig.drain()
+  rig.publish("second")
+  rig.submit("bo", "b1 b2 b3 b4")
+  rig.submit("cy", "c1 c2 c3")
+  expect rig.drain() == "a1 b1 c1 b2 a2 c2 b3 c3 a3 b4 a4"
+}
+
+test "remarking takes one checker while new work waits, and every spare one" {
+  var rig = Rig.new(7)
+  for number in 1..=4 { rig.submit("old{number}", "o{number}") }
+  _ = rig.drain()
+  rig.publish("second")
+  for number in 1..=5 { rig.submit("new{number}", "n{number}") }
+  expect rig.start_all().map(question => question.answer).join(" ") == "o1 n1 n2 n3 n4 n5 o2"
+}
+
+test "work that has never been marked keeps its place when the key is corrected" {
+  var rig = Rig.new(1)
+  rig.submit("ann", "a1 a2")
+  rig.publish("second")
+  rig.submit("bo", "b1 b2")
+  expect rig.drain() == "a1 b1 a2 b2"
+}
+
+test "a key that's corrected during a check doesn't lose the student" {
+  var rig = Rig.new(1)
+  rig.submit("ann", "a1")
+  started = rig.start_all()
+  rig.publish("second")
+  rig.finish(started[0])
+  expect rig.start_all().map(question => question.expected) == ["second"]
 }

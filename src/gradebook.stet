@@ -4,7 +4,8 @@ import ./marking { Answers, Attempt, Outcome, Question, Verdicts }
 import ./records { Finding, Publication, Submission }
 
 pub type Gradebook {
-  keys: Map<Text, AnswerKey> = Map(),
+  // By assignment, oldest first. Only the last key gives marks.
+  publications: Map<Text, List<Publication>> = Map(),
   // By student and then by assignment, in the order that they were handed in.
   submissions: Map<Text, Map<Text, List<Submission>>> = Map(),
   verdicts: Verdicts = Map(),
@@ -19,7 +20,7 @@ pub fn MarkedPart.label(self) -> Text { "{@problem}({@part})" }
 pub fn Gradebook.new() -> Gradebook { Gradebook {} }
 
 pub fn Gradebook.publish(edit self, publication: Publication) {
-  @keys[publication.key.assignment] = publication.key
+  @publications.get_or_insert(publication.key.assignment, []).push(publication)
 }
 
 pub fn Gradebook.receive(edit self, take submission: Submission) {
@@ -61,13 +62,16 @@ pub fn Gradebook.flagged_question(self, number: Int) -> Question? {
   none
 }
 
-pub fn Gradebook.key(self, assignment: Str) -> read AnswerKey? { @keys.get(assignment) }
+pub fn Gradebook.key(self, assignment: Str) -> read AnswerKey? {
+  @publications.get(assignment)?.last()?.key
+}
+
 pub fn Gradebook.students(self) -> List<Text> { @submissions.keys() }
 
 // Returns the key of each assignment that the student has handed in.
 pub fn Gradebook.assignments_of(self, student: Str) -> List<read AnswerKey> {
   by_assignment = @submissions.get(student) else return []
-  by_assignment.filter_map((assignment, _) => @keys.get(assignment))
+  by_assignment.filter_map((assignment, _) => @key(assignment))
 }
 
 pub fn Gradebook.counted_work(self, student: Str, key: AnswerKey) -> List<Submission> {
@@ -111,4 +115,17 @@ pub fn Gradebook.mark(self, submission: Submission, key: AnswerKey) -> List<Mark
       MarkedPart { problem: problem.name, part: part.name, outcome, marks, out_of: part.marks }
     })
   })
+}
+
+// True if the checkers had finished with this work under a key that has since been corrected. Work
+// that a correction finds still waiting for its first marks isn't old work.
+pub fn Gradebook.is_old_work(self, submission: Submission) -> Bool {
+  history = @publications[submission.assignment]
+  for index in 1..history.size {
+    if history[index].published < submission.arrived { continue }
+    parts = @mark(submission, history[index - 1].key)
+    if not parts.any(marked => marked.outcome is :unchecked(_)) { return true }
+  }
+
+  false
 }

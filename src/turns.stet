@@ -11,6 +11,8 @@ pub type Line { pub readonly waiting: Deque<Text> = Deque(), places: Map<Text, P
 
 pub fn Line.new() -> Line { Line {} }
 
+pub fn Line.is_serving(self) -> Bool { @places.size > @waiting.size }
+
 // Does nothing for a student who is already waiting or being served.
 pub fn Line.join(edit self, student: Str) {
   // Nobody who was waiting loses their place, and a newcomer goes to the back.
