@@ -43,6 +43,10 @@ pub fn Journal.read_new<T: Json + Owned>(edit self) -> List<T> {
   file.unlock()
   if end < @end { fail file.error(:changed) }
 
+  // A writer may have been killed before its sync, and nothing should rest on a line that a power
+  // failure could still take away.
+  file.sync()
+
   var records = List<T>(), lines = file.reader(@end, end - @end)
   while lines.read_until('\n') is some(line) {
     number = @lines_read + records.size + 1

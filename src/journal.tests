@@ -53,6 +53,14 @@ test "a reader notices that what it has read is gone" {
   expect reader.read_new() fails io.Error { reason: :changed, .. }
 }
 
+test "a record that has been read outlasts a power failure, even if its writer never synced it" {
+  open().append("a")
+  io.open_to_write("log").add("{checksum(`"b"`)} \"b\"\n")
+  expect read_all() == ["a", "b"]
+  Disk.restart(each(0..10))
+  expect read_all() == ["a", "b"]
+}
+
 test "a power failure loses no record that was confirmed" {
   open().append("a")
   Disk.power_loss_after = each(0..8)

@@ -3,7 +3,9 @@ import exec
 import io
 import json
 import tasks
-import server/scenarios { CommandResult, run_command, start_command, wait }
+import server/scenarios {
+  CommandResult, check_all_or_nothing, power_loss, run_command, start_command, wait, write_file,
+}
 import ./marking { Question }
 
 with scenarios
@@ -330,5 +332,66 @@ test "a flag closes when the work is replaced" {
     work()
     _ = submit("ann", "12 36 37")
     expect output_of("flags") == "nothing is flagged\n" and totals().size == 1
+  })
+}
+
+test "whatever fails, work that got a receipt is kept and marked" {
+  set_time_limit(120s)
+  with_department(() => {
+    receipts = simulate(() => tasks.map_index(2, i => {
+      run_command("submit s{i} hw -", input: answers("10 30 31"))
+    }))
+
+    _ = submit("zoe", "12 36 37")
+    power_loss()
+    work()
+    expect totals().last() == "zoe, on time: 6/6"
+    for i, receipt in receipts {
+      if receipt.stdout != "" { expect totals().has("s{i}, on time: 3/6") }
+    }
+  })
+}
+
+test "whatever fails while marking, no mark is wrong, and a retry finishes the work" {
+  set_time_limit(120s)
+  with_department(() => {
+    _ = submit("ann", "10 30 ")
+    _ = submit("bo", "12  ")
+    _ = simulate(() => run_command("work --checker quick --until-idle --pool 2"))
+    expect not results("bo").contains("wrong") and not results("ann").contains("0/3")
+    _ = output_of("retry")
+    work()
+    expect totals() == ["ann, on time: 2/6", "bo, on time: 2/6"]
+  })
+}
+
+test "whatever fails, a correction or a ruling happens in full or not at all" {
+  set_time_limit(120s)
+  with_department(() => {
+    _ = submit("ann", "12? 36 37")
+    work()
+    write_file("corrected.json", key.replace(`"37"`, `"31"`))
+    command = each("publish corrected.json", "rule 1 right")
+    check_all_or_nothing(command, reads: ["results hw"], ignored_files: [
+      "marking/keys.log", "marking/verdicts.log",
+    ])
+  })
+}
+
+test "handing in, correcting, marking and reading can all happen at once" {
+  set_time_limit(120s)
+  with_department(() => {
+    worker = start_command("work --checker quick --pool 2")
+    simulate(only: [], () => {
+      _ = tasks.all(
+        () => submit("ann", "10 30 31"),
+        () => submit("bo", "12 36 37"),
+        () => publish(key.replace(`"37"`, `"31"`)),
+        () => results(),
+      )
+    })
+
+    wait(1m)
+    expect totals() == ["ann, on time: 3/6", "bo, on time: 5/6"] and worker.exit_code() is none
   })
 }
