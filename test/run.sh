@@ -1,6 +1,23 @@
 #!/bin/sh
-# Tests the built program, $PROGRAM, with real files and processes. It runs in an empty folder.
+# Tests the built program, $PROGRAM, with real files, processes and signals. It runs in an empty
+# folder.
 set -eu
+
+# wait_for COMMAND...: waits up to 30 seconds for the command to succeed.
+wait_for() {
+  for _ in $(seq 300); do
+    if "$@"; then return; fi
+    sleep 0.1
+  done
+  echo "still not true: $*"
+  exit 1
+}
+
+shows() { "$PROGRAM" results hw "$1" | grep -F -- "$2" > /dev/null; }
+is_gone() { ! kill -0 "$1" 2> /dev/null; }
+
+# submit STUDENT A B
+submit() { echo "{\"1\": {\"a\": \"$2\", \"b\": \"$3\"}}" | "$PROGRAM" submit "$1" hw -; }
 
 cat > key.json <<'END'
 {"assignment": "hw", "due": "2999-01-01T00:00:00Z", "problems": [{"name": "1", "parts": [
@@ -9,8 +26,47 @@ cat > key.json <<'END'
 ]}]}
 END
 
-# submit STUDENT A B
-submit() { echo "{\"1\": {\"a\": \"$2\", \"b\": \"$3\"}}" | "$PROGRAM" submit "$1" hw -; }
+cat > checker <<'END'
+#!/bin/sh
+read -r question
+case $question in
+  *'"answer":"hang"'*) echo wrong; trap '' TERM; sleep 60 & echo $! > sleeper; wait ;;
+  *'"answer":"crash"'*) kill -KILL $$ ;;
+  *'"expected":"12"'*'"answer":"12"'* | *'"expected":"36"'*'"answer":"36"'*) echo right ;;
+  *'"expected":"10"'*'"answer":"10"'* | *'"value":"10"'*'"answer":"30"'*) echo right ;;
+  *) echo wrong ;;
+esac
+END
+chmod +x checker
 
 "$PROGRAM" publish key.json
 submit ann 10 30 | grep 'on time'
+if "$PROGRAM" work --checker ./absent; then echo "it ran without a checker"; exit 1; fi
+
+"$PROGRAM" work --checker ./checker --timeout 3s &
+worker=$!
+trap 'kill $worker 2> /dev/null || true' EXIT
+wait_for shows ann '3/3  follow-through'
+if "$PROGRAM" work --checker ./checker; then echo "a second worker started"; exit 1; fi
+
+# A checker that hangs is flagged, and whatever it started ends with it.
+submit bo hang crash
+wait_for shows bo '?/3  waiting for a teacher (flag 2)'
+shows bo '?/2  waiting for a teacher (flag 1)'
+"$PROGRAM" flags | grep 'flag 1: the checker timed out'
+wait_for is_gone "$(cat sleeper)"
+
+# A correction reaches the running worker.
+sed 's/"12"/"10"/' key.json > corrected.json
+rm sleeper
+"$PROGRAM" publish corrected.json
+wait_for shows ann '2/2  correct'
+
+# SIGTERM stops the checker that's hanging again.
+wait_for test -s sleeper
+kill -TERM $worker
+status=0
+wait $worker || status=$?
+trap - EXIT
+test $status = 143  # This is how the shell reports SIGTERM.
+wait_for is_gone "$(cat sleeper)"

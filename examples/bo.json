@@ -1,0 +1,1 @@
+{"1": {"a": "9^9^9", "b": "36", "c": "5"}}
