@@ -2,13 +2,14 @@
 import error
 import io
 import json
+import system
 import ./department { Department }
 import ./keys { AnswerKey, Name }
 import ./marking { Answers }
 import ./records { Publication, Submission }
 
 pub fn publish(folder: Path, text: [u8]) -> Text {
-  key = json.decode_strict<AnswerKey>(text) catch e { fail error.other("the key is invalid: {e}") }
+  key = json.decode_strict<AnswerKey>(text) catch e { fail invalid("the key is invalid", e) }
   io.make_folders(folder)
   Department.open(folder).publications.append(Publication { published: Clock.now(), key })
   "published {key.assignment}, due {key.due}"
@@ -18,7 +19,7 @@ pub fn submit(folder: Path, student: Name, assignment: Name, text: [u8]) -> Text
   // The time is read once all of the work is here, and before anything that could make it wait.
   arrived = Clock.now()
   written = json.decode_strict<Map<Text, Answers>>(text) catch e {
-    fail error.other("the answers are invalid: {e}")
+    fail invalid("the answers are invalid", e)
   }
 
   var department = Department.open(folder)
@@ -30,6 +31,11 @@ pub fn submit(folder: Path, student: Name, assignment: Name, text: [u8]) -> Text
   department.submissions.append(submission)
   timing = records.describe_lateness(records.lateness(submission, key))
   "received {assignment} from {student} at {arrived}, {timing}"
+}
+
+// A json.Error's own text hides a map's keys, which here say what part is at fault.
+fn invalid(complaint: LogLine, cause: json.Error) -> error.Error {
+  error.other("{complaint}: {system.unquoted_line(cause.public_message())}")
 }
 
 // Drops the blank answers. An answer to a part that doesn't exist is refused, since it's probably a

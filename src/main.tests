@@ -125,6 +125,7 @@ test "bad keys and bad work are refused, with the reason" {
     expect refusal("submit ann hw -", `{"2": {}}`) == "marker: the assignment has no problem 2\n"
     expect refusal("submit ann hw -", `{"1": {"z": "1"}}`) == "marker: problem 1 has no part z\n"
     expect refusal("submit ann hw -", `{"1": {"a": "1", "a": "2"}}`).contains("are invalid")
+    expect refusal("submit ann hw -", `{"1": {"a": 12}}`).contains("1.a")
     expect refusal("--folder typo submit ann hw -", "\{}").contains("publish a key first")
     expect run_command("submit '' hw -").exit_code == 2
   })
