@@ -142,6 +142,7 @@ fn Attempt.second_look(self, part: Part, answer: Str) -> Outcome {
 // Returns none for a part that can't be scored yet, which isn't the same as no marks.
 pub fn marks_for(part: Part, outcome: Outcome) -> Marks? {
   claim (result is none) == (outcome is :unchecked(_) | :flagged(_) | :held(_))
+  claim if outcome is :wrong | :blank { result == 0 }
   claim if outcome is :correct { result == part.marks }
   claim if outcome is :followed_through and part.follow_through is some(follow) {
     result == (follow.marks else part.marks)
