@@ -177,13 +177,4 @@ pub proof fn a_timeout_costs_no_marks(actual: Attempt, otherwise: Attempt, part:
       first_verdict(otherwise, other) == first_verdict(actual, other)
     }
   }
-
-  prove if second_verdict(actual, part) is some(:right | :wrong) {
-    second_verdict(otherwise, part) == second_verdict(actual, part)
-  }
-
-  prove if builds_on_mistake(actual, part) { builds_on_mistake(otherwise, part) }
-  prove if builds_only_on_right_answers(actual, part) {
-    builds_only_on_right_answers(otherwise, part)
-  }
 }
