@@ -15,3 +15,21 @@ The brief is silent on these. Each has been decided, and the owner may want it o
 4. Once I have a receipt, my work is never lost, and it gets marked.
 5. Nobody gets ahead of me by handing in more, and no more checkers run than the pool allows.
 6. My results list every part, and its marks are by the current key, never by one that has been corrected.
+
+## Other rules
+- Work arrives when `submit` has read all of it. Work that arrives exactly at the due time is on time.
+- A resubmission replaces the whole of the earlier one, so a part that it leaves out is blank.
+- Names are compared exactly, so Ann and ann are two students.
+- Work that answers a problem or part that the key doesn't have is refused whole. If a correction removes or renames a part, answers to the old name are ignored.
+- An answer that matches the key earns full marks, even after a mistake.
+- A blank part earns nothing and isn't a mistake to follow. When another part's mistake is followed, the key's value stands in for the blank.
+- A part that differs from the key, and builds on a flagged part but on no known mistake, has no mark until that flag is settled.
+- The same question is only checked once, whoever asks it. So students who write the same thing get the same verdict and share a flag, and one ruling settles it for all of them.
+- Verdicts outlast a change of checker. To have a part checked afresh, change its `method` in the key.
+- A teacher can rule on any flag again, and the last ruling stands. A check that was never flagged can't be overruled.
+- After a correction, a part that it changes shows as waiting until it has been remarked, and not with its old mark.
+- A turn is one question. A student has at most one checker for new work, and one for remarking.
+- Remarking gets the checkers that new work leaves free. While new work waits, it gets a turn only if it has no checker and three others have gone since its last.
+- A checker that prints more than 1 MiB is flagged. One that can't be started stops the worker, and flags nothing.
+- Stopping the worker flags nothing. The checks that were under way are made again by the next run.
+- A journal's last line is dropped if it's incomplete or fails its checksum, as after a crash. Any other bad line stops the commands that read that journal, and they name the line.
