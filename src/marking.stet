@@ -60,13 +60,17 @@ spec fn first_verdict(attempt: Attempt, part: Part) -> Verdict? {
   attempt.verdicts.get(Question { expected: part.answer, given: [], answer, method: part.method })
 }
 
+spec fn own_givens(attempt: Attempt, follow: FollowThrough) -> List<Given> {
+  attempt.problem.parts
+    .filter(used => follow.uses.has(used.name))
+    .map(used => Given { part: used.name, value: attempt.answers.get(used.name) else used.answer })
+}
+
 spec fn second_verdict(attempt: Attempt, part: Part) -> Verdict? {
   opaque
   answer = attempt.answers.get(part.name) else return none
   follow = part.follow_through else return none
-  given = attempt.problem.parts
-    .filter(used => follow.uses.has(used.name))
-    .map(used => Given { part: used.name, value: attempt.answers.get(used.name) else used.answer })
+  given = own_givens(attempt, follow)
   attempt.verdicts.get(Question { expected: follow.formula, given, answer, method: part.method })
 }
 
@@ -88,6 +92,29 @@ spec fn builds_only_on_right_answers(attempt: Attempt, part: Part) -> Bool {
   }
 }
 
+// True if the part's mark turns on this question: the comparison with the key, unless that has
+// failed and there's a mistake to follow, and then the one with the student's own values.
+pub spec fn turns_on(attempt: Attempt, part: Part, question: Question) -> Bool {
+  attempt.answers.get(part.name) == question.answer
+    and question.method == part.method
+    and if first_verdict(attempt, part) is some(:wrong) {
+      builds_on_mistake(attempt, part)
+        and part.follow_through is some(follow)
+        and question.expected == follow.formula
+        and question.given == own_givens(attempt, follow)
+    } else {
+      question.expected == part.answer and question.given.is_empty()
+    }
+}
+
+pub spec fn needs_checker(attempt: Attempt, part: Part) -> Bool {
+  attempt.answers.has(part.name)
+    and (first_verdict(attempt, part) is none
+      or (first_verdict(attempt, part) is some(:wrong)
+        and builds_on_mistake(attempt, part)
+        and second_verdict(attempt, part) is none))
+}
+
 pub fn Attempt.outcome(self, part: Part) -> Outcome {
   spec first = first_verdict(self, part)
   spec second = second_verdict(self, part)
@@ -107,6 +134,25 @@ pub fn Attempt.outcome(self, part: Part) -> Outcome {
   // A timeout on either look goes to a teacher.
   claim (result is :flagged(_))
     == (first is some(:undecided(_)) or (is_rechecked and second is some(:undecided(_))))
+
+  // A part waits for a checker whenever a look is still to be made, and it names that look.
+  claim (result is :unchecked(_)) == needs_checker(self, part)
+  claim if result is :unchecked(asked) { turns_on(self, part, asked) and not @verdicts.has(asked) }
+
+  // A teacher is shown the very question that was undecided.
+  claim if result is :flagged(asked) {
+    turns_on(self, part, asked) and @verdicts.get(asked) is some(:undecided(_))
+  }
+
+  // A part is only held behind one that it builds on, and that is itself still to be decided.
+  claim if result is :held(behind) {
+    any earlier in @problem.parts {
+      earlier.name == behind
+        and builds_on(part, earlier)
+        and @answers.has(behind)
+        and first_verdict(self, earlier) is none | some(:undecided(_))
+    }
+  }
 
   answer = @answers.get(part.name) else return :blank
   question = against_key(part, answer)
@@ -177,4 +223,15 @@ pub proof fn a_timeout_costs_no_marks(actual: Attempt, otherwise: Attempt, part:
       first_verdict(otherwise, other) == first_verdict(actual, other)
     }
   }
+}
+
+// The harm that holding a part mustn't do, which is to leave it waiting when nobody has been asked
+// anything. Once no part of a problem is with a checker or a teacher, every part has its mark.
+pub proof fn no_part_waits_for_ever(attempt: Attempt, part: Part) {
+  require attempt.problem.parts.has(part)
+  require every other in attempt.problem.parts {
+    attempt.outcome(other) is not :unchecked(_) | :flagged(_)
+  }
+
+  claim marks_for(part, attempt.outcome(part)) is not none
 }
