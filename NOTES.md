@@ -18,6 +18,7 @@ The brief is silent on these. Each has been decided, and the owner may want it o
 
 ## Other rules
 - Work arrives when `submit` has read all of it. Work that arrives exactly at the due time is on time.
+- Of a student's uploads, the last is the one with the latest time on its receipt, whichever was saved last. So if the machine's clock is set back, an upload made just after can lose to one made just before. Of two with the same time, the one saved later is the last.
 - A resubmission replaces the whole of the earlier one, so a part that it leaves out is blank.
 - Names are compared exactly, so Ann and ann are two students.
 - Work that answers a problem or part that the key doesn't have is refused whole. If a correction removes or renames a part, answers to the old name are ignored.

@@ -6,7 +6,7 @@ import ./records { Finding, Publication, Submission }
 pub type Gradebook {
   // By assignment, oldest first. Only the last key gives marks.
   publications: Map<Text, List<Publication>> = Map(),
-  // By student and then by assignment, in the order that they were handed in.
+  // By student and then by assignment, in the order that they were saved.
   submissions: Map<Text, Map<Text, List<Submission>>> = Map(),
   verdicts: Verdicts = Map(),
   // Every question that has ever been flagged, numbered from 1. A number is never used again.
@@ -80,27 +80,48 @@ pub fn Gradebook.counted_work(self, student: Str, key: AnswerKey) -> List<Submis
   [on_time, late].filter_map(position => history[try position])
 }
 
+// True if no other upload on the same side of the deadline arrived after this one. Of two that
+// arrived at the same instant, the one that was saved later is the later.
+spec fn counts(history: [Submission], position: Int, due: Moment) -> Bool {
+  0 <= position < history.size and every other in 0..history.size {
+    if (history[other].arrived > due) == (history[position].arrived > due) {
+      history[other].arrived < history[position].arrived
+        or (history[other].arrived == history[position].arrived and other <= position)
+    }
+  }
+}
+
 // Returns the positions of the two submissions that count: the last that was on time, and the last
 // that was late. A resubmission after the deadline mustn't cost a student the work they did before.
 fn counted(history: [Submission], key: AnswerKey) -> (Size?, Size?) {
   claim (result.0 is none) == every submission in history { submission.arrived > key.due }
   claim if result.0 is some(on_time) {
-    on_time < history.size
-      and history[on_time].arrived <= key.due
-      and every later in on_time + 1..history.size { history[later].arrived > key.due }
+    counts(history, on_time, key.due) and history[on_time].arrived <= key.due
   }
 
   claim (result.1 is none) == every submission in history { submission.arrived <= key.due }
   claim if result.1 is some(late) {
-    late < history.size
-      and history[late].arrived > key.due
-      and every later in late + 1..history.size { history[later].arrived <= key.due }
+    counts(history, late, key.due) and history[late].arrived > key.due
   }
 
-  (
-    history.find_last_where(submission => records.lateness(submission, key) is none),
-    history.find_last_where(submission => records.lateness(submission, key) is not none),
-  )
+  (last_to_arrive(history, key, false), last_to_arrive(history, key, true))
+}
+
+// Uploads that wait for the journal get it in any order, so the last one saved may be an old one.
+fn last_to_arrive(history: [Submission], key: AnswerKey, is_late: Bool) -> Size? {
+  var last: Size? = none
+  for position, submission in history {
+    invariant (last is none) == every i in 0..position { (history[i].arrived > key.due) != is_late }
+    invariant if last is some(best) {
+      counts(history[..position], best, key.due) and (history[best].arrived > key.due) == is_late
+    }
+
+    if (records.lateness(submission, key) is not none) != is_late { continue }
+    if last is some(best) and history[best].arrived > submission.arrived { continue }
+    last = position
+  }
+
+  last
 }
 
 // Lists every part of the key, whether or not it was answered.

@@ -177,6 +177,27 @@ test "a resubmission replaces earlier work, but a late one doesn't replace what 
   })
 }
 
+test "of two uploads that wait for the journal, the one that arrived last counts" {
+  with_department(() => {
+    var lock = some(io.lock("marking/submissions.log"))
+    simulate(only: [], () => {
+      _ = tasks.all(
+        () => {
+          wait(20s)
+          _ = lock.take()
+        },
+        () => submit("ann", "12  "),
+        () => {
+          wait(10s)
+          submit("ann", " 36 ")
+        },
+      )
+    })
+
+    expect totals() == ["ann, on time: 0/6 so far, with 3 still to be decided"]
+  })
+}
+
 fn work(options: Str = "") {
   expect run_command("work --checker slow --until-idle {options}").exit_code == 0
 }

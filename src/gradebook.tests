@@ -1,0 +1,33 @@
+import ./keys { Part, Problem }
+
+const due = Moment.epoch() + 1h
+
+fn sample_key() -> AnswerKey {
+  parts: List<Part> = [Part { name: "a", marks: 1, answer: "12" }]
+  AnswerKey { assignment: "hw", due, problems: [Problem { name: "1", parts }] }
+}
+
+// Saves an upload for each of the times, which are from the deadline. Says which of them count.
+fn counted_of(arrivals: [Duration]) -> Text {
+  var book = Gradebook.new()
+  for position, arrival in arrivals {
+    answers = Map<Text, Answers>.of_pairs([("1", Answers.of_pairs([("a", "{position}")]))])
+    book.receive(Submission { student: "ann", assignment: "hw", arrived: due + arrival, answers })
+  }
+
+  book.counted_work("ann", sample_key()).map(work => work.answers["1"]["a"]).join(" ")
+}
+
+test "the upload that arrived last counts, whichever was saved last" {
+  expect counted_of([]) == ""
+  expect counted_of([-6s, -5s, -1s, -2s, -4s, -3s]) == "2"
+  expect counted_of([2s, -1s, 1s, -2s]) == "1 0"
+}
+
+test "of uploads that arrived at the same instant, the one that was saved last counts" {
+  expect counted_of([-1s, -1s, 1s, 1s]) == "1 3"
+}
+
+test "work that arrives exactly at the due time is on time" {
+  expect counted_of([-1s, 0s, 1us]) == "1 2"
+}
