@@ -1,0 +1,375 @@
+// Plays generated terms through the commands and their journals, with a worker that catches up late
+// and checkers that say anything. After each step, all that a teacher can read has to match a plain
+// model, which is written from README.md and NOTES.md and shares no code with the program.
+import json
+import system { FakeDisk, FakeLog }
+import tasks
+import ./dispatch { Dispatcher }
+import ./flags { Ruling }
+import ./intake
+import ./keys { AnswerKey, FollowThrough, Name, Part, Problem }
+import ./marking { Question, Verdict }
+import ./records { Finding }
+import ./reports
+
+with Fs, Disk, FileInfo, FileControl = FakeDisk.new(), Log = FakeLog.new()
+
+type Student = ann | bo | cy
+type Assignment = hw | quiz
+type Value = x | y  // With so few, students and problems often share a question.
+type Reply = right | wrong | timeout
+type Basis = nothing | first | previous | all
+
+// A part's key, or none if the problem has no such part.
+data Scheme { answer: Value, basis: Basis, formula: Value, method: Value?, marks: (Few, Few) }
+type Few = u8 where it <= 2
+
+// Problem 1 has the parts a, b and c, and problem 2 has a and b. Only 1(a) is always there.
+data Paper { first: Scheme, others: [Scheme?; 4], due_step: StepNumber }
+const slots = [("1", "a"), ("1", "b"), ("1", "c"), ("2", "a"), ("2", "b")]
+
+type Action =
+  | publish(Assignment, Paper)
+  | submit(Student, Assignment, [Value?; 5])
+  | finish(choice: u8, Reply)
+  | finish_many([Reply; 7])
+  | rule(choice: u8, Ruling)
+  | retry(choice: u8?)
+  | restart
+
+data Step { action: Action, is_worker_behind: Bool }
+
+// A short term seldom gets as far as a ruling, so all of them are long.
+const term_length = 40
+type Steps = [Step; term_length]
+type StepNumber = u8 where it <= term_length
+
+// The model.
+
+data ModelPart { problem: Name, name: Name, scheme: Scheme, uses: List<Name> }
+data Upload { student: Student, assignment: Assignment, answers: Map<Text, Text>, step: Int }
+data Row { marks: Int?, status: Text, check: Text? = none }
+
+type Model {
+  papers: Map<Assignment, Paper> = Map(),
+  uploads: List<Upload> = [],
+  replies: Map<Text, Reply> = Map(),  // By the check, in the words that `flags` has for it.
+  flagged: List<Text> = [],           // Flag 1 is the first.
+}
+
+fn ModelPart.label(self) -> Text { "{@problem}({@name})" }
+fn ModelPart.worth(self) -> Int { @scheme.marks.0 + @scheme.marks.1 }
+
+fn Paper.parts(self) -> List<ModelPart> {
+  var parts = List<ModelPart>()
+  for index, (problem, name) in slots {
+    scheme = (if index == 0 { some(@first) } else { @others[index - 1] }) else continue
+    earlier = parts.filter(part => part.problem == problem).map(part => part.name)
+    uses = match scheme.basis {
+      :nothing => earlier[..0]
+      :first => earlier.first_items(1)
+      :previous => earlier.last_items(1)
+      :all => earlier[..]
+    }
+
+    parts.push(ModelPart { problem, name, scheme, uses })
+  }
+
+  parts
+}
+
+fn wording(expected: Str, given: [(Text, Text)], method: Text?, answer: Str) -> Text {
+  givens = given.map(((name, value)) => "given {name} = {value} ").join("")
+  "expected {expected} {givens}{method.map(name => "method {name} ") else ""}answer {answer}"
+}
+
+fn first_check(part: ModelPart, upload: Upload) -> Text? {
+  method = part.scheme.method.map(value => "{value}")
+  wording(part.scheme.answer.name, [], method, try upload.answers.get(part.label()))
+}
+
+fn Model.first_reply(self, part: ModelPart, upload: Upload) -> Reply? {
+  @replies.get(try first_check(part, upload))
+}
+
+// Returns the row for a check that has no verdict, or else none.
+fn Model.pending(self, check: Str) -> Row? {
+  match @replies.get(check) {
+    none => Row { marks: none, status: "waiting for a checker", check }
+    some(:timeout) => {
+      number = (@flagged.find(check) else panic("it has been flagged")) + 1
+      Row { marks: none, status: "waiting for a teacher (flag {number})", check }
+    }
+    else => none
+  }
+}
+
+fn Model.row(self, part: ModelPart, parts: [ModelPart], upload: Upload) -> Row {
+  check = first_check(part, upload) else return Row { marks: 0, status: "blank" }
+  if @pending(check) is some(row) { return row }
+  if @replies[check] == :right { return Row { marks: part.worth(), status: "correct" } }
+
+  used = parts.filter(other => other.problem == part.problem and part.uses.has(other.name))
+  if used.any(other => @first_reply(other, upload) == :wrong) {
+    given = used.map(other => {
+      ("{other.name}", upload.answers.get(other.label()) else "{other.scheme.answer}")
+    })
+
+    method = part.scheme.method.map(value => "{value}")
+    second = wording("f{part.scheme.formula}", given, method, upload.answers[part.label()])
+    if @pending(second) is some(row) { return row }
+    if @replies[second] == :right {
+      return Row { marks: part.scheme.marks.0, status: "follow-through" }
+    }
+  } else {
+    for other in used {
+      if upload.answers.has(other.label()) and @first_reply(other, upload) != :right {
+        return Row { marks: none, status: "waiting for {other.label()}" }
+      }
+    }
+  }
+
+  Row { marks: 0, status: "wrong" }
+}
+
+fn Model.counted(self, student: Student, assignment: Assignment) -> List<Upload> {
+  paper = @papers.get(assignment) else return []
+  own = @uploads.filter(upload => upload.student == student and upload.assignment == assignment)
+  [false, true].filter_map(is_late => {
+    own.last_where(upload => (upload.step > paper.due_step) == is_late)
+  })
+}
+
+// What `results` should print, without its spacing or how late the late work was.
+fn Model.results(self, assignment: Assignment) -> List<Text> {
+  paper = @papers[assignment]
+  parts = paper.parts()
+  var lines = List<Text>()
+  for upload in Student.all.flat_map(student => @counted(student, assignment)) {
+    var rows = List<Text>(), earned = 0, possible = 0, open: Int? = none
+    for part in parts {
+      row = @row(part, parts, upload)
+      possible += part.worth()
+      if row.marks is some(marks) { earned += marks } else { open = (open else 0) + part.worth() }
+      shown = row.marks.map(marks => "{marks}") else "?"
+      rows.push("{part.label()} {shown}/{part.worth()} {row.status}")
+    }
+
+    timing = if upload.step > paper.due_step { "late" } else { "on time" }
+    rest = open.map(marks => " so far, with {marks} still to be decided") else ""
+    lines.push("{upload.student}, {timing}: {earned}/{possible}{rest}")
+    lines.append(rows)
+  }
+
+  if lines.is_empty() { ["nothing has been handed in"] } else { lines }
+}
+
+// Returns each check that a counted part waits for, and where, as in "ann: hw 1(b)".
+fn Model.awaited(self) -> List<(Text, Text)> {
+  var found = List<(Text, Text)>()
+  for student in Student.all {
+    // A student's assignments are listed in the order that they first handed them in.
+    own = @uploads.filter(upload => upload.student == student).map(upload => upload.assignment)
+    for assignment in Set.of(own) {
+      parts = @papers[assignment].parts()
+      for upload in @counted(student, assignment) {
+        for part in parts {
+          check = @row(part, parts, upload).check else continue
+          found.push((check, "{student}: {assignment} {part.label()}"))
+        }
+      }
+    }
+  }
+
+  found
+}
+
+fn Model.unchecked(self) -> List<Text> {
+  @awaited().map(((check, _)) => check).filter(check => not @replies.has(check))
+}
+
+fn Model.open_flags(self) -> List<Text> {
+  awaited = @awaited().map(((check, _)) => check)
+  @flagged.filter(check => @replies.get(check) == :timeout and awaited.has(check))
+}
+
+// What `flags` should print, on one line.
+fn Model.flags(self) -> Text {
+  var text = ""
+  for check in @open_flags() {
+    text.add(" flag {(@flagged.find(check) else panic("it's flagged")) + 1}: timed out {check}")
+    for (awaited, place) in @awaited() {
+      if awaited == check { text.add(" from {place}") }
+    }
+  }
+
+  if text == "" { "nothing is flagged" } else { text.trim() }
+}
+
+// The program, beside the model.
+
+const folder: Path = "marking"
+const pool_size = 2
+
+type Term {
+  start: Moment,
+  model: Model = Model {},
+  department: Department,
+  book: Gradebook = Gradebook.new(),
+  dispatcher: Dispatcher = Dispatcher.new(pool_size),
+  running: List<Question> = [],
+  finished: List<Question> = [],
+}
+
+fn check_of(question: Question) -> Text {
+  given = question.given.map(each_given => (each_given.part, each_given.value))
+  wording(question.expected, given, question.method, question.answer)
+}
+
+fn Term.publish(edit self, assignment: Assignment, paper: Paper) {
+  var by_problem = Map<Text, List<Part>>()
+  for part in paper.parts() {
+    scheme = part.scheme
+    by_problem.get_or_insert(part.problem, []).push(Part {
+      name: part.name,
+      marks: u32(part.worth()),
+      answer: scheme.answer.name,
+      method: scheme.method.map(value => "{value}"),
+      follow_through: if part.uses.is_empty() {
+        none
+      } else {
+        FollowThrough { uses: part.uses, formula: "f{scheme.formula}", marks: scheme.marks.0 }
+      },
+    })
+  }
+
+  due = @start + 1m * paper.due_step + 30s  // Each step takes a minute.
+  problems = by_problem.map((name, parts) => Problem { name, parts })
+  key = AnswerKey { assignment: assignment.name, due, problems }
+  _ = intake.publish(folder, json.encode(key))
+  @model.papers[assignment] = paper
+}
+
+fn Term.submit(edit self, student: Student, assignment: Assignment, values: [Value?], step: Int) {
+  var written = Map<Text, Map<Text, Text>>(), answers = Map<Text, Text>()
+  for index, part in @model.papers[assignment].parts() {
+    written.get_or_insert(part.problem, Map())[part.name] = " {values[index]?.name else ""} "
+    if values[index] is some(value) { answers[part.label()] = value.name }
+  }
+
+  _ = intake.submit(folder, student.name, assignment.name, json.encode(written))
+  @model.uploads.push(Upload { student, assignment, answers, step })
+}
+
+fn Term.finish(edit self, choice: Int, reply: Reply) {
+  if @running.is_empty() { return }
+  question = @running.remove(choice % @running.size)
+  verdict: Verdict = match reply {
+    :right => :right
+    :wrong => :wrong
+    :timeout => :undecided("timed out")
+  }
+
+  @department.decisions.append(:checked([Finding { question, verdict }]))
+  @finished.push(question)
+
+  check = check_of(question)
+  if @model.replies.has(check) { return }  // A teacher got there first.
+  @model.replies[check] = reply
+  if reply == :timeout { _ = @model.flagged.push_unique(check) }
+}
+
+fn Term.rule(edit self, choice: Int, ruling: Ruling) {
+  if @model.flagged.is_empty() { return }
+  index = choice % @model.flagged.size
+  _ = flags.rule(folder, index + 1, ruling)
+  @model.replies[@model.flagged[index]] = if ruling == :right { :right } else { :wrong }
+}
+
+fn Term.retry(edit self, choice: u8?) {
+  var chosen = @model.open_flags(), numbers = List<Int>()
+  if choice is some(index) and not chosen.is_empty() {
+    chosen = [chosen[index % chosen.size]]
+    numbers = [(@model.flagged.find(chosen[0]) else panic("it's flagged")) + 1]
+  }
+
+  expect flags.retry(folder, numbers).starts_with("{chosen.size} flag")
+  for check in chosen { _ = @model.replies.swap_remove(check) }
+}
+
+// One round of the worker's loop.
+fn Term.catch_up(edit self) {
+  for student in @department.read_into(edit @book) { @dispatcher.enqueue(@book, student) }
+  for question in replace(edit @finished, []) { @dispatcher.finish(@book, question) }
+  unchecked = @model.unchecked()
+  while @dispatcher.start_next(@book) is some(question) {
+    expect unchecked.has(check_of(question)) and not @running.has(question)
+    @running.push(question)
+  }
+
+  expect @running.size <= pool_size
+  expect @dispatcher.is_idle() == @running.is_empty()
+  if @running.is_empty() { expect unchecked == [] }
+}
+
+fn Term.compare(self) {
+  book = read_gradebook(folder)
+  for assignment in Assignment.all {
+    printed = reports.results(book, assignment.name, none)
+    lines = printed.lines().filter(line => line != "").map(line => {
+      (before, late) = line.cut_text(" by ")
+      total = late?.cut(':').1.map(rest => ":{rest}") else ""
+      "{before.words().list().join(" ")}{total}"
+    })
+
+    expect lines == @model.results(assignment)
+  }
+
+  expect flags.list(folder).words().list().join(" ") == @model.flags()
+}
+
+fn Term.play(edit self, action: Action, step: Int) {
+  match action {
+    :publish(assignment, paper) => @publish(assignment, paper)
+    :submit(student, assignment, values) => @submit(student, assignment, values, step)
+    :finish(choice, reply) => @finish(choice, reply)
+    :finish_many(replies) => for reply in replies {
+      @catch_up()
+      @finish(0, reply)
+    }
+    :rule(choice, ruling) => @rule(choice, ruling)
+    :retry(choice) => @retry(choice)
+    :restart => self = Term { start: @start, model: @model, department: Department.open(folder) }
+  }
+}
+
+fn play_term(papers: [Paper; 2], steps: [Step]) {
+  io.make_folders(folder)
+  var term = Term { start: Clock.now(), department: Department.open(folder) }
+  for index, assignment in Assignment.all { term.publish(assignment, papers[index]) }
+  for number, step in steps {
+    term.play(step.action, number)
+    if not step.is_worker_behind { term.catch_up() }
+    term.compare()
+    _ = tasks.sleep(1m)
+  }
+
+  // With its flags sent back to checkers that now answer, every part gets a mark.
+  term.retry(none)
+  term.catch_up()
+  while not term.running.is_empty() {
+    term.finish(0, :wrong)
+    term.retry(none)
+    term.catch_up()
+  }
+
+  term.compare()
+  for assignment in Assignment.all {
+    expect not term.model.results(assignment).any(line => line.contains("?"))
+  }
+}
+
+test "whatever happens, the results and flags are the model's" (papers: [Paper; 2], steps: Steps) {
+  set_time_limit(120s)
+  play_term(papers, steps)
+}
