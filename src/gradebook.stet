@@ -8,10 +8,21 @@ pub type Gradebook {
   publications: Map<Text, List<Publication>> = Map(),
   // By student and then by assignment, in the order that they were saved.
   submissions: Map<Text, Map<Text, List<Submission>>> = Map(),
-  verdicts: Verdicts = Map(),
+  pub readonly verdicts: Verdicts = Map(),
   // Every question that has ever been flagged, numbered from 1. A number is never used again.
   flag_numbers: Map<Question, Int> = Map(),
 }
+  // Every undecided question has a flag for a teacher to rule on, and no two share a number.
+  claim every question: Question {
+    if @verdicts.get(question) is some(:undecided(_)) { @flag_numbers.has(question) }
+  }
+
+  claim every index, entry in @flag_numbers.entry_list() { entry.value == index + 1 }
+
+  // A flag keeps its number, so a ruling can't land on another question than the teacher saw.
+  claim every method {
+    every question, number in old @flag_numbers { @flag_numbers.get(question) == number }
+  }
 
 pub data MarkedPart { problem: Name, part: Name, outcome: Outcome, marks: Marks?, out_of: Marks }
 
@@ -28,26 +39,54 @@ pub fn Gradebook.receive(edit self, take submission: Submission) {
   by_assignment.get_or_insert(submission.assignment, []).push(submission)
 }
 
+// True if nothing differs but what's known of this one question.
+spec fn only_verdict_differs(before: Gradebook, after: Gradebook, question: Question) -> Bool {
+  identical(after.publications, before.publications)
+    and identical(after.submissions, before.submissions)
+    and every other: Question {
+      other == question or after.verdicts.get(other) == before.verdicts.get(other)
+    }
+}
+
 // Records a checker's finding, unless a teacher ruled while the checker was working.
 pub fn Gradebook.record(edit self, finding: Finding) {
   claim @verdicts.get(finding.question)
     == ((old @verdicts).get(finding.question) else finding.verdict)
+  claim only_verdict_differs(old self, self, finding.question)
 
-  if @verdicts.has(finding.question) { return }
+  if not @verdicts.has(finding.question) { @rule(finding) }
+}
+
+// Replaces whatever was known of the question, so the last ruling stands.
+pub fn Gradebook.rule(edit self, finding: Finding) {
+  claim @verdicts.get(finding.question) == finding.verdict
+  claim only_verdict_differs(old self, self, finding.question)
+
   @verdicts[finding.question] = finding.verdict
   if finding.verdict is :undecided(_) and not @flag_numbers.has(finding.question) {
     @flag_numbers[finding.question] = @flag_numbers.size + 1
   }
 }
 
-pub fn Gradebook.rule(edit self, finding: Finding) { @verdicts[finding.question] = finding.verdict }
-
 // Has an undecided question checked again. One that has just been ruled on stays settled.
 pub fn Gradebook.retry(edit self, question: Question) {
+  spec before = (old @verdicts).get(question)
+  claim if before is some(:right | :wrong) {
+    @verdicts.get(question) == before
+  } else {
+    not @verdicts.has(question)
+  }
+
+  claim only_verdict_differs(old self, self, question)
+
   if @verdicts.get(question) is some(:undecided(_)) { _ = @verdicts.swap_remove(question) }
 }
 
-pub fn Gradebook.flag_number(self, flagged: Question) -> Int { @flag_numbers[flagged] }
+pub fn Gradebook.flag_number(self, flagged: Question) -> Int {
+  claim @flag_numbers.get(flagged) == result
+
+  @flag_numbers[flagged]
+}
 
 pub fn Gradebook.flag_reason(self, flagged: Question) -> Text {
   :undecided(reason) = @verdicts[flagged] else panic("a flagged question is undecided")
@@ -55,6 +94,11 @@ pub fn Gradebook.flag_reason(self, flagged: Question) -> Text {
 }
 
 pub fn Gradebook.flagged_question(self, number: Int) -> Question? {
+  // The number that a teacher is shown leads back to the same question, and to no other.
+  claim every question: Question {
+    (result == question) == (@flag_numbers.get(question) == number)
+  }
+
   for question, its_number in @flag_numbers {
     if its_number == number { return question }
   }

@@ -31,3 +31,12 @@ test "of uploads that arrived at the same instant, the one that was saved last c
 test "work that arrives exactly at the due time is on time" {
   expect counted_of([-1s, 0s, 1us]) == "1 2"
 }
+
+test "a retry that's saved just after a ruling doesn't undo it" {
+  question = Question { expected: "12", given: [], answer: "9^9^9", method: none }
+  var book = Gradebook.new()
+  book.record(Finding { question, verdict: :undecided("timed out") })
+  book.rule(Finding { question, verdict: :wrong })
+  book.retry(question)
+  expect book.verdicts[question] == :wrong and book.flagged_question(1) == question
+}
