@@ -12,6 +12,18 @@ pub type Gradebook {
   // Every question that has ever been flagged, numbered from 1. A number is never used again.
   flag_numbers: Map<Question, Int> = Map(),
 }
+  // Keys and work are filed under their own names, so nobody is marked on someone else's.
+  claim every assignment, history in @publications {
+    not history.is_empty()
+      and every publication in history { publication.key.assignment == assignment }
+  }
+
+  claim every student, by_assignment in @submissions {
+    every assignment, history in by_assignment {
+      every work in history { work.student == student and work.assignment == assignment }
+    }
+  }
+
   // Every undecided question has a flag for a teacher to rule on, and no two share a number.
   claim every question: Question {
     if @verdicts.get(question) is some(:undecided(_)) { @flag_numbers.has(question) }
@@ -28,13 +40,61 @@ pub data MarkedPart { problem: Name, part: Name, outcome: Outcome, marks: Marks?
 
 pub fn MarkedPart.label(self) -> Text { "{@problem}({@part})" }
 
-pub fn Gradebook.new() -> Gradebook { Gradebook {} }
+// The key that was published last, which is the only one that may give marks.
+pub spec fn Gradebook.current_key(self, assignment: Str) -> AnswerKey? {
+  history = @publications.get(assignment) else return none
+  if history.is_empty() { none } else { history[history.size - 1].key }
+}
+
+// All that the student has handed in for the assignment, in the order that it was saved.
+pub spec fn Gradebook.uploads(self, student: Str, assignment: Str) -> [Submission] {
+  by_assignment = @submissions.get(student) else return []
+  history = by_assignment.get(assignment) else return []
+  history
+}
+
+pub fn Gradebook.new() -> Gradebook {
+  claim every student: Text {
+    every assignment: Text { result.uploads(student, assignment).is_empty() }
+  }
+
+  Gradebook {}
+}
 
 pub fn Gradebook.publish(edit self, publication: Publication) {
+  // A correction replaces that assignment's key, and changes nothing else.
+  claim every assignment: Text {
+    @current_key(assignment)
+      == if assignment == publication.key.assignment {
+        some(publication.key)
+      } else {
+        (old self).current_key(assignment)
+      }
+  }
+
+  claim identical(self, Gradebook { ..old self, publications: @publications })
+
   @publications.get_or_insert(publication.key.assignment, []).push(publication)
 }
 
 pub fn Gradebook.receive(edit self, take submission: Submission) {
+  // The work is added to the student's own, and none is lost.
+  spec work = old submission
+  claim every student: Text {
+    every assignment: Text {
+      identical(
+        @uploads(student, assignment),
+        if student == work.student and assignment == work.assignment {
+          (old self).uploads(student, assignment) + [work]
+        } else {
+          (old self).uploads(student, assignment)
+        },
+      )
+    }
+  }
+
+  claim identical(self, Gradebook { ..old self, submissions: @submissions })
+
   edit by_assignment = @submissions.get_or_insert(submission.student, Map())
   by_assignment.get_or_insert(submission.assignment, []).push(submission)
 }
@@ -107,18 +167,64 @@ pub fn Gradebook.flagged_question(self, number: Int) -> Question? {
 }
 
 pub fn Gradebook.key(self, assignment: Str) -> read AnswerKey? {
+  claim result == @current_key(assignment)
+  claim if result is some(key) { key.assignment == assignment }
+
   @publications.get(assignment)?.last()?.key
 }
 
-pub fn Gradebook.students(self) -> List<Text> { @submissions.keys() }
+pub fn Gradebook.students(self) -> List<Text> {
+  claim every student: Text {
+    every assignment: Text {
+      @uploads(student, assignment).is_empty() or result.has(student)
+    }
+  }
+
+  @submissions.keys()
+}
 
 // Returns the key of each assignment that the student has handed in.
 pub fn Gradebook.assignments_of(self, student: Str) -> List<read AnswerKey> {
+  claim every key in result { @current_key(key.assignment) == key }
+  claim every assignment: Text {
+    if not @uploads(student, assignment).is_empty() and @current_key(assignment) is some(key) {
+      result.has(key)
+    }
+  }
+
   by_assignment = @submissions.get(student) else return []
   by_assignment.filter_map((assignment, _) => @key(assignment))
 }
 
 pub fn Gradebook.counted_work(self, student: Str, key: AnswerKey) -> List<Submission> {
+  spec uploads = @uploads(student, key.assignment)
+
+  // It's the student's own last upload on each side of the deadline, and nothing else.
+  claim every work in result {
+    any position, upload in uploads {
+      counts(uploads, position, key.due) and identical(work, upload)
+    }
+  }
+
+  claim every position, upload in uploads {
+    if counts(uploads, position, key.due) {
+      any work in result { identical(work, upload) }
+    }
+  }
+
+  claim every work in result {
+    work.student == student and work.assignment == key.assignment
+  }
+
+  claim result.size <= 1 or (result.size == 2 and result[0].arrived <= key.due < result[1].arrived)
+
+  // The harm: handing in again, however late, never costs a student having been on time.
+  claim every upload in uploads {
+    any work in result {
+      work.arrived >= upload.arrived and (work.arrived <= key.due or upload.arrived > key.due)
+    }
+  }
+
   history = @submissions.get(student)?.get(key.assignment) else return []
   (on_time, late) = counted(history, key)
   [on_time, late].filter_map(position => history[try position])
@@ -126,7 +232,7 @@ pub fn Gradebook.counted_work(self, student: Str, key: AnswerKey) -> List<Submis
 
 // True if no other upload on the same side of the deadline arrived after this one. Of two that
 // arrived at the same instant, the one that was saved later is the later.
-spec fn counts(history: [Submission], position: Int, due: Moment) -> Bool {
+pub spec fn counts(history: [Submission], position: Int, due: Moment) -> Bool {
   0 <= position < history.size and every other in 0..history.size {
     if (history[other].arrived > due) == (history[position].arrived > due) {
       history[other].arrived < history[position].arrived
