@@ -1,5 +1,5 @@
 // All that the journals say, in memory, and the marks that follow from it.
-import ./keys { AnswerKey, Marks, Name }
+import ./keys { AnswerKey, Marks, Name, Part, Problem }
 import ./marking { Answers, Attempt, Outcome, Question, Verdicts }
 import ./records { Finding, Publication, Submission }
 
@@ -274,18 +274,61 @@ fn last_to_arrive(history: [Submission], key: AnswerKey, is_late: Bool) -> Size?
   last
 }
 
+pub spec fn Gradebook.attempt(self, work: Submission, problem: Problem) -> Attempt {
+  Attempt { problem, answers: work.answers.get(problem.name) else Answers(), verdicts: @verdicts }
+}
+
+// A line of a mark sheet: the problem, the part, the marks earned and the marks possible.
+pub spec fn line_of(marked: MarkedPart) -> (Name, Name, Marks?, Marks) {
+  (marked.problem, marked.part, marked.marks, marked.out_of)
+}
+
+spec fn lines_due(attempt: Attempt) -> List<(Name, Name, Marks?, Marks)> {
+  attempt.problem.parts.map(
+    part => (attempt.problem.name, part.name, marking.earned(attempt, part), part.marks)
+  )
+}
+
+// True if `parts` has each part of the key once, in order, with what this work has earned for it.
+pub spec fn Gradebook.has_marks(
+  self,
+  parts: [MarkedPart],
+  work: Submission,
+  key: AnswerKey,
+) -> Bool {
+  parts.map(line_of) == key.problems.flat_map(problem => lines_due(@attempt(work, problem)))
+}
+
 // Lists every part of the key, whether or not it was answered.
 pub fn Gradebook.mark(self, submission: Submission, key: AnswerKey) -> List<MarkedPart> {
+  claim @has_marks(result, submission, key)
+
   no_answers = Answers()
-  key.problems.flat_map(problem => {
+  var parts = List<MarkedPart>()
+  for index, problem in key.problems {
+    invariant parts.map(line_of)
+      == key.problems[..index].flat_map(done => lines_due(@attempt(submission, done)))
+
     answers = submission.answers.get(problem.name) else no_answers
-    attempt = Attempt { problem, answers, verdicts: @verdicts }
-    problem.parts.map(part => {
-      outcome = attempt.outcome(part)
-      marks = marking.marks_for(part, outcome)
-      MarkedPart { problem: problem.name, part: part.name, outcome, marks, out_of: part.marks }
-    })
-  })
+    parts.append(mark_problem(Attempt { problem, answers, verdicts: @verdicts }))
+  }
+
+  parts
+}
+
+fn mark_problem(attempt: Attempt) -> List<MarkedPart> {
+  claim result.map(line_of) == lines_due(attempt)
+
+  attempt.problem.parts.map(part => mark_part(attempt, part))
+}
+
+fn mark_part(attempt: Attempt, part: Part) -> MarkedPart {
+  claim line_of(result)
+    == (attempt.problem.name, part.name, marking.earned(attempt, part), part.marks)
+
+  outcome = attempt.outcome(part)
+  marks = marking.marks_for(part, outcome)
+  MarkedPart { problem: attempt.problem.name, part: part.name, outcome, marks, out_of: part.marks }
 }
 
 // True if the checkers had finished with this work under a key that has since been corrected. Work

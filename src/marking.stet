@@ -115,6 +115,20 @@ pub spec fn needs_checker(attempt: Attempt, part: Part) -> Bool {
         and second_verdict(attempt, part) is none))
 }
 
+// What the brief says that the part has earned, or none while that isn't known.
+pub spec fn earned(attempt: Attempt, part: Part) -> Marks? {
+  if not attempt.answers.has(part.name) { return 0 }
+  if first_verdict(attempt, part) is some(:right) { return part.marks }
+  if first_verdict(attempt, part) is not some(:wrong) { return none }
+  if builds_only_on_right_answers(attempt, part) { return 0 }
+  if not builds_on_mistake(attempt, part) { return none }
+  match second_verdict(attempt, part) {
+    some(:right) => part.follow_through?.marks else part.marks
+    some(:wrong) => 0
+    else => none
+  }
+}
+
 pub fn Attempt.outcome(self, part: Part) -> Outcome {
   spec first = first_verdict(self, part)
   spec second = second_verdict(self, part)
