@@ -196,24 +196,29 @@ pub fn Gradebook.assignments_of(self, student: Str) -> List<read AnswerKey> {
   by_assignment.filter_map((assignment, _) => @key(assignment))
 }
 
+pub spec fn Gradebook.is_counted(self, work: Submission, key: AnswerKey) -> Bool {
+  opaque
+
+  claim if result { not @uploads(work.student, key.assignment).is_empty() }
+
+  uploads = @uploads(work.student, key.assignment)
+  any position, upload in uploads {
+    counts(uploads, position, key.due) and identical(work, upload)
+  }
+}
+
 pub fn Gradebook.counted_work(self, student: Str, key: AnswerKey) -> List<Submission> {
   spec uploads = @uploads(student, key.assignment)
 
   // It's the student's own last upload on each side of the deadline, and nothing else.
   claim every work in result {
-    any position, upload in uploads {
-      counts(uploads, position, key.due) and identical(work, upload)
-    }
+    work.student == student and work.assignment == key.assignment and @is_counted(work, key)
   }
 
-  claim every position, upload in uploads {
-    if counts(uploads, position, key.due) {
-      any work in result { identical(work, upload) }
+  claim every work: Submission {
+    if work.student == student and @is_counted(work, key) {
+      any listed in result { identical(listed, work) }
     }
-  }
-
-  claim every work in result {
-    work.student == student and work.assignment == key.assignment
   }
 
   claim result.size <= 1 or (result.size == 2 and result[0].arrived <= key.due < result[1].arrived)
@@ -232,7 +237,7 @@ pub fn Gradebook.counted_work(self, student: Str, key: AnswerKey) -> List<Submis
 
 // True if no other upload on the same side of the deadline arrived after this one. Of two that
 // arrived at the same instant, the one that was saved later is the later.
-pub spec fn counts(history: [Submission], position: Int, due: Moment) -> Bool {
+spec fn counts(history: [Submission], position: Int, due: Moment) -> Bool {
   0 <= position < history.size and every other in 0..history.size {
     if (history[other].arrived > due) == (history[position].arrived > due) {
       history[other].arrived < history[position].arrived
