@@ -1,9 +1,12 @@
 // A line in which students take turns. However much a student hands in, they have one place in it,
 // and they can't rejoin until their turn is over.
 
-type Place = waiting | served
+pub type Place = waiting | served
 
-pub type Line { pub readonly waiting: Deque<Text> = Deque(), places: Map<Text, Place> = Map() }
+pub type Line {
+  pub readonly waiting: Deque<Text> = Deque(),
+  pub readonly places: Map<Text, Place> = Map(),
+}
   claim every student: Text {
     @waiting.count(name => name == student)
       == if @places.get(student) is some(:waiting) { 1 } else { 0 }
@@ -13,12 +16,22 @@ pub fn Line.new() -> Line { Line {} }
 
 pub fn Line.is_serving(self) -> Bool { @places.size > @waiting.size }
 
+pub spec fn Line.is_served(self, student: Str) -> Bool { @places.get(student) is some(:served) }
+
+spec fn Line.only_moves(self, before: Line, student: Str) -> Bool {
+  every other: Text {
+    other == student or @places.get(other) == before.places.get(other)
+  }
+}
+
 // Does nothing for a student who is already waiting or being served.
 pub fn Line.join(edit self, student: Str) {
   // Nobody who was waiting loses their place, and a newcomer goes to the back.
   claim @waiting.size == old @waiting.size + if (old @places).has(student) { 0 } else { 1 }
   claim every position in 0..old @waiting.size { @waiting[position] == (old @waiting)[position] }
   claim if not (old @places).has(student) { @waiting.last() == student }
+  claim @places.get(student) == ((old @places).get(student) else :waiting)
+  claim @only_moves(old self, student)
 
   if @places.has(student) { return }
   @places[student] = :waiting
@@ -34,6 +47,12 @@ pub fn Line.start_turn(edit self) -> Text? {
       and every position in 0..@waiting.size { @waiting[position] == (old @waiting)[position + 1] }
   }
 
+  claim if result is some(student) {
+    (old @places).get(student) is some(:waiting) and @only_moves(old self, student)
+  } else {
+    identical(self, old self)
+  }
+
   student = try @waiting.pop_front()
   @places[student] = :served
   student
@@ -42,6 +61,7 @@ pub fn Line.start_turn(edit self) -> Text? {
 pub fn Line.end_turn(edit self, student: Str) {
   require @places.get(student) is some(:served)
   claim @waiting == old @waiting and not @places.has(student)
+  claim @only_moves(old self, student)
 
   _ = @places.swap_remove(student)
 }
