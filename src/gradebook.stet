@@ -304,15 +304,47 @@ pub spec fn Gradebook.has_marks(
   parts.map(line_of) == key.problems.flat_map(problem => lines_due(@attempt(work, problem)))
 }
 
+// True if some part of this work can't be marked until a checker has answered the question.
+pub spec fn Gradebook.awaits(self, work: Submission, key: AnswerKey, question: Question) -> Bool {
+  opaque
+  any problem in key.problems {
+    any part in problem.parts { marking.awaits(@attempt(work, problem), part, question) }
+  }
+}
+
+pub spec fn Gradebook.needs_checker(self, work: Submission, key: AnswerKey) -> Bool {
+  opaque
+  any problem in key.problems {
+    any part in problem.parts { marking.needs_checker(@attempt(work, problem), part) }
+  }
+}
+
 // Lists every part of the key, whether or not it was answered.
 pub fn Gradebook.mark(self, submission: Submission, key: AnswerKey) -> List<MarkedPart> {
   claim @has_marks(result, submission, key)
+  claim result.any(marked => marked.outcome is :unchecked(_)) == @needs_checker(submission, key)
+  claim every question: Question {
+    result.any(marked => marked.outcome == :unchecked(question))
+      == @awaits(submission, key, question)
+  }
 
   no_answers = Answers()
   var parts = List<MarkedPart>()
   for index, problem in key.problems {
     invariant parts.map(line_of)
       == key.problems[..index].flat_map(done => lines_due(@attempt(submission, done)))
+
+    invariant parts.any(marked => marked.outcome is :unchecked(_))
+      == any done in key.problems[..index] {
+        any part in done.parts { marking.needs_checker(@attempt(submission, done), part) }
+      }
+
+    invariant every question: Question {
+      parts.any(marked => marked.outcome == :unchecked(question))
+        == any done in key.problems[..index] {
+          any part in done.parts { marking.awaits(@attempt(submission, done), part, question) }
+        }
+    }
 
     answers = submission.answers.get(problem.name) else no_answers
     parts.append(mark_problem(Attempt { problem, answers, verdicts: @verdicts }))
@@ -323,6 +355,12 @@ pub fn Gradebook.mark(self, submission: Submission, key: AnswerKey) -> List<Mark
 
 fn mark_problem(attempt: Attempt) -> List<MarkedPart> {
   claim result.map(line_of) == lines_due(attempt)
+  claim result.any(marked => marked.outcome is :unchecked(_))
+    == any part in attempt.problem.parts { marking.needs_checker(attempt, part) }
+  claim every question: Question {
+    result.any(marked => marked.outcome == :unchecked(question))
+      == any part in attempt.problem.parts { marking.awaits(attempt, part, question) }
+  }
 
   attempt.problem.parts.map(part => mark_part(attempt, part))
 }
@@ -330,15 +368,29 @@ fn mark_problem(attempt: Attempt) -> List<MarkedPart> {
 fn mark_part(attempt: Attempt, part: Part) -> MarkedPart {
   claim line_of(result)
     == (attempt.problem.name, part.name, marking.earned(attempt, part), part.marks)
+  claim (result.outcome is :unchecked(_)) == marking.needs_checker(attempt, part)
+  claim every question: Question {
+    (result.outcome == :unchecked(question)) == marking.awaits(attempt, part, question)
+  }
 
   outcome = attempt.outcome(part)
   marks = marking.marks_for(part, outcome)
   MarkedPart { problem: attempt.problem.name, part: part.name, outcome, marks, out_of: part.marks }
 }
 
+pub spec fn Gradebook.is_remark(self, work: Submission) -> Bool {
+  opaque
+  history = @publications.get(work.assignment) else return false
+  any index in 1..history.size {
+    history[index].published >= work.arrived and not @needs_checker(work, history[index - 1].key)
+  }
+}
+
 // True if the checkers had finished with this work under a key that has since been corrected. Work
 // that a correction finds still waiting for its first marks isn't old work.
 pub fn Gradebook.is_old_work(self, submission: Submission) -> Bool {
+  claim result == @is_remark(submission)
+
   history = @publications[submission.assignment]
   for index in 1..history.size {
     if history[index].published < submission.arrived { continue }

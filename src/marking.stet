@@ -94,7 +94,7 @@ spec fn builds_only_on_right_answers(attempt: Attempt, part: Part) -> Bool {
 
 // True if the part's mark turns on this question: the comparison with the key, unless that has
 // failed and there's a mistake to follow, and then the one with the student's own values.
-pub spec fn turns_on(attempt: Attempt, part: Part, question: Question) -> Bool {
+spec fn turns_on(attempt: Attempt, part: Part, question: Question) -> Bool {
   attempt.answers.get(part.name) == question.answer
     and question.method == part.method
     and if first_verdict(attempt, part) is some(:wrong) {
@@ -107,7 +107,13 @@ pub spec fn turns_on(attempt: Attempt, part: Part, question: Question) -> Bool {
     }
 }
 
+pub spec fn awaits(attempt: Attempt, part: Part, question: Question) -> Bool {
+  opaque
+  turns_on(attempt, part, question) and not attempt.verdicts.has(question)
+}
+
 pub spec fn needs_checker(attempt: Attempt, part: Part) -> Bool {
+  opaque
   attempt.answers.has(part.name)
     and (first_verdict(attempt, part) is none
       or (first_verdict(attempt, part) is some(:wrong)
@@ -151,7 +157,7 @@ pub fn Attempt.outcome(self, part: Part) -> Outcome {
 
   // A part waits for a checker whenever a look is still to be made, and it names that look.
   claim (result is :unchecked(_)) == needs_checker(self, part)
-  claim if result is :unchecked(asked) { turns_on(self, part, asked) and not @verdicts.has(asked) }
+  claim every asked: Question { (result == :unchecked(asked)) == awaits(self, part, asked) }
 
   // A teacher is shown the very question that was undecided.
   claim if result is :flagged(asked) {
