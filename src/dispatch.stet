@@ -1,7 +1,9 @@
 // Decides which question a free checker gets next. It only remembers whose turn it is: what's left
 // to do comes from the gradebook, so nothing here needs to be saved.
 import ./gradebook { Gradebook }
+import ./keys { AnswerKey }
 import ./marking { Question }
+import ./records { Submission }
 import ./turns { Line }
 
 pub type PoolSize = u16 where it >= 1
@@ -24,11 +26,26 @@ fn Lanes.line(self, lane: Lane) -> edit Line {
 
 spec fn Lanes.is_served(self, turn: Turn) -> Bool { @line(turn.lane).is_served(turn.student) }
 
+spec fn Lanes.is_waiting(self, turn: Turn) -> Bool { @line(turn.lane).is_waiting(turn.student) }
+
+spec fn Lanes.keeps_place(self, before: Lanes, turn: Turn) -> Bool {
+  @line(turn.lane).keeps_place(before.line(turn.lane), turn.student)
+}
+
+spec fn Lanes.keeps_order(self, before: Lanes) -> Bool {
+  every turn: Turn {
+    if before.is_waiting(turn) { @keeps_place(before, turn) }
+  }
+}
+
 fn Lanes.enqueue(edit self, book: Gradebook, student: Str) {
+  claim @keeps_order(old self)
   claim every turn: Turn { @is_served(turn) == (old self).is_served(turn) }
 
   for (lane, _) in unchecked(book, student) {
     invariant every turn: Turn { @is_served(turn) == (old self).is_served(turn) }
+
+    invariant @keeps_order(old self)
 
     @line(lane).join(student)
   }
@@ -36,6 +53,7 @@ fn Lanes.enqueue(edit self, book: Gradebook, student: Str) {
 
 fn Lanes.end_turn(edit self, book: Gradebook, turn: Turn) {
   proved require @is_served(turn)
+  claim @keeps_order(old self)
   claim every other: Turn {
     @is_served(other) == (other != turn and (old self).is_served(other))
   }
@@ -67,6 +85,9 @@ pub fn Dispatcher.is_idle(self) -> Bool { @running.is_empty() and @next_lane() i
 
 // Call this whenever a student may have something new to check.
 pub fn Dispatcher.enqueue(edit self, book: Gradebook, student: Str) {
+  // However much anyone hands in, they get ahead of nobody who was waiting.
+  claim @lanes.keeps_order(old @lanes) and identical(@running, old @running)
+
   @lanes.enqueue(book, student)
 }
 
@@ -85,6 +106,42 @@ fn Dispatcher.next_lane(self) -> Lane? {
   if is_overdue or @lanes.new_work.waiting.is_empty() { :remarking } else { :new_work }
 }
 
+// True if the student's counted work in that lane waits for the question, by the current key.
+spec fn is_due(book: Gradebook, turn: Turn, question: Question) -> Bool {
+  opaque
+  any key: AnswerKey {
+    book.current_key(key.assignment) == key and is_due_in(book, turn, key, question)
+  }
+}
+
+spec fn is_due_in(book: Gradebook, turn: Turn, key: AnswerKey, question: Question) -> Bool {
+  opaque
+
+  claim if result { not book.uploads(turn.student, key.assignment).is_empty() }
+
+  any work: Submission {
+    work.student == turn.student
+      and book.is_counted(work, key)
+      and is_due_for(book, work, key, turn.lane, question)
+  }
+}
+
+spec fn is_due_for(
+  book: Gradebook,
+  work: Submission,
+  key: AnswerKey,
+  lane: Lane,
+  question: Question,
+) -> Bool {
+  book.awaits(work, key, question) and book.is_remark(work) == (lane is :remarking)
+}
+
+// True if the student is in that lane's line, with a question that no checker has yet.
+spec fn Dispatcher.is_owed(self, book: Gradebook, turn: Turn) -> Bool {
+  @lanes.is_waiting(turn)
+    and any question: Question { is_due(book, turn, question) and not @running.has(question) }
+}
+
 // A turn is one question.
 pub fn Dispatcher.start_next(edit self, book: Gradebook) -> Question? {
   // No checker is left idle while a student waits, and no question goes to two checkers.
@@ -94,10 +151,38 @@ pub fn Dispatcher.start_next(edit self, book: Gradebook) -> Question? {
   }
 
   claim if result is some(question) {
-    @running.has(question) and @running.size == old @running.size + 1
+    not (old @running).has(question)
+      and @running.has(question)
+      and @running.size == old @running.size + 1
+  }
+
+  // The question is for one student's turn, and is one that their work waits for.
+  claim if result is some(question) {
+    @running.get(question) is some([turn]) and is_due(book, turn, question)
+  }
+
+  // Nobody who has something to check is passed over. Either it's their turn, or they keep their
+  // place, and a turn in their lane has gone to someone who was ahead of them.
+  claim every owed: Turn {
+    if (old self).is_owed(book, owed) {
+      if result is some(question)
+          and @running.get(question) is some([turn])
+          and turn.lane == owed.lane {
+        turn == owed
+          or (@lanes.keeps_place(old @lanes, owed)
+            and (old @lanes).line(turn.lane).is_ahead(turn.student, owed.student))
+      } else {
+        @lanes.keeps_place(old @lanes, owed)
+      }
+    }
   }
 
   while @running.size < @pool_size {
+    invariant every question: Question { @running.has(question) == (old @running).has(question) }
+    invariant every owed: Turn {
+      if (old self).is_owed(book, owed) { @lanes.keeps_place(old @lanes, owed) }
+    }
+
     if @take_turn(book, try @next_lane()) is some(question) { return question }
   }
 
@@ -107,7 +192,28 @@ pub fn Dispatcher.start_next(edit self, book: Gradebook) -> Question? {
 // Serves the first student in the lane. Returns none if they don't need a checker of their own.
 fn Dispatcher.take_turn(edit self, book: Gradebook, lane: Lane) -> Question? {
   proved require @running.size < @pool_size and not @lanes.line(lane).waiting.is_empty()
+  spec first = Turn { lane, student: (old @lanes).line(lane).waiting[0] }
   claim @pool_size == old @pool_size
+  claim every question: Question {
+    @running.has(question) == ((old @running).has(question) or result == question)
+  }
+
+  claim if result is some(question) {
+    @running.get(question) is some([turn])
+      and turn == first
+      and is_due(book, first, question)
+      and not (old @running).has(question)
+  } else {
+    not (old self).is_owed(book, first)
+  }
+
+  claim every other: Turn {
+    if other != first and (old @lanes).is_waiting(other) {
+      @lanes.keeps_place(old @lanes, other)
+        and (other.lane != lane or (old @lanes).line(lane).is_ahead(first.student, other.student))
+    }
+  }
+
   claim if result is some(question) {
     @running.has(question) and @running.size == old @running.size + 1
   } else {
@@ -117,8 +223,7 @@ fn Dispatcher.take_turn(edit self, book: Gradebook, lane: Lane) -> Question? {
   student =
     @lanes.line(lane).start_turn() else panic("next_lane chooses a line that has someone in it")
   turn = Turn { lane, student }
-  questions = unchecked(book, student)
-    .filter_map(((its_lane, question)) => if its_lane == lane { question } else { none })
+  questions = questions_for(book, turn)
   if questions.first_where(question => not @running.has(question)) is some(question) {
     @running[question] = [turn]
     @turns_since_remark = if lane is :remarking { 0 } else { @turns_since_remark + 1 }
@@ -141,6 +246,8 @@ pub fn Dispatcher.finish(edit self, book: Gradebook, question: Question) {
     @running.has(other) == (other != question and (old @running).has(other))
   }
 
+  claim @lanes.keeps_order(old @lanes)
+
   served = @running.swap_remove(question) else panic("only a running question can finish")
   for index, turn in served {
     invariant every other: Turn {
@@ -148,22 +255,70 @@ pub fn Dispatcher.finish(edit self, book: Gradebook, question: Question) {
         == if @lanes.is_served(other) { 1 } else { 0 }
     }
 
+    invariant @lanes.keeps_order(old @lanes)
+
     @lanes.end_turn(book, turn)
   }
 }
 
+fn questions_for(book: Gradebook, turn: Turn) -> List<Question> {
+  claim every question: Question { result.has(question) == is_due(book, turn, question) }
+
+  unchecked(book, turn.student)
+    .filter_map(((lane, question)) => if lane == turn.lane { question } else { none })
+}
+
 fn unchecked(book: Gradebook, student: Str) -> List<(Lane, Question)> {
-  var questions = List<(Lane, Question)>()
-  for key in book.assignments_of(student) {
-    for submission in book.counted_work(student, key) {
-      parts = book.mark(submission, key)
-      if not parts.any(marked => marked.outcome is :unchecked(_)) { continue }
-      lane: Lane = if book.is_old_work(submission) { :remarking } else { :new_work }
-      for marked in parts {
-        if marked.outcome is :unchecked(question) { questions.push((lane, question)) }
-      }
+  claim every lane: Lane {
+    every question: Question {
+      result.has((lane, question)) == is_due(book, Turn { lane, student }, question)
     }
   }
 
-  questions
+  var found = List<(Lane, Question)>()
+  assigned = book.assignments_of(student)
+  for index, key in assigned {
+    invariant every lane: Lane {
+      every question: Question {
+        found.has((lane, question)) == any done in assigned[..index] {
+          is_due_in(book, Turn { lane, student }, done, question)
+        }
+      }
+    }
+
+    found.append(unchecked_in_assignment(book, student, key))
+  }
+
+  found
+}
+
+fn unchecked_in_assignment(
+  book: Gradebook,
+  student: Str,
+  key: AnswerKey,
+) -> List<(Lane, Question)> {
+  claim every lane: Lane {
+    every question: Question {
+      result.has((lane, question)) == is_due_in(book, Turn { lane, student }, key, question)
+    }
+  }
+
+  book.counted_work(student, key).flat_map(work => unchecked_in_work(book, work, key))
+}
+
+fn unchecked_in_work(book: Gradebook, work: Submission, key: AnswerKey) -> List<(Lane, Question)> {
+  claim every lane: Lane {
+    every question: Question {
+      result.has((lane, question)) == is_due_for(book, work, key, lane, question)
+    }
+  }
+
+  parts = book.mark(work, key)
+  if not parts.any(marked => marked.outcome is :unchecked(_)) { return [] }
+  lane: Lane = if book.is_old_work(work) { :remarking } else { :new_work }
+  parts.filter_map(marked => if marked.outcome is :unchecked(question) {
+    (lane, question)
+  } else {
+    none
+  })
 }

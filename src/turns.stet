@@ -18,6 +18,22 @@ pub fn Line.is_serving(self) -> Bool { @places.size > @waiting.size }
 
 pub spec fn Line.is_served(self, student: Str) -> Bool { @places.get(student) is some(:served) }
 
+pub spec fn Line.is_waiting(self, student: Str) -> Bool { @places.get(student) is some(:waiting) }
+
+pub spec fn Line.is_ahead(self, one: Str, other: Str) -> Bool {
+  opaque
+  any later in 0..@waiting.size {
+    @waiting[later] == other and any earlier in 0..later { @waiting[earlier] == one }
+  }
+}
+
+// True if the student is still waiting, and nobody has got ahead of them since `before`.
+pub spec fn Line.keeps_place(self, before: Line, student: Str) -> Bool {
+  @is_waiting(student) and every other: Text {
+    if @is_ahead(other, student) { before.is_ahead(other, student) }
+  }
+}
+
 spec fn Line.only_moves(self, before: Line, student: Str) -> Bool {
   every other: Text {
     other == student or @places.get(other) == before.places.get(other)
@@ -32,6 +48,9 @@ pub fn Line.join(edit self, student: Str) {
   claim if not (old @places).has(student) { @waiting.last() == student }
   claim @places.get(student) == ((old @places).get(student) else :waiting)
   claim @only_moves(old self, student)
+  claim every other: Text {
+    if (old self).is_waiting(other) { @keeps_place(old self, other) }
+  }
 
   if @places.has(student) { return }
   @places[student] = :waiting
@@ -53,6 +72,12 @@ pub fn Line.start_turn(edit self) -> Text? {
     identical(self, old self)
   }
 
+  claim every other: Text {
+    if result is some(student) and other != student and (old self).is_waiting(other) {
+      (old self).is_ahead(student, other) and @keeps_place(old self, other)
+    }
+  }
+
   student = try @waiting.pop_front()
   @places[student] = :served
   student
@@ -62,6 +87,9 @@ pub fn Line.end_turn(edit self, student: Str) {
   require @places.get(student) is some(:served)
   claim @waiting == old @waiting and not @places.has(student)
   claim @only_moves(old self, student)
+  claim every other: Text {
+    if (old self).is_waiting(other) { @keeps_place(old self, other) }
+  }
 
   _ = @places.swap_remove(student)
 }
