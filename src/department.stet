@@ -3,7 +3,7 @@ import error
 import io
 import ./gradebook { Gradebook }
 import ./journal { Journal }
-import ./records { Decision, Publication, Submission }
+import ./records { Decision, News, Publication, Submission }
 
 // The journals are separate so that handing in, which has to be quick, reads only the keys.
 pub data Department {
@@ -24,34 +24,16 @@ pub fn Department.open(folder: Path) -> Department {
   }
 }
 
-// Brings `book` up to date with what has been saved since the last call. Returns the students who
-// may have something new to check, other than by a checker's finding.
-pub fn Department.read_into(edit self, edit book: Gradebook) -> List<Text> {
-  var students = List<Text>(), affects_everyone = false
-  for publication in @publications.read_new() {
-    book.publish(publication)
-    affects_everyone = true
+pub fn Department.read_new(edit self) -> News {
+  News {
+    publications: @publications.read_new(),
+    submissions: @submissions.read_new(),
+    decisions: @decisions.read_new(),
   }
-
-  for submission in take @submissions.read_new() {
-    students.push(submission.student)
-    book.receive(submission)
-  }
-
-  for decision in @decisions.read_new() {
-    if decision is not :checked(_) { affects_everyone = true }
-    match decision {
-      :checked(findings) => for finding in findings { book.record(finding) }
-      :ruled(finding) => book.rule(finding)
-      :retried(questions) => for question in questions { book.retry(question) }
-    }
-  }
-
-  if affects_everyone { book.students() } else { students }
 }
 
 pub fn read_gradebook(folder: Path) -> Gradebook {
   var department = Department.open(folder), book = Gradebook.new()
-  _ = department.read_into(edit book)
+  _ = book.update(department.read_new())
   book
 }

@@ -299,7 +299,7 @@ fn Term.retry(edit self, choice: u8?) {
 
 // One round of the worker's loop.
 fn Term.catch_up(edit self) {
-  for student in @department.read_into(edit @book) { @dispatcher.enqueue(@book, student) }
+  for student in @book.update(@department.read_new()) { @dispatcher.enqueue(@book, student) }
   for question in replace(edit @finished, []) { @dispatcher.finish(@book, question) }
   unchecked = @model.unchecked()
   while @dispatcher.start_next(@book) is some(question) {

@@ -1,7 +1,9 @@
 // All that the journals say, in memory, and the marks that follow from it.
+part gradebook_updates
+
 import ./keys { AnswerKey, Marks, Name, Part, Problem }
-import ./marking { Answers, Attempt, Outcome, Question, Verdicts }
-import ./records { Finding, Publication, Submission }
+import ./marking { Answers, Attempt, Outcome, Question, Verdict, Verdicts }
+import ./records { Decision, Finding, News, Publication, Submission }
 
 pub type Gradebook {
   // By assignment, oldest first. Only the last key gives marks.
@@ -94,6 +96,11 @@ pub fn Gradebook.receive(edit self, take submission: Submission) {
   }
 
   claim identical(self, Gradebook { ..old self, submissions: @submissions })
+  claim every student: Text {
+    if student != work.student and @has_unchecked(student) { (old self).has_unchecked(student) }
+  } by {
+    others_are_unaffected(old self, self, student)
+  }
 
   edit by_assignment = @submissions.get_or_insert(submission.student, Map())
   by_assignment.get_or_insert(submission.assignment, []).push(submission)
@@ -113,6 +120,12 @@ pub fn Gradebook.record(edit self, finding: Finding) {
   claim @verdicts.get(finding.question)
     == ((old @verdicts).get(finding.question) else finding.verdict)
   claim only_verdict_differs(old self, self, finding.question)
+
+  claim every student: Text {
+    if @has_unchecked(student) { (old self).has_unchecked(student) }
+  } by {
+    others_are_unaffected(old self, self, student)
+  }
 
   if not @verdicts.has(finding.question) { @rule(finding) }
 }
@@ -174,6 +187,7 @@ pub fn Gradebook.key(self, assignment: Str) -> read AnswerKey? {
 }
 
 pub fn Gradebook.students(self) -> List<Text> {
+  claim every student: Text { result.has(student) == @submissions.has(student) }
   claim every student: Text {
     every assignment: Text {
       @uploads(student, assignment).is_empty() or result.has(student)
@@ -316,6 +330,21 @@ pub spec fn Gradebook.needs_checker(self, work: Submission, key: AnswerKey) -> B
   opaque
   any problem in key.problems {
     any part in problem.parts { marking.needs_checker(@attempt(work, problem), part) }
+  }
+}
+
+// True if any of the student's counted work waits for a checker, by the current key.
+pub spec fn Gradebook.has_unchecked(self, student: Str) -> Bool {
+  opaque
+
+  claim if result { @submissions.has(student) }
+
+  any key: AnswerKey {
+    @current_key(key.assignment) == key and any work: Submission {
+      work.student == student
+        and @is_counted(work, key)
+        and any question: Question { @awaits(work, key, question) }
+    }
   }
 }
 

@@ -255,3 +255,37 @@ pub proof fn no_part_waits_for_ever(attempt: Attempt, part: Part) {
 
   claim marks_for(part, attempt.outcome(part)) is not none
 }
+
+// A new verdict can call for a second look, but only in a problem that was waiting for a checker.
+pub proof fn a_verdict_reopens_nothing(
+  before: Attempt,
+  after: Attempt,
+  part: Part,
+  asked: Question,
+) {
+  require before.problem == after.problem, identical(before.answers, after.answers)
+  require every question, verdict in before.verdicts { after.verdicts.get(question) == verdict }
+  require after.problem.parts.has(part), awaits(after, part, asked)
+  claim any other in before.problem.parts {
+    any question: Question { awaits(before, other, question) }
+  }
+
+  unseen = before.problem.parts.first_where(other => {
+    before.answers.has(other.name) and first_verdict(before, other) is none
+  })
+
+  if unseen is some(other) and before.answers.get(other.name) is some(answer) {
+    prove awaits(before, other, Question {
+      expected: other.answer,
+      given: [],
+      answer,
+      method: other.method,
+    })
+  } else {
+    prove every other in before.problem.parts {
+      first_verdict(after, other) == first_verdict(before, other)
+    }
+
+    prove awaits(before, part, asked)
+  }
+}

@@ -26,6 +26,13 @@ pub type Decision =
 
 pub Decision is Json { is_saved = true }
 
+// What has been added to the journals since they were last read.
+pub data News {
+  publications: List<Publication>,
+  submissions: List<Submission>,
+  decisions: List<Decision>,
+}
+
 // Returns none for work that was on time.
 pub fn lateness(submission: Submission, key: AnswerKey) -> Duration? {
   claim (result is none) == (submission.arrived <= key.due)

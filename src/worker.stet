@@ -55,7 +55,7 @@ fn coordinate(edit department: Department, options: Options) {
   var book = Gradebook.new(), dispatcher = Dispatcher.new(options.pool_size)
   var finished = List<Finding>()
   while not tasks.is_canceled() {
-    for student in department.read_into(edit book) { dispatcher.enqueue(book, student) }
+    for student in book.update(department.read_new()) { dispatcher.enqueue(book, student) }
     for finding in finished { dispatcher.finish(book, finding.question) }
     while dispatcher.start_next(book) is some(question) {
       if not queue.put(questions, question) { return }

@@ -1,0 +1,169 @@
+// Brings a gradebook up to date with the journals.
+part of gradebook
+
+// Returns the students who may have something new to check.
+pub fn Gradebook.update(edit self, take news: News) -> List<Text> {
+  // The last key that was published is in force, every upload is filed, and a teacher's last ruling
+  // stands whatever the checkers say before or after it.
+  claim @has_keys_since(old self, (old news).publications)
+  claim @has_uploads_since(old self, (old news).submissions)
+  claim @has_rulings_since(old self, (old news).decisions)
+
+  // Whoever has been given something to check is named, unless they had something already.
+  claim @only_gives_work_to(old self, result)
+
+  News { publications, submissions, decisions } = take news
+  affects_everyone =
+    not publications.is_empty() or decisions.any(decision => decision is not :checked(_))
+  students: List<Text> = submissions.map(submission => submission.student)
+  @publish_all(publications)
+  @receive_all(submissions)
+  @decide_all(decisions)
+  if affects_everyone { @students() } else { students }
+}
+
+spec fn Gradebook.has_keys_since(self, before: Gradebook, published: [Publication]) -> Bool {
+  every assignment: Text {
+    @current_key(assignment)
+      == (published.last_where(each => each.key.assignment == assignment)?.key
+        else before.current_key(assignment))
+  }
+}
+
+spec fn Gradebook.has_uploads_since(self, before: Gradebook, received: [Submission]) -> Bool {
+  every student: Text {
+    every assignment: Text {
+      identical(
+        @uploads(student, assignment),
+        before.uploads(student, assignment)
+          + received.filter(work => work.student == student and work.assignment == assignment),
+      )
+    }
+  }
+}
+
+spec fn Gradebook.has_rulings_since(self, before: Gradebook, decisions: [Decision]) -> Bool {
+  every question: Question {
+    if standing(before.verdicts.get(question), decisions, question) is some(verdict)
+        and verdict is :right | :wrong {
+      @verdicts.get(question) == verdict
+    }
+  }
+}
+
+// The last ruling on the question, or else the verdict that it had before.
+spec fn standing(before: Verdict?, decisions: [Decision], question: Question) -> Verdict? {
+  last = decisions.last() else return before
+  if last is :ruled(finding) and finding.question == question { return finding.verdict }
+  standing(before, decisions[..decisions.size - 1], question)
+}
+
+pub spec fn Gradebook.only_gives_work_to(self, before: Gradebook, students: [Text]) -> Bool {
+  every student: Text {
+    if @has_unchecked(student) { before.has_unchecked(student) or students.has(student) }
+  }
+}
+
+fn Gradebook.publish_all(edit self, publications: [Publication]) {
+  claim @has_keys_since(old self, publications)
+  claim identical(self, Gradebook { ..old self, publications: @publications })
+  claim if publications.is_empty() { identical(self, old self) }
+
+  for index, publication in publications {
+    invariant @has_keys_since(old self, publications[..index])
+
+    @publish(publication)
+  }
+}
+
+fn Gradebook.receive_all(edit self, take submissions: List<Submission>) {
+  claim @has_uploads_since(old self, old submissions)
+  claim identical(self, Gradebook { ..old self, submissions: @submissions })
+  claim every student: Text {
+    if @has_unchecked(student) {
+      (old self).has_unchecked(student) or (old submissions).any(work => work.student == student)
+    }
+  }
+
+  for index, submission in take submissions {
+    invariant @has_uploads_since(old self, (old submissions)[..index])
+
+    @receive(submission)
+  }
+}
+
+fn Gradebook.decide_all(edit self, decisions: [Decision]) {
+  claim @has_rulings_since(old self, decisions)
+  claim identical(@publications, old @publications) and identical(@submissions, old @submissions)
+  claim if decisions.all(decision => decision is :checked(_)) { @only_gives_work_to(old self, []) }
+
+  for index, decision in decisions {
+    invariant @has_rulings_since(old self, decisions[..index])
+    invariant if decisions[..index].all(done => done is :checked(_)) {
+      @only_gives_work_to(old self, [])
+    }
+
+    match decision {
+      :checked(findings) => for finding in findings { @record(finding) }
+      :ruled(finding) => @rule(finding)
+      :retried(questions) => for question in questions { @retry(question) }
+    }
+  }
+}
+
+// Other people's uploads and the checkers' findings give nothing to check to a student who had
+// none.
+proof fn others_are_unaffected(before: Gradebook, after: Gradebook, student: Str) {
+  require identical(after.publications, before.publications)
+  require every assignment: Text {
+    identical(after.uploads(student, assignment), before.uploads(student, assignment))
+  }
+
+  require every question, verdict in before.verdicts { after.verdicts.get(question) == verdict }
+  claim if after.has_unchecked(student) { before.has_unchecked(student) }
+
+  prove every key: AnswerKey {
+    every work: Submission {
+      if work.student == student { after.is_counted(work, key) == before.is_counted(work, key) }
+    }
+  }
+
+  prove every key: AnswerKey {
+    every work: Submission {
+      every asked: Question {
+        if after.awaits(work, key, asked) {
+          any question: Question { before.awaits(work, key, question) }
+        }
+      }
+    }
+  } by {
+    was_awaiting(before, after, work, key, asked)
+  }
+}
+
+proof fn was_awaiting(
+  before: Gradebook,
+  after: Gradebook,
+  work: Submission,
+  key: AnswerKey,
+  asked: Question,
+) {
+  require every question, verdict in before.verdicts { after.verdicts.get(question) == verdict }
+  require after.awaits(work, key, asked)
+  claim any question: Question { before.awaits(work, key, question) }
+
+  prove every problem in key.problems {
+    every part in problem.parts {
+      if marking.awaits(after.attempt(work, problem), part, asked) {
+        any question: Question { before.awaits(work, key, question) }
+      }
+    }
+  } by {
+    marking.a_verdict_reopens_nothing(
+      before.attempt(work, problem),
+      after.attempt(work, problem),
+      part,
+      asked,
+    )
+  }
+}
