@@ -4,7 +4,7 @@
 import json
 import system { FakeDisk, FakeLog }
 import tasks
-import ./dispatch { Dispatcher }
+import ./coordinator { Coordinator }
 import ./flags { Ruling }
 import ./intake
 import ./keys { AnswerKey, FollowThrough, Name, Part, Problem }
@@ -215,10 +215,9 @@ type Term {
   start: Moment,
   model: Model = Model {},
   department: Department,
-  book: Gradebook = Gradebook.new(),
-  dispatcher: Dispatcher = Dispatcher.new(pool_size),
+  coordinator: Coordinator = Coordinator.new(pool_size),
   running: List<Question> = [],
-  finished: List<Question> = [],
+  finished: List<Finding> = [],
 }
 
 fn check_of(question: Question) -> Text {
@@ -271,7 +270,7 @@ fn Term.finish(edit self, choice: Int, reply: Reply) {
   }
 
   @department.decisions.append(:checked([Finding { question, verdict }]))
-  @finished.push(question)
+  @finished.push(Finding { question, verdict })
 
   check = check_of(question)
   if @model.replies.has(check) { return }  // A teacher got there first.
@@ -299,16 +298,15 @@ fn Term.retry(edit self, choice: u8?) {
 
 // One round of the worker's loop.
 fn Term.catch_up(edit self) {
-  for student in @book.update(@department.read_new()) { @dispatcher.enqueue(@book, student) }
-  for question in replace(edit @finished, []) { @dispatcher.finish(@book, question) }
+  @coordinator.catch_up(@department.read_new(), replace(edit @finished, []))
   unchecked = @model.unchecked()
-  while @dispatcher.start_next(@book) is some(question) {
+  while @coordinator.start_next() is some(question) {
     expect unchecked.has(check_of(question)) and not @running.has(question)
     @running.push(question)
   }
 
   expect @running.size <= pool_size
-  expect @dispatcher.is_idle() == @running.is_empty()
+  expect @coordinator.is_idle() == @running.is_empty()
   if @running.is_empty() { expect unchecked == [] }
 }
 

@@ -38,11 +38,25 @@ spec fn Lanes.keeps_order(self, before: Lanes) -> Bool {
   }
 }
 
+spec fn Lanes.has_place(self, student: Str) -> Bool {
+  @new_work.places.has(student) or @remarking.places.has(student)
+}
+
+// True if everyone who had a place in `before` still has one, or else has nothing left to check.
+spec fn Lanes.drops_nobody(self, before: Lanes, book: Gradebook) -> Bool {
+  every student: Text {
+    if before.has_place(student) and book.has_unchecked(student) { @has_place(student) }
+  }
+}
+
 fn Lanes.enqueue(edit self, book: Gradebook, student: Str) {
+  claim if book.has_unchecked(student) { @has_place(student) }
+  claim @drops_nobody(old self, book)
   claim @keeps_order(old self)
   claim every turn: Turn { @is_served(turn) == (old self).is_served(turn) }
 
-  for (lane, _) in unchecked(book, student) {
+  for index, (lane, _) in unchecked(book, student) {
+    invariant @drops_nobody(old self, book) and (index == 0 or @has_place(student))
     invariant every turn: Turn { @is_served(turn) == (old self).is_served(turn) }
 
     invariant @keeps_order(old self)
@@ -53,6 +67,7 @@ fn Lanes.enqueue(edit self, book: Gradebook, student: Str) {
 
 fn Lanes.end_turn(edit self, book: Gradebook, turn: Turn) {
   proved require @is_served(turn)
+  claim @drops_nobody(old self, book)
   claim @keeps_order(old self)
   claim every other: Turn {
     @is_served(other) == (other != turn and (old self).is_served(other))
@@ -81,10 +96,43 @@ pub type Dispatcher {
 
 pub fn Dispatcher.new(pool_size: PoolSize) -> Dispatcher { Dispatcher { pool_size } }
 
-pub fn Dispatcher.is_idle(self) -> Bool { @running.is_empty() and @next_lane() is none }
+pub spec fn Dispatcher.has_place(self, student: Str) -> Bool { @lanes.has_place(student) }
+
+pub fn Dispatcher.is_idle(self) -> Bool {
+  claim result
+    == (@running.is_empty()
+      and @lanes.new_work.waiting.is_empty()
+      and @lanes.remarking.waiting.is_empty())
+  claim if result {
+    every student: Text { not @has_place(student) }
+  } by {
+    no_place_is_left_behind(self)
+  }
+
+  @running.is_empty() and @next_lane() is none
+}
+
+proof fn no_place_is_left_behind(dispatcher: Dispatcher) {
+  spec lanes = dispatcher.lanes
+  claim if dispatcher.running.is_empty()
+      and lanes.new_work.waiting.is_empty()
+      and lanes.remarking.waiting.is_empty() {
+    every student: Text { not dispatcher.has_place(student) }
+  }
+
+  prove every student: Text {
+    if dispatcher.running.is_empty() {
+      not lanes.is_served(Turn { lane: :new_work, student })
+        and not lanes.is_served(Turn { lane: :remarking, student })
+    }
+  }
+}
 
 // Call this whenever a student may have something new to check.
 pub fn Dispatcher.enqueue(edit self, book: Gradebook, student: Str) {
+  claim if book.has_unchecked(student) { @has_place(student) }
+  claim @lanes.drops_nobody(old @lanes, book)
+
   // However much anyone hands in, they get ahead of nobody who was waiting.
   claim @lanes.keeps_order(old @lanes) and identical(@running, old @running)
 
@@ -177,7 +225,10 @@ pub fn Dispatcher.start_next(edit self, book: Gradebook) -> Question? {
     }
   }
 
+  claim @lanes.drops_nobody(old @lanes, book)
+
   while @running.size < @pool_size {
+    invariant @lanes.drops_nobody(old @lanes, book)
     invariant every question: Question { @running.has(question) == (old @running).has(question) }
     invariant every owed: Turn {
       if (old self).is_owed(book, owed) { @lanes.keeps_place(old @lanes, owed) }
@@ -193,7 +244,7 @@ pub fn Dispatcher.start_next(edit self, book: Gradebook) -> Question? {
 fn Dispatcher.take_turn(edit self, book: Gradebook, lane: Lane) -> Question? {
   proved require @running.size < @pool_size and not @lanes.line(lane).waiting.is_empty()
   spec first = Turn { lane, student: (old @lanes).line(lane).waiting[0] }
-  claim @pool_size == old @pool_size
+  claim @pool_size == old @pool_size and @lanes.drops_nobody(old @lanes, book)
   claim every question: Question {
     @running.has(question) == ((old @running).has(question) or result == question)
   }
@@ -246,7 +297,7 @@ pub fn Dispatcher.finish(edit self, book: Gradebook, question: Question) {
     @running.has(other) == (other != question and (old @running).has(other))
   }
 
-  claim @lanes.keeps_order(old @lanes)
+  claim @lanes.keeps_order(old @lanes) and @lanes.drops_nobody(old @lanes, book)
 
   served = @running.swap_remove(question) else panic("only a running question can finish")
   for index, turn in served {
@@ -255,7 +306,7 @@ pub fn Dispatcher.finish(edit self, book: Gradebook, question: Question) {
         == if @lanes.is_served(other) { 1 } else { 0 }
     }
 
-    invariant @lanes.keeps_order(old @lanes)
+    invariant @lanes.keeps_order(old @lanes) and @lanes.drops_nobody(old @lanes, book)
 
     @lanes.end_turn(book, turn)
   }
@@ -273,6 +324,10 @@ fn unchecked(book: Gradebook, student: Str) -> List<(Lane, Question)> {
     every question: Question {
       result.has((lane, question)) == is_due(book, Turn { lane, student }, question)
     }
+  }
+
+  claim if book.has_unchecked(student) { not result.is_empty() } by {
+    unchecked_work_is_due(book, student)
   }
 
   var found = List<(Lane, Question)>()
@@ -321,4 +376,13 @@ fn unchecked_in_work(book: Gradebook, work: Submission, key: AnswerKey) -> List<
   } else {
     none
   })
+}
+
+proof fn unchecked_work_is_due(book: Gradebook, student: Str) {
+  claim if book.has_unchecked(student) {
+    any question: Question {
+      is_due(book, Turn { lane: :new_work, student }, question)
+        or is_due(book, Turn { lane: :remarking, student }, question)
+    }
+  }
 }

@@ -133,3 +133,14 @@ test "a key that's corrected during a check doesn't lose the student" {
   rig.finish(started[0])
   expect rig.start_all().map(question => question.expected) == ["second"]
 }
+
+test "a student whose work becomes old while they wait is moved to the other line" {
+  var rig = Rig.new(1)
+  rig.submit("ann", "same")
+  rig.submit("bo", "same")
+  started = rig.start_all()
+  rig.publish("second")
+  rig.submit("ann", "a1")
+  rig.finish(started[0])
+  expect rig.drain() == "a1 same"
+}

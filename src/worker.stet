@@ -6,9 +6,9 @@ import io
 import queue
 import tasks
 import ./checker { Checker }
+import ./coordinator { Coordinator }
 import ./department { Department }
-import ./dispatch { Dispatcher, PoolSize }
-import ./gradebook { Gradebook }
+import ./dispatch { PoolSize }
 import ./marking { Question }
 import ./records { Finding }
 
@@ -52,16 +52,14 @@ fn answer_questions(checker: Checker) {
 }
 
 fn coordinate(edit department: Department, options: Options) {
-  var book = Gradebook.new(), dispatcher = Dispatcher.new(options.pool_size)
-  var finished = List<Finding>()
+  var coordinator = Coordinator.new(options.pool_size), finished = List<Finding>()
   while not tasks.is_canceled() {
-    for student in book.update(department.read_new()) { dispatcher.enqueue(book, student) }
-    for finding in finished { dispatcher.finish(book, finding.question) }
-    while dispatcher.start_next(book) is some(question) {
+    coordinator.catch_up(department.read_new(), finished)
+    while coordinator.start_next() is some(question) {
       if not queue.put(questions, question) { return }
     }
 
-    if options.stops_when_idle and dispatcher.is_idle() { break }
+    if options.stops_when_idle and coordinator.is_idle() { break }
     finished = wait_for_findings(options.pool_size)
     if not finished.is_empty() { save(department, finished) }
   }

@@ -1,5 +1,7 @@
 // Plays generated evenings through the gradebook and the dispatcher, with checks that finish in any
 // order, and compares the marks with a plain model of the brief.
+import ./dispatch { Dispatcher }
+import ./gradebook { Gradebook }
 import ./keys { AnswerKey, FollowThrough, Part, Problem }
 import ./marking { Answers, Verdict }
 import ./records { Publication, Submission }
