@@ -17,6 +17,10 @@ const max_quoted_bytes = 200
 // Returns none if the worker is stopping. Fails if the program can't be started at all, since
 // that's no reason to flag anyone's answer.
 pub fn Checker.ask(self, question: Question) -> Verdict? {
+  claim if succeeds and result is some(verdict) {
+    last verdict_of returned read_out and read_out == verdict
+  }
+
   options = exec.Start {
     input_permit: exec.any_input(),  // A checker has to treat a student's answer as data.
     group: :tree(0s),  // Whatever it starts ends with it, or the pool would have no real limit.

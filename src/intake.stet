@@ -4,7 +4,8 @@ import io
 import json
 import system
 import ./department { Department }
-import ./keys { AnswerKey, Name }
+import ./journal { Journal }
+import ./keys { AnswerKey, Name, Problem }
 import ./marking { Answers }
 import ./records { Publication, Submission }
 
@@ -16,6 +17,20 @@ pub fn publish(folder: Path, text: [u8]) -> Text {
 }
 
 pub fn submit(folder: Path, student: Name, assignment: Name, text: [u8]) -> Text {
+  // There's no receipt until the work has been saved, under the student's name.
+  claim if succeeds { Journal<Submission>.append returned _ }
+  claim before Journal<Submission>.append(_, saved) {
+    saved.student == student
+      and saved.assignment == assignment
+      and last Clock.now returned now
+      and saved.arrived == now
+      and last tidy returned kept
+      and identical(saved.answers, kept)
+  }
+
+  // No time that's spent waiting for the folder can make work late.
+  claim before Clock.now() { Department.open never called }
+
   // The time is read once all of the work is here, and before anything that could make it wait.
   arrived = Clock.now()
   written = json.decode_strict<Map<Text, Answers>>(text) catch e {
@@ -38,22 +53,60 @@ fn invalid(complaint: LogLine, cause: json.Error) -> error.Error {
   error.other("{complaint}: {system.unquoted_line(cause.public_message())}")
 }
 
+spec fn answer_in(answers: Map<Text, Answers>, problem: Str, part: Str) -> Str? {
+  answers.get(problem)?.get(part)
+}
+
+spec fn trimmed(answer: Str?) -> Str? {
+  if answer is some(text) and not text.is_blank() { text.trim() } else { none }
+}
+
 // Drops the blank answers. An answer to a part that doesn't exist is refused, since it's probably a
 // slip that would cost the student marks.
 fn tidy(written: Map<Text, Answers>, key: AnswerKey) -> Map<Text, Answers> {
-  var tidied = Map<Text, Answers>()
-  for name, answers in written {
-    problem = key.problems.first_where(problem => problem.name == name)
-      else fail error.other("the assignment has no problem {name}")
-    for part_name, answer in answers {
-      if not problem.parts.any(part => part.name == part_name) {
-        fail error.other("problem {name} has no part {part_name}")
-      }
-
-      if not answer.is_blank() {
-        tidied.get_or_insert(name, Answers())[part_name] = answer.trim()
+  // Each answer that isn't blank is kept under its own part, and nothing is added.
+  claim if succeeds {
+    every problem: Text {
+      every part: Text {
+        answer_in(result, problem, part) == trimmed(answer_in(written, problem, part))
       }
     }
+  }
+
+  var tidied = Map<Text, Answers>()
+  for name, answers in written {
+    invariant every problem: Text {
+      every part: Text {
+        answer_in(tidied, problem, part)
+          == if _rest.has(problem) { none } else { trimmed(answer_in(written, problem, part)) }
+      }
+    }
+
+    problem = key.problems.first_where(problem => problem.name == name)
+      else fail error.other("the assignment has no problem {name}")
+    kept = tidy_problem(answers, problem)
+    if not kept.is_empty() { tidied[name] = kept }
+  }
+
+  tidied
+}
+
+fn tidy_problem(written: Answers, problem: Problem) -> Answers {
+  claim if succeeds {
+    every part: Text { result.get(part) == trimmed(written.get(part)) }
+  }
+
+  var tidied = Answers()
+  for name, answer in written {
+    invariant every part: Text {
+      tidied.get(part) == if _rest.has(part) { none } else { trimmed(written.get(part)) }
+    }
+
+    if not problem.parts.any(part => part.name == name) {
+      fail error.other("problem {problem.name} has no part {name}")
+    }
+
+    if not answer.is_blank() { tidied[name] = answer.trim() }
   }
 
   tidied

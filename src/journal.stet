@@ -17,6 +17,11 @@ pub fn Journal.new<T>(path: Path) -> Journal<T> { Journal<T> { path } }
 
 // Returns once the record would survive a power failure.
 pub fn Journal.append<T: Json>(self, record: T) {
+  claim if succeeds { io.Appender.add returned _ }
+  claim if succeeds {
+    after io.Appender.add(_, _) returned _ { io.Appender.sync returned _ }
+  }
+
   text = json.encode(record)
   var log = io.open_appender(@path)
   end = end_of_whole_lines(log.file, log.size)
