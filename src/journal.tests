@@ -70,3 +70,14 @@ test "a power failure loses no record that was confirmed" {
   open().append("c")
   expect read_all() == ["a", "b", "c"] or (not is_confirmed and read_all() == ["a", "c"])
 }
+
+test "a whole line that isn't a record is reported, and never skipped" {
+  open().append("a")
+  Journal<Int>.new("log").append(7)
+  _ = read_all() catch e {
+    expect "{e}".contains("line 2: ")
+    return
+  }
+
+  expect false
+}

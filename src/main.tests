@@ -417,3 +417,47 @@ test "handing in, correcting, marking and reading can all happen at once" {
     expect totals() == ["ann, on time: 3/6", "bo, on time: 5/6"] and worker.exit_code() is none
   })
 }
+
+test "a ruling stands when it races with a retry and the worker" {
+  set_time_limit(120s)
+  with_department(() => {
+    _ = submit("ann", "10? 30 ")
+    work()
+    worker = start_command("work --checker quick")
+    simulate(only: [], () => {
+      _ = tasks.all(() => output_of("retry"), () => output_of("rule 1 right"), () => results())
+    })
+
+    wait(1m)
+    expect results().contains("1(a)  2/2  correct") and totals() == ["ann, on time: 2/6"]
+    expect worker.exit_code() is none
+  })
+}
+
+test "a running worker marks an assignment that's published and handed in at the same time" {
+  set_time_limit(120s)
+  with_department(() => {
+    _worker = start_command("work --checker quick")
+    simulate(only: [], () => {
+      _ = tasks.all(
+        () => submit("ann", "12 36 37"),
+        () => {
+          publish(key.replace(`"hw"`, `"quiz"`))
+          expect run_command("submit ann quiz -", input: answers("10 30 31")).exit_code == 0
+        },
+      )
+    })
+
+    wait(1m)
+    expect totals() == ["ann, on time: 6/6"]
+    expect output_of("results quiz").starts_with("ann, on time: 3/6\n")
+  })
+}
+
+test "a problem that's left out is blank, and a deadline may be far away" {
+  with_department(() => {
+    publish(key.replace("2027-03-01T10:00:00Z", "9999-12-31T23:59:59-05:00"))
+    expect run_command("submit ann hw -", input: "\{}").stdout.ends_with(", on time\n")
+    expect totals() == ["ann, on time: 0/6"] and results().count("blank") == 3
+  })
+}
