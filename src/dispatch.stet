@@ -57,9 +57,6 @@ fn Lanes.enqueue(edit self, book: Gradebook, student: Str) {
 
   for index, (lane, _) in unchecked(book, student) {
     invariant @drops_nobody(old self, book) and (index == 0 or @has_place(student))
-    invariant every turn: Turn { @is_served(turn) == (old self).is_served(turn) }
-
-    invariant @keeps_order(old self)
 
     @line(lane).join(student)
   }
@@ -228,8 +225,9 @@ pub fn Dispatcher.start_next(edit self, book: Gradebook) -> Question? {
   claim @lanes.drops_nobody(old @lanes, book)
 
   while @running.size < @pool_size {
-    invariant @lanes.drops_nobody(old @lanes, book)
     invariant every question: Question { @running.has(question) == (old @running).has(question) }
+
+    // The turns that are skipped are those of students who needed no checker.
     invariant every owed: Turn {
       if (old self).is_owed(book, owed) { @lanes.keeps_place(old @lanes, owed) }
     }

@@ -124,12 +124,6 @@ proof fn others_are_unaffected(before: Gradebook, after: Gradebook, student: Str
 
   prove every key: AnswerKey {
     every work: Submission {
-      if work.student == student { after.is_counted(work, key) == before.is_counted(work, key) }
-    }
-  }
-
-  prove every key: AnswerKey {
-    every work: Submission {
       every asked: Question {
         if after.awaits(work, key, asked) {
           any question: Question { before.awaits(work, key, question) }

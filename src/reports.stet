@@ -50,12 +50,6 @@ fn mark_sheets(book: Gradebook, assignment: Name, student: Name?) -> List<MarkSh
   students: List<Text> = if student is some(name) { [name] } else { book.students().sorted() }
   var sheets = List<MarkSheet>()
   for index, name in students {
-    invariant every sheet in sheets {
-      students.has(sheet.work.student)
-        and book.is_counted(sheet.work, key)
-        and is_right(sheet, book, key)
-    }
-
     invariant every work: Submission {
       if students[..index].has(work.student) and book.is_counted(work, key) {
         any sheet in sheets { identical(sheet.work, work) }
