@@ -6,87 +6,70 @@ import ./gradebook { Gradebook, MarkedPart }
 import ./keys { AnswerKey, Name }
 import ./records { Submission }
 
-data MarkSheet { work: Submission, lateness: Duration?, parts: List<MarkedPart> }
+data MarkSheet { student: Name, lateness: Duration?, parts: List<MarkedPart> }
 
 // Lists the marks for every part, for one student or else for all who have handed in.
 pub fn results(book: Gradebook, assignment: Name, student: Name?) -> Text {
-  sheets = mark_sheets(book, assignment, student)
-    else fail error.other("there's no assignment {assignment}")
-  if sheets.is_empty() { return "nothing has been handed in\n" }
-  sheets.map(sheet => describe(book, sheet)).join("\n")
+  claim fails == (book.current_key(assignment) is none)
+
+  // Each sheet is of counted work by a student who was asked for, and is by the current key.
+  claim before mark_sheet(marked_in, work, used) {
+    identical(marked_in, book)
+      and book.current_key(assignment) == used
+      and is_listed(book, work, used, student)
+  }
+
+  key = book.key(assignment) else fail error.other("there's no assignment {assignment}")
+  sheets = listed_work(book, key, student).map(work => describe(book, mark_sheet(book, work, key)))
+  if sheets.is_empty() { "nothing has been handed in\n" } else { sheets.join("\n") }
 }
 
-spec fn is_right(sheet: MarkSheet, book: Gradebook, key: AnswerKey) -> Bool {
-  opaque
-  book.has_marks(sheet.parts, sheet.work, key) and match sheet.lateness {
-    none => sheet.work.arrived <= key.due
-    some(delay) => sheet.work.arrived > key.due and delay == sheet.work.arrived - key.due
-  }
+spec fn is_listed(book: Gradebook, work: Submission, key: AnswerKey, student: Name?) -> Bool {
+  (student is none or student == work.student) and book.is_counted(work, key)
 }
 
-// Returns none if there's no such assignment.
-fn mark_sheets(book: Gradebook, assignment: Name, student: Name?) -> List<MarkSheet>? {
-  claim (result is none) == (book.current_key(assignment) is none)
-
-  // Each sheet has the marks, by the current key, of counted work by a student who was asked for.
-  claim if result is some(sheets) and book.current_key(assignment) is some(key) {
-    every sheet in sheets {
-      (student is none or student == sheet.work.student)
-        and book.is_counted(sheet.work, key)
-        and is_right(sheet, book, key)
-    }
-  }
+fn listed_work(book: Gradebook, key: AnswerKey, student: Name?) -> List<Submission> {
+  claim every work in result { is_listed(book, work, key, student) }
 
   // Nobody's work is left out.
-  claim if result is some(sheets) and book.current_key(assignment) is some(key) {
-    every work: Submission {
-      if (student is none or student == work.student) and book.is_counted(work, key) {
-        any sheet in sheets { identical(sheet.work, work) }
-      }
+  claim every work: Submission {
+    if is_listed(book, work, key, student) {
+      any listed in result { identical(listed, work) }
     }
   }
 
-  key = try book.key(assignment)
   students: List<Text> = if student is some(name) { [name] } else { book.students().sorted() }
-  var sheets = List<MarkSheet>()
+  var found = List<Submission>()
   for index, name in students {
     invariant every work: Submission {
       if students[..index].has(work.student) and book.is_counted(work, key) {
-        any sheet in sheets { identical(sheet.work, work) }
+        any listed in found { identical(listed, work) }
       }
     }
 
-    sheets.append(sheets_of(book, name, key))
+    found.append(book.counted_work(name, key))
   }
 
-  sheets
-}
-
-fn sheets_of(book: Gradebook, student: Str, key: AnswerKey) -> List<MarkSheet> {
-  claim every sheet in result {
-    sheet.work.student == student
-      and book.is_counted(sheet.work, key)
-      and is_right(sheet, book, key)
-  }
-
-  claim every work: Submission {
-    if work.student == student and book.is_counted(work, key) {
-      any sheet in result { identical(sheet.work, work) }
-    }
-  }
-
-  book.counted_work(student, key).map(work => mark_sheet(book, work, key))
+  found
 }
 
 fn mark_sheet(book: Gradebook, work: Submission, key: AnswerKey) -> MarkSheet {
-  claim identical(result.work, work) and is_right(result, book, key)
+  claim result.student == work.student and book.has_marks(result.parts, work, key)
+  claim match result.lateness {
+    none => work.arrived <= key.due
+    some(delay) => work.arrived > key.due and delay == work.arrived - key.due
+  }
 
-  MarkSheet { work, lateness: records.lateness(work, key), parts: book.mark(work, key) }
+  MarkSheet {
+    student: work.student,
+    lateness: records.lateness(work, key),
+    parts: book.mark(work, key),
+  }
 }
 
 fn describe(book: Gradebook, sheet: MarkSheet) -> Text {
   timing = records.describe_lateness(sheet.lateness)
-  heading = printf.replace_control_chars("{sheet.work.student}, {timing}: {total(sheet.parts)}")
+  heading = printf.replace_control_chars("{sheet.student}, {timing}: {total(sheet.parts)}")
   rows: List<List<Text>> = sheet.parts.map(marked => {
     earned = marked.marks.map(marks => "{marks}") else "?"
     ["", marked.label(), "{earned}/{marked.out_of}", explain(book, marked)]
