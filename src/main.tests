@@ -50,7 +50,9 @@ fn play_checker(program: Str) -> u8 {
     else => number_in(question.expected)
   }
 
-  Console.print(if number_in(question.answer) == expected { "right" } else { "wrong" })
+  tolerance = number_in(question.method?.trim_prefix("within ") else "0")
+  is_right = (number_in(question.answer) - expected).abs() <= tolerance
+  Console.print(if is_right { "right" } else { "wrong" })
   0
 }
 
@@ -217,6 +219,21 @@ test "a mistake that's carried through costs only itself" {
         1(a)  2/2  correct
         1(b)  0/3  wrong
         1(c)  0/1  wrong
+
+      """
+  })
+}
+
+test "a mistake is followed through a part that it leaves close enough to the key" {
+  with_department(() => {
+    publish(key.replace(`"answer": "36",`, `"answer": "36", "method": "within 3",`))
+    _ = submit("ann", "13 39 40")
+    work()
+    expect results() == """
+      ann, on time: 4/6
+        1(a)  0/2  wrong
+        1(b)  3/3  correct
+        1(c)  1/1  follow-through
 
       """
   })
