@@ -49,3 +49,13 @@ pub fn Part.follow_through_marks(self) -> Marks {
 
   @follow_through?.marks else @marks
 }
+
+// True if the part uses the one that's named, or uses a part that builds on it in turn. Only the
+// parts before `end` count.
+pub spec fn builds_on(parts: [Part], end: Int, part: Part, name: Str) -> Bool {
+  any position in 0..min(end, parts.size) {
+    part.follow_through is some(follow)
+      and follow.uses.has(parts[position].name)
+      and (parts[position].name == name or builds_on(parts, position, parts[position], name))
+  }
+}

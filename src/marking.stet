@@ -74,19 +74,19 @@ spec fn second_verdict(attempt: Attempt, part: Part) -> Verdict? {
   attempt.verdicts.get(Question { expected: follow.formula, given, answer, method: part.method })
 }
 
-spec fn builds_on(part: Part, earlier: Part) -> Bool {
-  part.follow_through is some(follow) and follow.uses.has(earlier.name)
+spec fn builds_on(attempt: Attempt, part: Part, earlier: Part) -> Bool {
+  keys.builds_on(attempt.problem.parts, attempt.problem.parts.size, part, earlier.name)
 }
 
 spec fn builds_on_mistake(attempt: Attempt, part: Part) -> Bool {
   any earlier in attempt.problem.parts {
-    builds_on(part, earlier) and first_verdict(attempt, earlier) is some(:wrong)
+    builds_on(attempt, part, earlier) and first_verdict(attempt, earlier) is some(:wrong)
   }
 }
 
 spec fn builds_only_on_right_answers(attempt: Attempt, part: Part) -> Bool {
   every earlier in attempt.problem.parts {
-    if builds_on(part, earlier) and attempt.answers.has(earlier.name) {
+    if builds_on(attempt, part, earlier) and attempt.answers.has(earlier.name) {
       first_verdict(attempt, earlier) is some(:right)
     }
   }
@@ -168,7 +168,7 @@ pub fn Attempt.outcome(self, part: Part) -> Outcome {
   claim if result is :held(behind) {
     any earlier in @problem.parts {
       earlier.name == behind
-        and builds_on(part, earlier)
+        and builds_on(self, part, earlier)
         and @answers.has(behind)
         and first_verdict(self, earlier) is none | some(:undecided(_))
     }

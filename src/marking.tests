@@ -87,3 +87,74 @@ test "a part that may follow from a flagged one is held, unless it builds on a k
   expect mark("10 30 31 40", too_hard: ["12"]) == "flagged held:a 1 4"
   expect mark("10 36 37 46", too_hard: ["12"]) == "flagged 3 1 held:a"
 }
+
+type Small = Int where 0 <= it <= 3
+
+// A part that's the sum of the earlier ones that it uses, or else is 10.
+data Sum { uses: [Bool; 4], tolerance: Small }
+const sum_names = ["a", "b", "c", "d", "e"]
+
+fn Sum.used(self, position: Int) -> List<Int> {
+  [0, 1, 2, 3].filter(earlier => earlier < position and @uses[earlier])
+}
+
+// Works through the parts, and adds each one's slip to it.
+fn work_out(sums: [Sum], slips: [Int]) -> List<Int> {
+  var values = List<Int>()
+  for position, sum in sums {
+    used = sum.used(position)
+    value = if used.is_empty() { 10 } else { used.sum(earlier => values[earlier]) }
+    values.push(value + slips[position])
+  }
+
+  values
+}
+
+fn problem_of(sums: [Sum]) -> Problem {
+  var parts = List<Part>()
+  for position, value in work_out(sums, [0; 5]) {
+    used: List<Name> = sums[position].used(position).map(earlier => sum_names[earlier])
+    parts.push(Part {
+      name: sum_names[position],
+      marks: 1,
+      answer: "{value}",
+      method: "{sums[position].tolerance}",
+      follow_through: if used.is_empty() {
+        none
+      } else {
+        FollowThrough { uses: used, formula: "sum" }
+      },
+    })
+  }
+
+  Problem { name: "1", parts }
+}
+
+fn number_in(text: Str) -> Int { text.to_int() else panic("not a number") }
+
+fn check_sum(question: Question) -> Verdict {
+  expected = match question.expected {
+    "sum" => question.given.sum(given => number_in(given.value))
+    else => number_in(question.expected)
+  }
+
+  tolerance = number_in(question.method else panic("every part has a tolerance"))
+  if (number_in(question.answer) - expected).abs() <= tolerance { :right } else { :wrong }
+}
+
+test "however the parts build on each other, one slip costs only its own part" (sums: [Sum; 5]) {
+  problem = problem_of(sums)
+  for slipped in 0..5 {
+    var slips = [0; 5], answers = Answers(), verdicts = Verdicts()
+    slips[slipped] = sums[slipped].tolerance + 1
+    for position, value in work_out(sums, slips) { answers[sum_names[position]] = "{value}" }
+    for position, part in problem.parts {
+      while Attempt { problem, answers, verdicts }.outcome(part) is :unchecked(question) {
+        verdicts[question] = check_sum(question)
+      }
+
+      marks = marks_for(part, Attempt { problem, answers, verdicts }.outcome(part))
+      expect marks == if position == slipped { 0 } else { 1 }
+    }
+  }
+}
