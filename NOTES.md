@@ -23,6 +23,7 @@ The brief is silent on these. Each has been decided, and the owner may want it o
 - Names are compared exactly, so Ann and ann are two students.
 - Work that answers a problem or part that the key doesn't have is refused whole. If a correction removes or renames a part, answers to the old name are ignored.
 - An answer that matches the key earns full marks, even after a mistake.
+- A part builds on the parts that it `uses`, and on all that those build on. So a mistake is followed even through a part that was close enough to the key to be correct.
 - A blank part earns nothing and isn't a mistake to follow. When another part's mistake is followed, the key's value stands in for the blank.
 - A part that differs from the key, and builds on a flagged part but on no known mistake, has no mark until that flag is settled.
 - The same question is only checked once, whoever asks it. So students who write the same thing get the same verdict and share a flag, and one ruling settles it for all of them.

@@ -104,13 +104,22 @@ fn Model.pending(self, check: Str) -> Row? {
   }
 }
 
+fn ModelPart.builds_on(self, other: ModelPart, parts: [ModelPart]) -> Bool {
+  parts.any(used => {
+    used.problem == @problem
+      and @uses.has(used.name)
+      and (used.label() == other.label() or used.builds_on(other, parts))
+  })
+}
+
 fn Model.row(self, part: ModelPart, parts: [ModelPart], upload: Upload) -> Row {
   check = first_check(part, upload) else return Row { marks: 0, status: "blank" }
   if @pending(check) is some(row) { return row }
   if @replies[check] == :right { return Row { marks: part.worth(), status: "correct" } }
 
-  used = parts.filter(other => other.problem == part.problem and part.uses.has(other.name))
-  if used.any(other => @first_reply(other, upload) == :wrong) {
+  sources = parts.filter(other => part.builds_on(other, parts))
+  if sources.any(other => @first_reply(other, upload) == :wrong) {
+    used = sources.filter(other => part.uses.has(other.name))
     given = used.map(other => {
       ("{other.name}", upload.answers.get(other.label()) else "{other.scheme.answer}")
     })
@@ -122,7 +131,7 @@ fn Model.row(self, part: ModelPart, parts: [ModelPart], upload: Upload) -> Row {
       return Row { marks: part.scheme.marks.0, status: "follow-through" }
     }
   } else {
-    for other in used {
+    for other in sources {
       if upload.answers.has(other.label()) and @first_reply(other, upload) != :right {
         return Row { marks: none, status: "waiting for {other.label()}" }
       }

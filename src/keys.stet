@@ -53,9 +53,39 @@ pub fn Part.follow_through_marks(self) -> Marks {
 // True if the part uses the one that's named, or uses a part that builds on it in turn. Only the
 // parts before `end` count.
 pub spec fn builds_on(parts: [Part], end: Int, part: Part, name: Str) -> Bool {
+  opaque
+
+  decreases max(end, 0)
+
   any position in 0..min(end, parts.size) {
     part.follow_through is some(follow)
       and follow.uses.has(parts[position].name)
       and (parts[position].name == name or builds_on(parts, position, parts[position], name))
   }
+}
+
+// Returns the names of all the parts that this one builds on.
+pub fn Problem.sources_of(self, part: Part) -> Set<Name> {
+  claim every name: Name {
+    result.has(name) == builds_on(@parts, @parts.size, part, name)
+  }
+
+  var sources = Set<Name>(), wanted = Set<Name>()
+  if part.follow_through is some(follow) { wanted.extend(follow.uses) }
+  for at, earlier in reverse @parts {
+    invariant every name: Name {
+      builds_on(@parts, @parts.size, part, name)
+        == (sources.has(name) or any position in 0..at {
+          wanted.has(@parts[position].name)
+            and (@parts[position].name == name
+              or builds_on(@parts, position, @parts[position], name))
+        })
+    }
+
+    if not wanted.has(earlier.name) { continue }
+    sources.add(earlier.name)
+    if earlier.follow_through is some(follow) { wanted.extend(follow.uses) }
+  }
+
+  sources
 }

@@ -75,6 +75,7 @@ spec fn second_verdict(attempt: Attempt, part: Part) -> Verdict? {
 }
 
 spec fn builds_on(attempt: Attempt, part: Part, earlier: Part) -> Bool {
+  opaque
   keys.builds_on(attempt.problem.parts, attempt.problem.parts.size, part, earlier.name)
 }
 
@@ -184,14 +185,20 @@ pub fn Attempt.outcome(self, part: Part) -> Outcome {
   }
 }
 
-// An answer that differs from the key is checked again if it builds on a mistake.
+// An answer that differs from the key is checked again if it builds on a mistake. That may be
+// several parts back, since a part in between can carry it and still be close enough to the key.
 fn Attempt.second_look(self, part: Part, answer: Str) -> Outcome {
   require @answers.get(part.name) == answer
 
   follow = part.follow_through else return :wrong
-  if not @problem.parts.any(earlier => follow.uses.has(earlier.name) and @is_mistake(earlier)) {
+  sources = @problem.sources_of(part)
+  prove every earlier in @problem.parts {
+    sources.has(earlier.name) == builds_on(self, part, earlier)
+  }
+
+  if not @problem.parts.any(earlier => sources.has(earlier.name) and @is_mistake(earlier)) {
     doubtful =
-      @problem.parts.first_where(earlier => follow.uses.has(earlier.name) and @is_in_doubt(earlier))
+      @problem.parts.first_where(earlier => sources.has(earlier.name) and @is_in_doubt(earlier))
     return if doubtful is some(earlier) { :held(earlier.name) } else { :wrong }
   }
 

@@ -88,6 +88,10 @@ test "a part that may follow from a flagged one is held, unless it builds on a k
   expect mark("10 36 37 46", too_hard: ["12"]) == "flagged 3 1 held:a"
 }
 
+test "a part is held behind a flagged one that it only builds on through another" {
+  expect mark("10 36 38 -", too_hard: ["12"]) == "flagged 3 held:a 0"
+}
+
 type Small = Int where 0 <= it <= 3
 
 // A part that's the sum of the earlier ones that it uses, or else is 10.
