@@ -45,6 +45,15 @@ test "damage before the last line is reported, and doesn't stop new records from
   expect false
 }
 
+test "a damaged line isn't dropped along with a torn one after it" {
+  for record in ["a", "b", "c"] { open().append(record) }
+  Fs.files["log"] = Fs.files["log"].replace(`"b"`, `"x"`)
+  Fs.files["log"].truncate(Fs.files["log"].size - 2)
+  expect read_all() fails _
+  open().append("d")
+  expect Fs.files["log"].contains(`"x"`)
+}
+
 test "a reader notices that what it has read is gone" {
   var reader = open()
   open().append("a")
