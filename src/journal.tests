@@ -90,3 +90,32 @@ test "a whole line that isn't a record is reported, and never skipped" {
 
   expect false
 }
+
+// What has become of a line. Only the last can have been cut short.
+type Fate = whole | garbled
+
+test "only the last line is ever passed over or cut off" (fates: [Fate; 3], lost_bytes: u8) {
+  var kept = List<Text>(), last_start = 0
+  for index, _ in fates {
+    last_start = Fs.files.get("log")?.size else 0
+    open().append("{index}")
+    kept.push("{index}")
+  }
+
+  for index, fate in fates {
+    if fate is :garbled {
+      Fs.files["log"] = Fs.files["log"].replace("\"{index}\"", `"x"`)
+    }
+  }
+
+  size = Fs.files["log"].size
+  Fs.files["log"].truncate(size - lost_bytes % (size - last_start))
+  if fates[2] is :garbled or Fs.files["log"].size < size { _ = kept.pop() }
+  is_damaged = fates[..2].has(:garbled)
+  if is_damaged { expect read_all() fails _ } else { expect read_all() == kept }
+
+  earlier_lines = copy Fs.files["log"][..last_start]
+  open().append("next")
+  expect Fs.files["log"].starts_with(earlier_lines)
+  if is_damaged { expect read_all() fails _ } else { expect read_all() == kept + ["next"] }
+}
