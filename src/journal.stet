@@ -72,9 +72,10 @@ fn record_in(line: [u8]) -> [u8]? {
   if sum == checksum(text).bytes { text } else { none }
 }
 
+// Leaves out the last line if it's cut short or fails its checksum, but never the one before it.
 fn end_of_whole_lines(file: io.File, size: Size) -> Size {
   end = start_of_line(file, size)
-  if end == 0 { return 0 }
+  if end == 0 or end < size { return end }
   start = start_of_line(file, end - 1)
   if record_in(read_range(file, start, end - 1)) is none { start } else { end }
 }
