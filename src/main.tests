@@ -4,7 +4,8 @@ import io
 import json
 import tasks
 import server/scenarios {
-  CommandResult, check_all_or_nothing, power_loss, run_command, start_command, wait, write_file,
+  CommandResult, check_all_or_nothing, power_loss, read_file, run_command, start_command, wait,
+  write_file,
 }
 import ./marking { Question }
 
@@ -277,6 +278,24 @@ test "stopping the worker flags nothing, and the next run finishes the work" {
     expect results().contains("1(b)  ?/3  waiting for a checker")
     expect run_command("work --checker quick --until-idle").exit_code == 0
     expect totals() == ["ann, on time: 6/6"] and Checkers.answers() == "12 36? 36? 37"
+  })
+}
+
+test "a worker whose journal is put back from a backup stops, and the next run marks everyone" {
+  with_department(() => {
+    _ = submit("ann", "12 36 37")
+    backup = read_file("marking/submissions.log") else panic("ann has handed in")
+    _ = submit("bo", "10 30 31")
+    worker = start_command("work --checker quick")
+    wait(1m)
+
+    // The journal is restored, and grows to its old size before the worker looks again.
+    write_file("marking/submissions.log", backup)
+    _ = submit("cy", "11 33 34")
+    wait(1m)
+    expect worker.exit_code() == 1 and worker.stderr().contains("submissions.log")
+    work()
+    expect totals() == ["ann, on time: 6/6", "cy, on time: 3/6"]
   })
 }
 
