@@ -119,3 +119,31 @@ test "only the last line is ever passed over or cut off" (fates: [Fate; 3], lost
   expect Fs.files["log"].starts_with(earlier_lines)
   if is_damaged { expect read_all() fails _ } else { expect read_all() == kept + ["next"] }
 }
+
+type Few = u8 where it <= 3
+
+// Like uploads and keys, which have their times, no two of these records are the same.
+test "a reader never carries on in a journal that has lost what it read" (
+  kept: Few,
+  lost: Few,
+  added: List<Few>,
+) {
+  var reader = open()
+  for index in 0..kept { open().append("kept{index}") }
+  backup = Fs.files.get("log") else []
+  for index in 0..lost { open().append("lost{index}") }
+  _ = reader.read_new()
+
+  Fs.files["log"] = backup
+  var later = List<Text>()
+  for index, padding in added {
+    later.push("new{index}{"-".repeat(padding)}")
+    open().append(later[index])
+  }
+
+  if lost == 0 {
+    expect reader.read_new() == later
+  } else {
+    expect reader.read_new() fails io.Error { reason: :changed, .. }
+  }
+}
