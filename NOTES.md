@@ -35,3 +35,4 @@ The brief is silent on these. Each has been decided, and the owner may want it o
 - A checker that prints more than 1 MiB is flagged. One that can't be started stops the worker, and flags nothing.
 - Stopping the worker flags nothing. The checks that were under way are made again by the next run.
 - A journal's last line is dropped if it's incomplete or fails its checksum, as after a crash. Any other bad line stops the commands that read that journal, and they name the line.
+- If a journal is restored or replaced so that the last line that a running worker read is no longer in its place, the worker stops and names the file. The next run reads it afresh.

@@ -10,10 +10,17 @@ import json { Json }
 
 const checksum_size = 8
 
-// `end` and `lines_read` say how far this process has read.
-pub type Journal<T> { path: Path, end: Size = 0, lines_read: Size = 0 }
+// `end`, `lines_read` and `last_read` say how far this process has read.
+pub type Journal<T> { path: Path, end: Size = 0, lines_read: Size = 0, last_read: Landmark? = none }
 
 pub fn Journal.new<T>(path: Path) -> Journal<T> { Journal<T> { path } }
+
+// A line by which to tell that the file is still the one that was read, and not a restored copy.
+data Landmark { start: Size, checksum: List<u8> }
+
+fn Landmark.is_in(self, file: io.File) -> Bool {
+  file.read_exact(@start, checksum_size) == @checksum
+}
 
 // Returns once the record would survive a power failure.
 pub fn Journal.append<T: Json>(self, record: T) {
@@ -39,14 +46,12 @@ pub fn Journal.append<T: Json>(self, record: T) {
 // Returns the records that have been added since the last call, by any process.
 pub fn Journal.read_new<T: Json + Owned>(edit self) -> List<T> {
   size = io.stat(@path)?.size else 0
-  if size == @end { return [] }
+  if size == 0 and @end == 0 { return [] }
 
-  // The lock keeps out a line whose writer may yet take it back. Those before it never change.
   file = io.open(@path)
-  file.lock(shared: true)
-  end = end_of_whole_lines(file, file.size())
-  file.unlock()
-  if end < @end { fail file.error(:changed) }
+  end = if size == @end { @end } else { settled_end(file) }
+  if end < @end or (@last_read is some(line) and not line.is_in(file)) { fail file.error(:changed) }
+  if end == @end { return [] }
 
   // A writer may have been killed before its sync, and nothing should rest on a line that a power
   // failure could still take away.
@@ -61,8 +66,18 @@ pub fn Journal.read_new<T: Json + Owned>(edit self) -> List<T> {
     })
   }
 
+  start = start_of_line(file, end - 1)
+  @last_read = Landmark { start, checksum: read_range(file, start, start + checksum_size) }
   (@end, @lines_read) = (end, @lines_read + records.size)
   records
+}
+
+// The lock keeps out a line whose writer may yet take it back. Those before it never change.
+fn settled_end(file: io.File) -> Size {
+  file.lock(shared: true)
+  end = end_of_whole_lines(file, file.size())
+  file.unlock()
+  end
 }
 
 fn checksum(text: [u8]) -> Text { Int(crc.crc32(0, text)).hex(checksum_size) }
