@@ -1,0 +1,22 @@
+#!/usr/bin/env python3
+"""Tests examples/checker.py, which people copy to start a checker of their own."""
+import json
+import subprocess
+import sys
+from pathlib import Path
+
+CHECKER = Path(__file__).resolve().parent.parent / "examples" / "checker.py"
+
+
+def expect(verdict, answer, expected, given=(), **method):
+    question = json.dumps({"expected": expected, "given": given, "answer": answer, **method})
+    run = subprocess.run([sys.executable, CHECKER], input=question, capture_output=True, text=True)
+    said = run.stdout.strip() if run.returncode == 0 else "flagged"
+    if said != verdict:
+        sys.exit(f"{question} is {said}, but should be {verdict}")
+
+
+expect("right", "4.29", "b/7", [{"part": "b", "value": "30"}], method="within 0.01")
+expect("wrong", "4.27", "b/7", [{"part": "b", "value": "30"}], method="within 0.01")
+expect("flagged", "1/0", "12")
+expect("right", "1728^(1/3)", "12")
