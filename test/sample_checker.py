@@ -20,3 +20,14 @@ expect("right", "4.29", "b/7", [{"part": "b", "value": "30"}], method="within 0.
 expect("wrong", "4.27", "b/7", [{"part": "b", "value": "30"}], method="within 0.01")
 expect("flagged", "1/0", "12")
 expect("right", "1728^(1/3)", "12")
+
+# Rounding never decides a verdict: equal values are right, and those that differ slightly aren't.
+for base in (2, 3, 10, 12):
+    for root in (2, 3, 5):
+        for answer in (f"{base**root}^(1/{root})", f"({base}^(1/{root}))^{root}"):
+            expect("right", answer, f"{base}")
+            expect("right", answer, f"{base + 1}", method="within 1")
+            expect("wrong", answer, f"{base}.00000000000000000001")
+
+expect("wrong", "10^-60", "0")
+expect("flagged", "(-8)^(1/3)", "-2")
