@@ -4,22 +4,39 @@
 It exits with an error at anything that it can't work out, so that a teacher looks at it.
 """
 import ast
+import decimal
 import json
 import operator
 import sys
 from fractions import Fraction
 
+# Arithmetic is exact, except that a root is taken to 100 digits, and then allowed for.
+decimal.getcontext().prec = 100
+rounding = 0
+
+
+def power(base, exponent):
+    global rounding
+    if exponent.denominator == 1:
+        return base**exponent
+    rounding = Fraction(1, 10**50)
+    base, exponent = (decimal.Decimal(x.numerator) / x.denominator for x in (base, exponent))
+    return Fraction(base**exponent)
+
+
 OPERATORS = {
     ast.Add: operator.add, ast.Sub: operator.sub, ast.Mult: operator.mul,
-    ast.Div: operator.truediv, ast.Pow: operator.pow, ast.USub: operator.neg, ast.UAdd: operator.pos,
+    ast.Div: operator.truediv, ast.Pow: power, ast.USub: operator.neg, ast.UAdd: operator.pos,
 }
 
 
 # An answer is a student's text, so it's walked as a tree and never passed to eval.
 def evaluate(text, names):
+    source = text.replace("^", "**")
+
     def walk(node):
         if isinstance(node, ast.Constant) and type(node.value) in (int, float):
-            return Fraction(str(node.value))
+            return Fraction(ast.get_source_segment(source, node))
         if isinstance(node, ast.Name):
             return names[node.id]
         if isinstance(node, ast.UnaryOp):
@@ -29,7 +46,7 @@ def evaluate(text, names):
         raise ValueError
 
     try:
-        return walk(ast.parse(text.replace("^", "**"), mode="eval").body)
+        return walk(ast.parse(source, mode="eval").body)
     except (ArithmeticError, KeyError, SyntaxError, ValueError):
         sys.exit(f"can't work out {text}")
 
@@ -38,4 +55,4 @@ question = json.load(sys.stdin)
 given = {item["part"]: evaluate(item["value"], {}) for item in question["given"]}
 tolerance = Fraction(question.get("method", "within 0").removeprefix("within "))
 difference = evaluate(question["answer"], {}) - evaluate(question["expected"], given)
-print("right" if abs(difference) <= tolerance else "wrong")
+print("right" if abs(difference) <= tolerance + rounding else "wrong")
