@@ -9,6 +9,9 @@ pub fn Gradebook.update(edit self, take news: News) -> List<Text> {
   claim @has_uploads_since(old self, (old news).submissions)
   claim @has_rulings_since(old self, (old news).decisions)
 
+  // Each verdict is the one that was saved for that question, so a timeout never becomes "wrong".
+  claim @has_verdicts_since(old self, (old news).decisions)
+
   // Whoever has been given something to check is named, unless they had something already.
   claim @only_gives_work_to(old self, result)
 
@@ -58,6 +61,42 @@ spec fn standing(before: Verdict?, decisions: [Decision], question: Question) ->
   standing(before, decisions[..decisions.size - 1], question)
 }
 
+spec fn Gradebook.has_verdicts_since(self, before: Gradebook, decisions: [Decision]) -> Bool {
+  every question: Question {
+    @verdicts.get(question) == verdict_after(before.verdicts.get(question), decisions, question)
+  }
+}
+
+spec fn verdict_after(before: Verdict?, decisions: [Decision], question: Question) -> Verdict? {
+  last = decisions.last() else return before
+  known = verdict_after(before, decisions[..decisions.size - 1], question)
+  match last {
+    :checked(findings) => after_findings(known, findings, question)
+    :ruled(finding) => if finding.question == question { finding.verdict } else { known }
+    :retried(questions) => after_retries(known, questions, question)
+  }
+}
+
+spec fn after_findings(known: Verdict?, findings: [Finding], question: Question) -> Verdict? {
+  known else findings.first_where(finding => finding.question == question)?.verdict
+}
+
+spec fn after_retries(known: Verdict?, retried: [Question], question: Question) -> Verdict? {
+  if retried.has(question) and known is some(:undecided(_)) { none } else { known }
+}
+
+spec fn Gradebook.has_findings_since(self, before: Gradebook, findings: [Finding]) -> Bool {
+  every question: Question {
+    @verdicts.get(question) == after_findings(before.verdicts.get(question), findings, question)
+  }
+}
+
+spec fn Gradebook.has_retries_since(self, before: Gradebook, retried: [Question]) -> Bool {
+  every question: Question {
+    @verdicts.get(question) == after_retries(before.verdicts.get(question), retried, question)
+  }
+}
+
 pub spec fn Gradebook.only_gives_work_to(self, before: Gradebook, students: [Text]) -> Bool {
   every student: Text {
     if @has_unchecked(student) { before.has_unchecked(student) or students.has(student) }
@@ -93,21 +132,45 @@ fn Gradebook.receive_all(edit self, take submissions: List<Submission>) {
 }
 
 fn Gradebook.decide_all(edit self, decisions: [Decision]) {
-  claim @has_rulings_since(old self, decisions)
+  claim @has_rulings_since(old self, decisions) and @has_verdicts_since(old self, decisions)
   claim identical(@publications, old @publications) and identical(@submissions, old @submissions)
   claim if decisions.all(decision => decision is :checked(_)) { @only_gives_work_to(old self, []) }
 
   for index, decision in decisions {
     invariant @has_rulings_since(old self, decisions[..index])
+    invariant @has_verdicts_since(old self, decisions[..index])
     invariant if decisions[..index].all(done => done is :checked(_)) {
       @only_gives_work_to(old self, [])
     }
 
     match decision {
-      :checked(findings) => for finding in findings { @record(finding) }
+      :checked(findings) => @record_all(findings)
       :ruled(finding) => @rule(finding)
-      :retried(questions) => for question in questions { @retry(question) }
+      :retried(questions) => @retry_all(questions)
     }
+  }
+}
+
+fn Gradebook.record_all(edit self, findings: [Finding]) {
+  claim @has_findings_since(old self, findings) and @only_gives_work_to(old self, [])
+  claim identical(@publications, old @publications) and identical(@submissions, old @submissions)
+
+  for index, finding in findings {
+    invariant @has_findings_since(old self, findings[..index])
+    invariant @only_gives_work_to(old self, [])
+
+    @record(finding)
+  }
+}
+
+fn Gradebook.retry_all(edit self, questions: [Question]) {
+  claim @has_retries_since(old self, questions)
+  claim identical(@publications, old @publications) and identical(@submissions, old @submissions)
+
+  for index, question in questions {
+    invariant @has_retries_since(old self, questions[..index])
+
+    @retry(question)
   }
 }
 
