@@ -17,12 +17,12 @@ That prints:
       1(b)  2/3  follow-through
       1(c)  2/2  follow-through
 
-    bo, on time: 3/7 so far, with 2 still to be decided
+    bo, on time: 3/7 so far, with 4 still to be decided
       1(a)  ?/2  waiting for a teacher (flag 1)
       1(b)  3/3  correct
-      1(c)  0/2  wrong
+      1(c)  ?/2  waiting for 1(a)
 
-Bo's `9^9^9` was too much for the checker, so a teacher decides:
+Bo's `9^9^9` was too much for the checker, so a teacher decides. If it's wrong, the worker's next run looks at 1(c) again:
 
     out/marker flags
     out/marker rule 1 wrong
