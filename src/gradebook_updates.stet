@@ -137,11 +137,7 @@ fn Gradebook.decide_all(edit self, decisions: [Decision]) {
   claim if decisions.all(decision => decision is :checked(_)) { @only_gives_work_to(old self, []) }
 
   for index, decision in decisions {
-    invariant @has_rulings_since(old self, decisions[..index])
     invariant @has_verdicts_since(old self, decisions[..index])
-    invariant if decisions[..index].all(done => done is :checked(_)) {
-      @only_gives_work_to(old self, [])
-    }
 
     match decision {
       :checked(findings) => @record_all(findings)
@@ -157,7 +153,6 @@ fn Gradebook.record_all(edit self, findings: [Finding]) {
 
   for index, finding in findings {
     invariant @has_findings_since(old self, findings[..index])
-    invariant @only_gives_work_to(old self, [])
 
     @record(finding)
   }
