@@ -6,18 +6,8 @@ Each of these can cost a student marks without anyone being told, so the owner s
 - **Should a mistake be followed through a step that was skipped?** It isn't. If b is a/7 and c is 100b, a student who writes a wrong 14, leaves b blank and writes 200 loses c. To give it, checkers would have to work out b from its formula, which changes what they're sent.
 - **Should rounding be followed?** It isn't, unless an earlier part was wrong. If 1.72 is accepted for 12/7, then 172 for c is wrong, unless c's own `method` allows it. The alternative is a second look whenever a student's value isn't the key's.
 - **Should a correction that renames or removes an answered part be refused?** It's accepted with no warning. Renaming problem 1 to Q1 makes everyone's answers to it blank, until the old name is published again. Uploads that still use the old name are refused, and may be late by the time they're redone.
-- **Should a teacher be able to overrule a checker?** Only a flag can be ruled on. A faulty checker's "wrong" stays after it's mended, until each part's `method` is changed. The alternative is a command that forgets verdicts.
 - **Should a bad last line in a journal stop everything?** It's taken for a crash: readers pass over it silently, and the next writer erases it. So a last line that's edited by hand or decays loses an upload that has a receipt, or brings back the key before a correction. Stopping instead would need someone to mend the file after some power failures.
-- **Which of two uploads or corrections is the later?** Uploads go by the clock, so one that's made just after the clock is set back can lose to the one before. Corrections go by the order saved, so of two `publish` commands that overlap, the one that began first may win. Numbering them as they begin would settle both, and change the saved format.
-
-The brief is silent on these too. Each has been decided, and the owner may want it otherwise.
-
-- **What does lateness cost?** Nothing here. Late work is marked in full and labeled with how late it was, and any penalty is the teacher's.
-- **Which resubmission counts?** The last one that was on time. If a student also hands in late, the last late one is marked and listed beside it, and the teacher chooses.
-- **How much is follow-through worth?** The part's full marks, unless the key gives it fewer.
-- **Who may do what?** Anyone who can write the files in the department's folder may do everything. Students are expected to hand in through an upload page or a script that knows who they are.
 - **How large may an upload be?** There's no limit, so that page should set one. One answer of 100 MB makes `results` take 500 MB for everyone, for the rest of the term.
-- **Does a ruling reach other assignments?** Yes, wherever the expected answer, the method and what the student wrote are the same, even in work that's handed in later.
 
 ## Rules that always hold
 1. If I carry on correctly from my own mistake, I get the follow-through marks.
@@ -28,17 +18,22 @@ The brief is silent on these too. Each has been decided, and the owner may want 
 6. My results list every part, and its marks are by the current key, never by one that has been corrected.
 
 ## Other rules
+- Anyone who can write the files in the department's folder may do everything. Students are expected to hand in through an upload page or a script that knows who they are.
 - Work arrives when `submit` has read all of it. Work that arrives exactly at the due time is on time.
-- Of a student's uploads, the last is the one with the latest time on its receipt, whichever was saved last. Of two with the same time, the one saved later is the last.
+- Lateness costs nothing here. Late work is marked in full and labeled with how late it was, and any penalty is the teacher's.
+- The last upload that was on time counts. If a student also hands in late, the last late one is marked and listed beside it, and the teacher chooses.
+- Of a student's uploads, the last is the one with the latest time on its receipt, whichever was saved last, and even if the clock was set back between them. Of two with the same time, the one saved later is the last.
+- Corrections go by the order in which they're saved, so of two `publish` commands that overlap, the one that began first may win.
 - A resubmission replaces the whole of the earlier one, so a part that it leaves out is blank.
 - Names are compared exactly, so Ann and ann are two students.
 - Work that answers a problem or part that the key doesn't have is refused whole. If a correction removes or renames a part, answers to the old name are ignored.
 - An answer that matches the key earns full marks, even after a mistake.
+- Follow-through is worth the part's full marks, unless the key gives it fewer.
 - A part builds on the parts that it `uses`, and on all that those build on. So a mistake is followed even through a part that was close enough to the key to be correct.
 - A blank part earns nothing and isn't a mistake to follow. When another part's mistake is followed, the key's value stands in for the blank.
 - A part that differs from the key, and builds on a flagged part but on no known mistake, has no mark until that flag is settled.
-- The same question is only checked once, whoever asks it. So students who write the same thing get the same verdict and share a flag, and one ruling settles it for all of them.
-- Verdicts outlast a change of checker. To have a part checked afresh, change its `method` in the key.
+- The same question is only checked once, whoever asks it. So students who write the same thing get the same verdict and share a flag, and one ruling settles it for all of them, in any assignment, and even in work that's handed in later.
+- Verdicts outlast a change of checker, even a faulty checker's "wrong". To have a part checked afresh, change its `method` in the key.
 - A teacher can rule on any flag again, and the last ruling stands. A check that was never flagged can't be overruled.
 - After a correction, a part that it changes shows as waiting until it has been remarked, and not with its old mark.
 - A turn is one question. A student has at most one checker for new work, and one for remarking.
