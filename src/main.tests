@@ -1,4 +1,5 @@
 // These tests run the real main on a simulated machine, whose clock starts just after 09:00.
+import crc
 import exec
 import io
 import json
@@ -495,5 +496,77 @@ test "a problem that's left out is blank, and a deadline may be far away" {
     publish(key.replace("2027-03-01T10:00:00Z", "9999-12-31T23:59:59-05:00"))
     expect run_command("submit ann hw -", input: "\{}").stdout.ends_with(", on time\n")
     expect totals() == ["ann, on time: 0/6"] and results().count("blank") == 3
+  })
+}
+
+// b is a/7 and c is 100b, both to within 0.01.
+const sevenths_key = `{"assignment":"hw","due":"2026-09-11T00:00:00.000Z","problems":[{"name":"1",`
+  + `"parts":[{"name":"a","marks":2,"answer":"12"},`
+  + `{"name":"b","marks":2,"answer":"12/7","method":"within 0.01",`
+  + `"follow_through":{"uses":["a"],"formula":"a/7","marks":1}},`
+  + `{"name":"c","marks":3,"answer":"1200/7","method":"within 0.01",`
+  + `"follow_through":{"uses":["b"],"formula":"100*b","marks":2}}]}]}`
+
+// The journals are written out by hand, so these tests also show that older folders still open.
+fn write_journal(name: Str, lines: [Text]) {
+  summed = lines.map(line => "{Int(crc.crc32(0, line)).hex(8)} {line}\n")
+  write_file("marking/{name}", summed.join(""))
+}
+
+fn saved_upload(student: Str, parts: Str) -> Text {
+  `{"student":"`
+    + student
+    + `","assignment":"hw","arrived":"2026-09-10T20:00:00.000Z",`
+    + `"answers":{"1":{`
+    + parts
+    + "}}}"
+}
+
+fn saved_check(expected: Str, answer: Str, verdict: Str, given: Str = "") -> Text {
+  method = if expected == "12" { "" } else { `,"method":"within 0.01"` }
+  question = """
+    \{"expected":"{expected}","given":[{given}],"answer":"{answer}"{method}}
+    """
+  `{"checked":[{"question":` + question + `,"verdict":"` + verdict + `"}]}`
+}
+
+fn with_saved_folder(uploads: [Text], checks: [Text], scene: fn()) {
+  scenarios.run(main, autostart: false, other_programs: _ => 1, () => {
+    write_journal("keys.log", [
+      `{"published":"2026-09-01T09:00:00.000Z","key":` + sevenths_key + "}",
+    ])
+    write_journal("submissions.log", uploads)
+    write_journal("verdicts.log", checks)
+    scene()
+  })
+}
+
+test "a mistake is followed through a step that was skipped" {
+  checks: List<Text> = [
+    saved_check("12", "14", "wrong"),
+    saved_check("1200/7", "200", "wrong"),
+    saved_check("100*b", "200", "wrong", given: `{"part":"b","value":"12/7"}`),
+  ]
+
+  with_saved_folder([saved_upload("ann", `"a":"14","c":"200"`)], checks, () => {
+    expect run_command("work --checker broken --until-idle").stderr.contains("flagged")
+    expect output_of("flags") == """
+      flag 1: the checker exited with 1
+        expected  100*b
+        given     a = 14
+        given     b = a/7 (skipped)
+        method    within 0.01
+        answer    200
+        from      ann: hw 1(c)
+
+      """
+    expect output_of("rule 1 right") == "flag 1: 200 is right for 100*b\n"
+    expect results() == """
+      ann, on time: 2/7
+        1(a)  0/2  wrong
+        1(b)  0/2  blank
+        1(c)  2/3  follow-through
+
+      """
   })
 }
