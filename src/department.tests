@@ -112,6 +112,24 @@ fn ModelPart.builds_on(self, other: ModelPart, parts: [ModelPart]) -> Bool {
   })
 }
 
+fn ModelPart.has_own_value(self, upload: Upload) -> Bool {
+  upload.answers.get(@label()) is some(answer) and answer != @scheme.answer.name
+}
+
+fn ModelPart.is_skipped(self, parts: [ModelPart], upload: Upload) -> Bool {
+  not upload.answers.has(@label())
+    and parts.any(other => @builds_on(other, parts) and other.has_own_value(upload))
+}
+
+fn ModelPart.is_given(self, other: ModelPart, parts: [ModelPart], upload: Upload) -> Bool {
+  parts.any(used => {
+    used.problem == @problem
+      and @uses.has(used.name)
+      and (used.label() == other.label()
+        or (used.is_skipped(parts, upload) and used.is_given(other, parts, upload)))
+  })
+}
+
 fn Model.row(self, part: ModelPart, parts: [ModelPart], upload: Upload) -> Row {
   check = first_check(part, upload) else return Row { marks: 0, status: "blank" }
   if @pending(check) is some(row) { return row }
@@ -119,9 +137,14 @@ fn Model.row(self, part: ModelPart, parts: [ModelPart], upload: Upload) -> Row {
 
   sources = parts.filter(other => part.builds_on(other, parts))
   if sources.any(other => @first_reply(other, upload) == :wrong) {
-    used = sources.filter(other => part.uses.has(other.name))
-    given = used.map(other => {
-      ("{other.name}", upload.answers.get(other.label()) else "{other.scheme.answer}")
+    given = parts.filter(other => part.is_given(other, parts, upload)).map(other => {
+      stand_in = if other.is_skipped(parts, upload) {
+        "f{other.scheme.formula} (skipped)"
+      } else {
+        "{other.scheme.answer}"
+      }
+
+      ("{other.name}", upload.answers.get(other.label()) else stand_in)
     })
 
     method = part.scheme.method.map(value => "{value}")
@@ -230,7 +253,10 @@ type Term {
 }
 
 fn check_of(question: Question) -> Text {
-  given = question.given.map(each_given => (each_given.part, each_given.value))
+  given = question.given.map(each_given => {
+    (each_given.part, each_given.value else "{each_given.formula else ""} (skipped)")
+  })
+
   wording(question.expected, given, question.method, question.answer)
 }
 

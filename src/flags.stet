@@ -3,7 +3,7 @@ import error
 import printf
 import ./department { Department }
 import ./gradebook { Gradebook }
-import ./marking { Question, Verdict }
+import ./marking { Given, Question, Verdict }
 import ./records { Finding }
 
 pub type Ruling = right | wrong
@@ -39,11 +39,19 @@ pub fn list(folder: Path) -> Text {
 fn describe(flag: OpenFlag) -> Text {
   question = flag.question
   var lines: List<Text> = ["flag {flag.number}: {flag.reason}", "  expected  {question.expected}"]
-  for given in question.given { lines.push("  given     {given.part} = {given.value}") }
+  for given in question.given {
+    lines.push("  given     {given.part} = {describe_given(given)}")
+  }
+
   if question.method is some(method) { lines.push("  method    {method}") }
   lines.push("  answer    {question.answer}")
   for place in flag.places { lines.push("  from      {place}") }
   lines.map(line => "{printf.replace_control_chars(line)}\n").join("")
+}
+
+fn describe_given(given: Given) -> Text {
+  if given.formula is some(formula) { return "{formula} (skipped)" }
+  given.value else panic("a part that has no formula has a value")
 }
 
 // A flag that's already settled can be ruled on again, so that a slip can be put right.

@@ -8,6 +8,7 @@ import server/scenarios {
   CommandResult, check_all_or_nothing, power_loss, read_file, run_command, start_command, wait,
   write_file,
 }
+import ./arithmetic { number_in }
 import ./marking { Question }
 
 with scenarios
@@ -45,20 +46,12 @@ fn play_checker(program: Str) -> u8 {
   _ = tasks.sleep(if program == "slow" and question.answer.ends_with("?") { 1h } else { 1s })
   Checkers.end()
 
-  given = question.given.map(each_given => number_in(each_given.value))
-  expected = match question.expected {
-    "3*a" => 3 * given[0]
-    "b+1" => given[0] + 1
-    else => number_in(question.expected)
-  }
-
+  expected = arithmetic.expected_value(question)
   tolerance = number_in(question.method?.trim_prefix("within ") else "0")
   is_right = (number_in(question.answer) - expected).abs() <= tolerance
   Console.print(if is_right { "right" } else { "wrong" })
   0
 }
-
-fn number_in(text: Str) -> Int { text.trim_suffix("?").to_int() else panic("not a number") }
 
 // Runs a scene in a department that has published the key.
 fn with_department(scene: fn()) {

@@ -9,7 +9,10 @@ pub type Answers = Map<Text, Text>
 // What a checker is asked: is `answer` equal to `expected`, when the names in that have the `given`
 // values? It doesn't say who answered, so students who write the same thing share one check.
 pub data Question is Json { expected: Text, given: List<Given>, answer: Text, method: Text? }
-pub data Given is Json { part: Text, value: Text }
+
+// A part that was skipped has a `formula`, in the names that are given before it.
+pub data Given is Json { part: Text, value: Text? = none, formula: Text? = none }
+  where (value is none) != (formula is none), "needs either a value or a formula"
 
 // A question is undecided, and so flagged for a teacher, if its checker timed out or broke.
 pub type Verdict is Json = right | wrong | undecided(reason: Text)
@@ -60,17 +63,60 @@ spec fn first_verdict(attempt: Attempt, part: Part) -> Verdict? {
   attempt.verdicts.get(Question { expected: part.answer, given: [], answer, method: part.method })
 }
 
-spec fn own_givens(attempt: Attempt, follow: FollowThrough) -> List<Given> {
-  attempt.problem.parts
-    .filter(used => follow.uses.has(used.name))
-    .map(used => Given { part: used.name, value: attempt.answers.get(used.name) else used.answer })
+spec fn is_own_value(answers: Answers, part: Part) -> Bool {
+  answers.get(part.name) is some(answer) and answer != part.answer
+}
+
+// True if the part that's named has an own value, or builds on one. Only parts before `end` count.
+spec fn carries_own_value(parts: [Part], answers: Answers, end: Int, name: Str) -> Bool {
+  opaque
+
+  decreases max(end, 0)
+
+  any position in 0..min(end, parts.size) {
+    parts[position].name == name
+      and (is_own_value(answers, parts[position])
+        or (parts[position].follow_through is some(follow)
+          and any used in follow.uses { carries_own_value(parts, answers, position, used) }))
+  }
+}
+
+// How the part is worked out, if it's a blank that builds on an own value.
+spec fn skipped_step(parts: [Part], answers: Answers, part: Part) -> FollowThrough? {
+  is_skipped =
+    not answers.has(part.name) and carries_own_value(parts, answers, parts.size, part.name)
+  if is_skipped { part.follow_through } else { none }
+}
+
+// True if the formula uses the part that's named, or uses a skipped one that needs it in turn.
+spec fn needs(parts: [Part], answers: Answers, end: Int, follow: FollowThrough, name: Str) -> Bool {
+  opaque
+
+  decreases max(end, 0)
+
+  any position in 0..min(end, parts.size) {
+    follow.uses.has(parts[position].name)
+      and (parts[position].name == name
+        or (skipped_step(parts, answers, parts[position]) is some(step)
+          and needs(parts, answers, position, step, name)))
+  }
+}
+
+spec fn own_givens(parts: [Part], answers: Answers, follow: FollowThrough) -> List<Given> {
+  opaque
+  parts
+    .filter(used => needs(parts, answers, parts.size, follow, used.name))
+    .map(used => match skipped_step(parts, answers, used) {
+      some(step) => Given { part: used.name, formula: step.formula }
+      none => Given { part: used.name, value: answers.get(used.name) else used.answer }
+    })
 }
 
 spec fn second_verdict(attempt: Attempt, part: Part) -> Verdict? {
   opaque
   answer = attempt.answers.get(part.name) else return none
   follow = part.follow_through else return none
-  given = own_givens(attempt, follow)
+  given = own_givens(attempt.problem.parts, attempt.answers, follow)
   attempt.verdicts.get(Question { expected: follow.formula, given, answer, method: part.method })
 }
 
@@ -102,7 +148,7 @@ spec fn turns_on(attempt: Attempt, part: Part, question: Question) -> Bool {
       builds_on_mistake(attempt, part)
         and part.follow_through is some(follow)
         and question.expected == follow.formula
-        and question.given == own_givens(attempt, follow)
+        and question.given == own_givens(attempt.problem.parts, attempt.answers, follow)
     } else {
       question.expected == part.answer and question.given.is_empty()
     }

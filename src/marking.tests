@@ -1,4 +1,5 @@
 import json
+import ./arithmetic { number_in }
 
 // a is 12, b is 3a, c is b + 1, and d is a + b.
 fn sample_problem() -> Problem {
@@ -18,15 +19,7 @@ fn sample_problem() -> Problem {
 // Plays a checker that times out on the questions that expect one of `too_hard`.
 fn check(question: Question, too_hard: [Str]) -> Verdict {
   if too_hard.has(question.expected) { return :undecided("timed out") }
-  values = question.given.map(given => given.value.to_int() else panic("not a number"))
-  expected = match question.expected {
-    "3*a" => "{3 * values[0]}"
-    "b+1" => "{values[0] + 1}"
-    "a+b" => "{values[0] + values[1]}"
-    else => question.expected
-  }
-
-  if question.answer == expected { :right } else { :wrong }
+  if number_in(question.answer) == arithmetic.expected_value(question) { :right } else { :wrong }
 }
 
 // Marks answers such as "12 36 - 48", where a dash is a blank part, until no check is left to do.
@@ -126,7 +119,7 @@ fn problem_of(sums: [Sum]) -> Problem {
       follow_through: if used.is_empty() {
         none
       } else {
-        FollowThrough { uses: used, formula: "sum" }
+        FollowThrough { uses: used, formula: used.join("+") }
       },
     })
   }
@@ -134,31 +127,46 @@ fn problem_of(sums: [Sum]) -> Problem {
   Problem { name: "1", parts }
 }
 
-fn number_in(text: Str) -> Int { text.to_int() else panic("not a number") }
-
 fn check_sum(question: Question) -> Verdict {
-  expected = match question.expected {
-    "sum" => question.given.sum(given => number_in(given.value))
-    else => number_in(question.expected)
-  }
-
+  expected = arithmetic.expected_value(question)
   tolerance = number_in(question.method else panic("every part has a tolerance"))
   if (number_in(question.answer) - expected).abs() <= tolerance { :right } else { :wrong }
 }
 
-test "however the parts build on each other, one slip costs only its own part" (sums: [Sum; 5]) {
+// Returns each part's marks, for a student who carries on correctly from one slip.
+fn marks_after_slip(sums: [Sum], slipped: Int, slip: Int, blanks: [Bool]) -> List<Marks?> {
   problem = problem_of(sums)
-  for slipped in 0..5 {
-    var slips = [0; 5], answers = Answers(), verdicts = Verdicts()
-    slips[slipped] = sums[slipped].tolerance + 1
-    for position, value in work_out(sums, slips) { answers[sum_names[position]] = "{value}" }
-    for position, part in problem.parts {
-      while Attempt { problem, answers, verdicts }.outcome(part) is :unchecked(question) {
-        verdicts[question] = check_sum(question)
-      }
+  var slips = [0; 5], answers = Answers(), verdicts = Verdicts()
+  slips[slipped] = slip
+  for position, value in work_out(sums, slips) {
+    if position == slipped or not blanks[position] { answers[sum_names[position]] = "{value}" }
+  }
 
-      marks = marks_for(part, Attempt { problem, answers, verdicts }.outcome(part))
+  for part in problem.parts {
+    while Attempt { problem, answers, verdicts }.outcome(part) is :unchecked(question) {
+      verdicts[question] = check_sum(question)
+    }
+  }
+
+  problem.parts.map(part => marks_for(part, Attempt { problem, answers, verdicts }.outcome(part)))
+}
+
+test "however the parts build on each other, one slip costs only its own part" (sums: [Sum; 5]) {
+  for slipped in 0..5 {
+    slip = sums[slipped].tolerance + 1
+    for position, marks in marks_after_slip(sums, slipped, slip, blanks: [false; 5]) {
       expect marks == if position == slipped { 0 } else { 1 }
+    }
+  }
+}
+
+test "whichever steps are skipped, one slip costs no other part that's answered" (
+  sums: [Sum; 5],
+  blanks: [Bool; 5],
+) {
+  for slipped in 0..5 {
+    for position, marks in marks_after_slip(sums, slipped, sums[slipped].tolerance + 1, blanks) {
+      expect marks == if position == slipped or blanks[position] { 0 } else { 1 }
     }
   }
 }

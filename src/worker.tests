@@ -1,5 +1,6 @@
 // Plays generated evenings through the gradebook and the dispatcher, with checks that finish in any
 // order, and compares the marks with a plain model of the brief.
+import ./arithmetic
 import ./dispatch { Dispatcher }
 import ./gradebook { Gradebook }
 import ./keys { AnswerKey, FollowThrough, Part, Problem }
@@ -46,14 +47,7 @@ fn submission_for(student: Student, written: Written, step: Int) -> Submission {
 
 fn check(question: Question) -> Verdict {
   if question.answer == "{too_hard}" { return :undecided("timed out") }
-  given = question.given.sum(each_given => each_given.value.to_int() else panic("not a number"))
-  expected = match question.expected {
-    "a+1" => "{given + 1}"
-    "a+b" => "{given}"
-    else => question.expected
-  }
-
-  if question.answer == expected { :right } else { :wrong }
+  if question.answer == "{arithmetic.expected_value(question)}" { :right } else { :wrong }
 }
 
 // `earlier` has the student's value and the key's, for each part that this one builds on.
@@ -75,7 +69,8 @@ fn model_marks(
 }
 
 fn model_sheet(written: Written, scheme: Scheme) -> List<Int?> {
-  (a, b) = (written.a else scheme.a, written.b else scheme.b)
+  a = written.a else scheme.a
+  b = written.b else if a == scheme.a { scheme.b } else { a + 1 }
   [
     model_marks(written.a, scheme.a, [], 0, (1, 0)),
     model_marks(written.b, scheme.b, [(written.a, scheme.a)], a + 1, (3, 2)),
