@@ -52,7 +52,12 @@ def evaluate(text, names):
 
 
 question = json.load(sys.stdin)
-given = {item["part"]: evaluate(item["value"], {}) for item in question["given"]}
+given = {}
+for item in question["given"]:
+    if "formula" in item:  # The student skipped this part, so it's worked out from those before it.
+        given[item["part"]] = evaluate(item["formula"], given)
+    else:
+        given[item["part"]] = evaluate(item["value"], {})
 tolerance = Fraction(question.get("method", "within 0").removeprefix("within "))
 difference = evaluate(question["answer"], {}) - evaluate(question["expected"], given)
 print("right" if abs(difference) <= tolerance + rounding else "wrong")

@@ -534,6 +534,30 @@ fn with_saved_folder(uploads: [Text], checks: [Text], scene: fn()) {
   })
 }
 
+test "a second look with no skipped part keeps its verdict, its ruling and its flag's number" {
+  undecided = `{"undecided":"timed out"}`
+  ruled = saved_check("100*b", "300", "right", given: `{"part":"b","value":"3"}`)
+  checks: List<Text> = [
+    saved_check("12", "14", "wrong"),
+    saved_check("12/7", "3", "wrong"),
+    saved_check("1200/7", "300", "wrong"),
+    ruled.replace(`"right"`, undecided),
+    saved_check("a/7", "3", "wrong", given: `{"part":"a","value":"14"}`)
+      .replace(`"wrong"`, undecided),
+    ruled.replace(`"checked":[`, `"ruled":`).replace("}]}", "}}"),
+  ]
+
+  with_saved_folder([saved_upload("ann", `"a":"14","b":"3","c":"300"`)], checks, () => {
+    expect results() == """
+      ann, on time: 2/7 so far, with 2 still to be decided
+        1(a)  0/2  wrong
+        1(b)  ?/2  waiting for a teacher (flag 2)
+        1(c)  2/3  follow-through
+
+      """
+  })
+}
+
 test "a mistake is followed through a step that was skipped" {
   checks: List<Text> = [
     saved_check("12", "14", "wrong"),

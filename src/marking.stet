@@ -45,11 +45,77 @@ fn Attempt.is_in_doubt(self, part: Part) -> Bool {
   @answers.has(part.name) and @verdict_on(part) is none | some(:undecided(_))
 }
 
-// A student who left a part blank made no mistake in it, so the key's value stands in.
+// An own value is an answer whose text isn't exactly the key's, whatever a checker makes of it.
+fn Attempt.has_own_value(self, part: Part) -> Bool {
+  @answers.get(part.name) is some(answer) and answer != part.answer
+}
+
+// Returns the names of the parts that have an own value, or build on one.
+fn Attempt.carriers(self) -> Set<Name> {
+  claim every name: Name {
+    result.has(name) == carries_own_value(@problem.parts, @answers, @problem.parts.size, name)
+  }
+
+  var carriers = Set<Name>()
+  for at, part in @problem.parts {
+    invariant every name: Name {
+      carriers.has(name) == carries_own_value(@problem.parts, @answers, at, name)
+    }
+
+    inherits = part.follow_through is some(follow) and follow.uses.any(used => carriers.has(used))
+    if inherits or @has_own_value(part) { carriers.add(part.name) }
+  }
+
+  carriers
+}
+
+// A blank that builds on an own value is worked out by its formula. Any other has the key's value.
+fn Attempt.skipped(self, part: Part, carriers: Set<Name>) -> read FollowThrough? {
+  if carriers.has(part.name) and not @answers.has(part.name) { part.follow_through } else { none }
+}
+
+// Returns the names of the parts that the formula uses, and those that the skipped ones use in
+// turn.
+fn Attempt.needed_for(self, follow: FollowThrough, carriers: Set<Name>) -> Set<Name> {
+  spec parts = @problem.parts
+  proved require every part in parts {
+    @skipped(part, carriers) == skipped_step(parts, @answers, part)
+  }
+
+  claim every name: Name {
+    result.has(name) == needs(parts, @answers, parts.size, follow, name)
+  }
+
+  var needed = Set<Name>(), wanted = Set.of(follow.uses)
+  for at, part in reverse @problem.parts {
+    invariant every name: Name {
+      needs(parts, @answers, parts.size, follow, name)
+        == (needed.has(name) or any position in 0..at {
+          wanted.has(parts[position].name)
+            and (parts[position].name == name
+              or (skipped_step(parts, @answers, parts[position]) is some(step)
+                and needs(parts, @answers, position, step, name)))
+        })
+    }
+
+    if not wanted.has(part.name) { continue }
+    needed.add(part.name)
+    if @skipped(part, carriers) is some(step) { wanted.extend(step.uses) }
+  }
+
+  needed
+}
+
+// No verdict has a say in what's given, so a timeout can't change the question.
 fn Attempt.own_values(self, follow: FollowThrough) -> List<Given> {
-  @problem.parts
-    .filter(part => follow.uses.has(part.name))
-    .map(part => Given { part: part.name, value: @answers.get(part.name) else part.answer })
+  claim result == own_givens(@problem.parts, @answers, follow)
+
+  carriers = @carriers()
+  needed = @needed_for(follow, carriers)
+  @problem.parts.filter(part => needed.has(part.name)).map(part => match @skipped(part, carriers) {
+    some(step) => Given { part: part.name, formula: step.formula }
+    none => Given { part: part.name, value: @answers.get(part.name) else part.answer }
+  })
 }
 
 fn Attempt.against_own_values(self, part: Part, follow: FollowThrough, answer: Str) -> Question {
@@ -83,6 +149,7 @@ spec fn carries_own_value(parts: [Part], answers: Answers, end: Int, name: Str) 
 
 // How the part is worked out, if it's a blank that builds on an own value.
 spec fn skipped_step(parts: [Part], answers: Answers, part: Part) -> FollowThrough? {
+  opaque
   is_skipped =
     not answers.has(part.name) and carries_own_value(parts, answers, parts.size, part.name)
   if is_skipped { part.follow_through } else { none }

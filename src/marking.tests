@@ -71,6 +71,41 @@ test "a blank part doesn't stop another part's mistake from being followed" {
   expect mark("- 30 31 42") == "0 0 1 4"
 }
 
+test "a blank that builds on an own value is worked out, and still earns nothing" {
+  expect mark("10 - 31 40") == "0 0 1 4"
+  expect mark("10 - 30 46") == "0 0 0 0"
+}
+
+// What the last part's second look is given, as a checker reads it. The parts are a, b = a, c = b,
+// d, and e = c + d + a.
+fn given_for(written: Str) -> Text {
+  uses = [[false; 4], [true; 4], [false, true, false, false], [false; 4], [true, false, true, true]]
+  problem = problem_of(uses.map(used => Sum { uses: used, tolerance: 0 }))
+  var answers = Answers()
+  for index, word in written.words().list() {
+    if word != "-" { answers[sum_names[index]] = word }
+  }
+
+  follow = problem.parts[4].follow_through else panic("e builds on other parts")
+  json.encode(Attempt { problem, answers, verdicts: Verdicts() }.own_values(follow))
+}
+
+test "each part that's needed is given once, in the key's order" {
+  expect given_for("7 - - -")
+    == `[{"part":"a","value":"7"},{"part":"b","formula":"a"},{"part":"c","formula":"b"},`
+      + `{"part":"d","value":"10"}]`
+
+  // c builds on a, though the part in between is the key's.
+  expect given_for("7 10 - -")
+    == `[{"part":"a","value":"7"},{"part":"b","value":"10"},{"part":"c","formula":"b"},`
+      + `{"part":"d","value":"10"}]`
+}
+
+test "a blank that builds on no own value has the key's, and what it uses isn't given" {
+  expect given_for(each("10 - - 7", "- 10 - 7", "- - - 7"))
+    == `[{"part":"a","value":"10"},{"part":"c","value":"10"},{"part":"d","value":"7"}]`
+}
+
 test "a timeout is flagged, on the first look or the second" {
   expect mark("12 36 37 48", too_hard: ["36"]) == "2 flagged 1 4"
   expect mark("10 30 31 40", too_hard: ["3*a"]) == "0 flagged 1 4"

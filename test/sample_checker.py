@@ -19,6 +19,14 @@ def expect(verdict, answer, expected, given=(), **method):
 expect("right", "4.29", "b/7", [{"part": "b", "value": "30"}], method="within 0.01")
 expect("wrong", "4.27", "b/7", [{"part": "b", "value": "30"}], method="within 0.01")
 expect("flagged", "1/0", "12")
+
+# Skipped parts are worked out in order. A student's value can't name another part.
+skipped = [{"part": "a", "value": "14"}, {"part": "b", "formula": "a/7"}]
+expect("right", "200", "100*b", skipped, method="within 0.01")
+expect("wrong", "171.43", "100*b", skipped, method="within 0.01")
+expect("right", "214", "a+c", skipped + [{"part": "c", "formula": "100*b"}])
+expect("flagged", "14", "b", [{"part": "a", "value": "14"}, {"part": "b", "value": "a"}])
+
 expect("right", "1728^(1/3)", "12")
 
 # Rounding never decides a verdict: equal values are right, and those that differ slightly aren't.
