@@ -587,3 +587,58 @@ test "a mistake is followed through a step that was skipped" {
       """
   })
 }
+
+test "rounding that was accepted is followed, and the key's own values aren't" {
+  uploads: List<Text> = [
+    saved_upload("bo", `"a":"12","b":"1.71","c":"171"`),
+    saved_upload("cy", `"a":"12","b":"1.71","c":"175"`),
+    saved_upload("di", `"a":"12","b":"12/7","c":"171"`),
+    saved_upload("ed", `"a":"12","b":"1.72","c":"172"`),
+    saved_upload("fay", `"a":"12","c":"171"`),
+  ]
+
+  checks: List<Text> = [
+    saved_check("12", "12", "right"),
+    saved_check("12/7", "1.71", "right"),
+    saved_check("12/7", "1.72", "right"),
+    saved_check("12/7", "12/7", "right"),
+    saved_check("1200/7", "171", "wrong"),
+    saved_check("1200/7", "172", "wrong"),
+    saved_check("1200/7", "175", "wrong"),
+    saved_check("100*b", "171", "right", given: `{"part":"b","value":"1.71"}`),
+    saved_check("100*b", "175", "wrong", given: `{"part":"b","value":"1.71"}`),
+  ]
+
+  with_saved_folder(uploads, checks, () => {
+    expect results() == """
+      bo, on time: 6/7
+        1(a)  2/2  correct
+        1(b)  2/2  correct
+        1(c)  2/3  follow-through
+
+      cy, on time: 4/7
+        1(a)  2/2  correct
+        1(b)  2/2  correct
+        1(c)  0/3  wrong
+
+      di, on time: 4/7
+        1(a)  2/2  correct
+        1(b)  2/2  correct
+        1(c)  0/3  wrong
+
+      ed, on time: 4/7 so far, with 3 still to be decided
+        1(a)  2/2  correct
+        1(b)  2/2  correct
+        1(c)  ?/3  waiting for a checker
+
+      fay, on time: 2/7
+        1(a)  2/2  correct
+        1(b)  0/2  blank
+        1(c)  0/3  wrong
+
+      """
+
+    expect run_command("work --checker broken --until-idle").exit_code == 0
+    expect results("ed").contains("1(c)  ?/3  waiting for a teacher (flag 1)")
+  })
+}
