@@ -136,7 +136,10 @@ fn Model.row(self, part: ModelPart, parts: [ModelPart], upload: Upload) -> Row {
   if @replies[check] == :right { return Row { marks: part.worth(), status: "correct" } }
 
   sources = parts.filter(other => part.builds_on(other, parts))
-  if sources.any(other => @first_reply(other, upload) == :wrong) {
+  has_mistake = sources.any(other => @first_reply(other, upload) == :wrong)
+  has_rounding =
+    sources.any(other => @first_reply(other, upload) == :right and other.has_own_value(upload))
+  if has_mistake or has_rounding {
     given = parts.filter(other => part.is_given(other, parts, upload)).map(other => {
       stand_in = if other.is_skipped(parts, upload) {
         "f{other.scheme.formula} (skipped)"

@@ -192,27 +192,31 @@ spec fn builds_on(attempt: Attempt, part: Part, earlier: Part) -> Bool {
   keys.builds_on(attempt.problem.parts, attempt.problem.parts.size, part, earlier.name)
 }
 
-spec fn builds_on_mistake(attempt: Attempt, part: Part) -> Bool {
+// True if the part builds on a known mistake, or on an own value that was found right.
+spec fn has_something_to_follow(attempt: Attempt, part: Part) -> Bool {
   any earlier in attempt.problem.parts {
-    builds_on(attempt, part, earlier) and first_verdict(attempt, earlier) is some(:wrong)
+    builds_on(attempt, part, earlier)
+      and (first_verdict(attempt, earlier) is some(:wrong)
+        or (first_verdict(attempt, earlier) is some(:right)
+          and is_own_value(attempt.answers, earlier)))
   }
 }
 
-spec fn builds_only_on_right_answers(attempt: Attempt, part: Part) -> Bool {
+spec fn builds_only_on_the_key(attempt: Attempt, part: Part) -> Bool {
   every earlier in attempt.problem.parts {
     if builds_on(attempt, part, earlier) and attempt.answers.has(earlier.name) {
-      first_verdict(attempt, earlier) is some(:right)
+      first_verdict(attempt, earlier) is some(:right) and not is_own_value(attempt.answers, earlier)
     }
   }
 }
 
 // True if the part's mark turns on this question: the comparison with the key, unless that has
-// failed and there's a mistake to follow, and then the one with the student's own values.
+// failed and there's something to follow, and then the one with the student's own values.
 spec fn turns_on(attempt: Attempt, part: Part, question: Question) -> Bool {
   attempt.answers.get(part.name) == question.answer
     and question.method == part.method
     and if first_verdict(attempt, part) is some(:wrong) {
-      builds_on_mistake(attempt, part)
+      has_something_to_follow(attempt, part)
         and part.follow_through is some(follow)
         and question.expected == follow.formula
         and question.given == own_givens(attempt.problem.parts, attempt.answers, follow)
@@ -231,7 +235,7 @@ pub spec fn needs_checker(attempt: Attempt, part: Part) -> Bool {
   attempt.answers.has(part.name)
     and (first_verdict(attempt, part) is none
       or (first_verdict(attempt, part) is some(:wrong)
-        and builds_on_mistake(attempt, part)
+        and has_something_to_follow(attempt, part)
         and second_verdict(attempt, part) is none))
 }
 
@@ -240,8 +244,8 @@ pub spec fn earned(attempt: Attempt, part: Part) -> Marks? {
   if not attempt.answers.has(part.name) { return 0 }
   if first_verdict(attempt, part) is some(:right) { return part.marks }
   if first_verdict(attempt, part) is not some(:wrong) { return none }
-  if builds_only_on_right_answers(attempt, part) { return 0 }
-  if not builds_on_mistake(attempt, part) { return none }
+  if builds_only_on_the_key(attempt, part) { return 0 }
+  if not has_something_to_follow(attempt, part) { return none }
   match second_verdict(attempt, part) {
     some(:right) => part.follow_through?.marks else part.marks
     some(:wrong) => 0
@@ -252,18 +256,19 @@ pub spec fn earned(attempt: Attempt, part: Part) -> Marks? {
 pub fn Attempt.outcome(self, part: Part) -> Outcome {
   spec first = first_verdict(self, part)
   spec second = second_verdict(self, part)
-  spec is_rechecked = first is some(:wrong) and builds_on_mistake(self, part)
+  spec is_rechecked = first is some(:wrong) and has_something_to_follow(self, part)
 
   claim (result is :blank) == not @answers.has(part.name)
   claim (result is :correct) == (first is some(:right))
 
-  // Continuing correctly from a mistake is follow-through, and nothing else is.
+  // Continuing correctly from a mistake or accepted rounding is follow-through, and nothing else
+  // is.
   claim (result is :followed_through) == (is_rechecked and second is some(:right))
 
-  // A part is wrong once it has been found to differ from the key, and no mistake can explain that.
+  // A part is wrong once it has been found to differ from the key, and no own value explains that.
   claim (result is :wrong)
     == ((is_rechecked and second is some(:wrong))
-      or (first is some(:wrong) and builds_only_on_right_answers(self, part)))
+      or (first is some(:wrong) and builds_only_on_the_key(self, part)))
 
   // A timeout on either look goes to a teacher.
   claim (result is :flagged(_))
@@ -363,6 +368,22 @@ pub proof fn a_timeout_costs_no_marks(actual: Attempt, otherwise: Attempt, part:
       first_verdict(otherwise, other) == first_verdict(actual, other)
     }
   }
+}
+
+// The harm that a tolerance mustn't do. Having an own value accepted, where it might have been
+// called wrong, never changes the mark for a part that comes after it.
+pub proof fn being_right_costs_no_marks(refused: Attempt, accepted: Attempt, part: Part) {
+  require refused.problem == accepted.problem, identical(refused.answers, accepted.answers)
+  require first_verdict(accepted, part) == first_verdict(refused, part)
+  require second_verdict(accepted, part) == second_verdict(refused, part)
+  require every other in refused.problem.parts {
+    first_verdict(accepted, other) == first_verdict(refused, other)
+      or (refused.answers.get(other.name) != other.answer
+        and first_verdict(refused, other) is some(:wrong)
+        and first_verdict(accepted, other) is some(:right))
+  }
+
+  claim marks_for(part, accepted.outcome(part)) == marks_for(part, refused.outcome(part))
 }
 
 // The harm that holding a part mustn't do, which is to leave it waiting when nobody has been asked

@@ -168,13 +168,13 @@ fn check_sum(question: Question) -> Verdict {
   if (number_in(question.answer) - expected).abs() <= tolerance { :right } else { :wrong }
 }
 
-// Returns each part's marks, for a student who carries on correctly from one slip.
-fn marks_after_slip(sums: [Sum], slipped: Int, slip: Int, blanks: [Bool]) -> List<Marks?> {
+// Returns each part's marks, for a student who makes these slips and carries on correctly from
+// them.
+fn marks_after(sums: [Sum], slips: [Int], blanks: [Bool]) -> List<Marks?> {
   problem = problem_of(sums)
-  var slips = [0; 5], answers = Answers(), verdicts = Verdicts()
-  slips[slipped] = slip
+  var answers = Answers(), verdicts = Verdicts()
   for position, value in work_out(sums, slips) {
-    if position == slipped or not blanks[position] { answers[sum_names[position]] = "{value}" }
+    if not blanks[position] { answers[sum_names[position]] = "{value}" }
   }
 
   for part in problem.parts {
@@ -186,10 +186,16 @@ fn marks_after_slip(sums: [Sum], slipped: Int, slip: Int, blanks: [Bool]) -> Lis
   problem.parts.map(part => marks_for(part, Attempt { problem, answers, verdicts }.outcome(part)))
 }
 
+fn marks_after_slip(sums: [Sum], slipped: Int, blanks: [Bool]) -> List<Marks?> {
+  var slips = [0; 5], left_out = copy blanks
+  slips[slipped] = sums[slipped].tolerance + 1
+  left_out[slipped] = false
+  marks_after(sums, slips, left_out)
+}
+
 test "however the parts build on each other, one slip costs only its own part" (sums: [Sum; 5]) {
   for slipped in 0..5 {
-    slip = sums[slipped].tolerance + 1
-    for position, marks in marks_after_slip(sums, slipped, slip, blanks: [false; 5]) {
+    for position, marks in marks_after_slip(sums, slipped, blanks: [false; 5]) {
       expect marks == if position == slipped { 0 } else { 1 }
     }
   }
@@ -200,8 +206,20 @@ test "whichever steps are skipped, one slip costs no other part that's answered"
   blanks: [Bool; 5],
 ) {
   for slipped in 0..5 {
-    for position, marks in marks_after_slip(sums, slipped, sums[slipped].tolerance + 1, blanks) {
+    for position, marks in marks_after_slip(sums, slipped, blanks) {
       expect marks == if position == slipped or blanks[position] { 0 } else { 1 }
     }
+  }
+}
+
+// A slip that's within its part's tolerance is rounding, and none is a skipped step.
+test "with any mix of rounding, mistakes and blanks, each step earns its mark on its own merits" (
+  sums: [Sum; 5],
+  slips: [Small?; 5],
+) {
+  blanks = slips.map(slip => slip is none)
+  for position, marks in marks_after(sums, slips.map(slip => Int(slip else 0)), blanks) {
+    is_sound = slips[position] is some(slip) and slip <= sums[position].tolerance
+    expect marks == if is_sound { 1 } else { 0 }
   }
 }
