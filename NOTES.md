@@ -3,13 +3,12 @@
 ## Open questions
 Each of these can cost a student marks without anyone being told, so the owner should decide them first.
 
-- **Should rounding be followed?** It isn't, unless an earlier part was wrong. If 1.72 is accepted for 12/7, then 172 for c is wrong, unless c's own `method` allows it. The alternative is a second look whenever a student's value isn't the key's.
 - **Should a correction that renames or removes an answered part be refused?** It's accepted with no warning. Renaming problem 1 to Q1 makes everyone's answers to it blank, until the old name is published again. Uploads that still use the old name are refused, and may be late by the time they're redone.
 - **Should a bad last line in a journal stop everything?** It's taken for a crash: readers pass over it silently, and the next writer erases it. So a last line that's edited by hand or decays loses an upload that has a receipt, or brings back the key before a correction. Stopping instead would need someone to mend the file after some power failures.
 - **How large may an upload be?** There's no limit, so that page should set one. One answer of 100 MB makes `results` take 500 MB for everyone, for the rest of the term.
 
 ## Rules that always hold
-1. If I carry on correctly from my own mistake, I get the follow-through marks, even if I skipped a step.
+1. If I carry on correctly from my own mistake or my own accepted rounding, I get the follow-through marks, even if I skipped a step.
 2. I never lose a mark because a checker timed out or broke. A teacher is asked instead, and a mark that's shown would be the same however the undecided checks had come out.
 3. Whether my work is late depends on when I handed it in, and never on how long it waited.
 4. Once I have a receipt, my work is never lost, and it gets marked.
@@ -29,10 +28,11 @@ Each of these can cost a student marks without anyone being told, so the owner s
 - Work that answers a problem or part that the key doesn't have is refused whole. If a correction removes or renames a part, answers to the old name are ignored.
 - An answer that matches the key earns full marks, even after a mistake.
 - Follow-through is worth the part's full marks, unless the key gives it fewer.
-- A part builds on the parts that it `uses`, and on all that those build on. So a mistake is followed even through a part that was close enough to the key to be correct.
+- A part builds on the parts that it `uses`, and on all that those build on.
 - An answer is the student's *own value* if its text isn't exactly the key's answer, so 12.0 is one where the key has 12.
 - A blank part earns nothing and isn't a mistake to follow. On a second look, a blank that builds on an own value is *skipped*, and is worked out by its formula, through any number of blanks. Any other blank has the key's value.
-- A part that differs from the key, and builds on a flagged part but on no known mistake, has no mark until that flag is settled.
+- A part that differs from the key gets a second look if it builds on a known mistake, or on an own value that was found right. If that look finds it right, it earns the follow-through marks.
+- A part that differs from the key, and builds on neither of those, has no mark while a part that it builds on is undecided. Otherwise it's wrong.
 - The same question is only checked once, whoever asks it. So students who write the same thing get the same verdict and share a flag, and one ruling settles it for all of them, in any assignment, and even in work that's handed in later.
 - Verdicts outlast a change of checker, even a faulty checker's "wrong". To have a part checked afresh, change its `method` in the key.
 - A teacher can rule on any flag again, and the last ruling stands. A check that was never flagged can't be overruled.

@@ -1,5 +1,5 @@
 # marker
-Marks multistep math homework through a limited pool of outside checkers. After a wrong part, it checks the later parts again with the student's own value, and gives follow-through marks. Students take turns, a corrected key remarks old work in the background, and a check that times out goes to a teacher.
+Marks multistep math homework through a limited pool of outside checkers. After a wrong part, or rounding that was accepted, it checks the later parts again with the student's own values, even across a skipped step, and gives follow-through marks. Students take turns, a corrected key remarks old work in the background, and a check that times out goes to a teacher.
 
 ## Try it
 Build it with `stet release -o out/marker`. The sample checker needs Python 3.9 or later.
@@ -60,7 +60,7 @@ The checker prints `right` or `wrong` and exits with 0. Anything else is flagged
 ## What's proved
 The numbers are those of the rules in NOTES.md. Each proof is about calls that return, and says where it stops.
 
-1. **Follow-through.** A part is follow-through, and worth the key's follow-through marks, exactly when it differs from the key, builds on a part that was found wrong, directly or through other parts, and was found right with the student's own values. That check is given exactly the parts that it needs, in the key's order, with the formula for each skipped one. A part waits for a checker exactly when one of those checks is still to be made. It's only held behind a part that it builds on and that's still to be decided, so once nothing in a problem is with a checker or a teacher, every part has a mark. Whether a checker is right is its own affair.
+1. **Follow-through.** A part is follow-through, and worth the key's follow-through marks, exactly when it differs from the key, builds (directly or through other parts) on an answer that was found wrong, or that was found right but isn't the key's exact text, and was found right with the student's own values. That check is given exactly the parts that it needs, in the key's order, with the formula for each skipped one. Having such an answer accepted, and not refused, never changes a later part's mark. A part waits for a checker exactly when one of those checks is still to be made. It's only held behind a part that it builds on and that's still to be decided, so once nothing in a problem is with a checker or a teacher, every part has a mark. Whether a checker is right is its own affair.
 2. **Timeouts.** A checker's run counts as "wrong" or "right" only if it printed that and exited with 0. A part whose check is undecided is flagged with that very question, and has no mark. A part that does have a mark would have the same one however the undecided checks had come out. Each undecided question has a flag number of its own, which never changes. Each question's verdict is the one that was read back for it, so a timeout never turns into "wrong". A teacher's last ruling stands, whatever checks and retries are saved after it, and a retry clears only the undecided question that it names. The commands `flags`, `rule` and `retry`, which list and save those, are only tested.
 3. **Lateness.** `submit` saves a time that it read from the clock before it opened the folder. Work is late exactly when that time is after the due time. The uploads that count are the student's last to arrive on time and their last to arrive late, in whatever order they were saved. That the clock is read as soon as the input ends is only tested.
 4. **Nothing is lost.** There's no receipt until the work has been added to its journal and synced, with each answer that isn't blank under its own part. Each upload that's read back is filed under its student and assignment. A student whose counted work waits for a checker, as far as the worker has read, is always in line or being served, so an idle worker has left none of it unchecked. That a journal keeps its earlier lines and reads back what was written, and that the worker's loop keeps reading, asking and saving verdicts, are only tested.
@@ -70,7 +70,7 @@ The numbers are those of the rules in NOTES.md. Each proof is about calls that r
 ## What's only tested
 Besides the jobs named above, that's the command line and running real checkers.
 - src/department.tests plays generated terms through the commands' code and their journals, and compares the results and flags with a plain model after each step. They have two assignments, rulings, retries, restarts, a worker that lags, and corrections to answers, formulas, methods, marks, deadlines and the list of parts.
-- src/marking.tests makes one slip in generated problems with tolerances, to see that it costs only its own part, whichever steps are skipped.
+- src/marking.tests carries mistakes and rounding through generated problems by arithmetic, with any steps skipped, to see that a slip costs only its own part.
 - src/worker.tests compares generated evenings' marks with marks worked out by arithmetic.
 - src/main.tests runs the whole program on a simulated machine, with races, kills, power failures and a failing disk, to see that work with a receipt is kept and marked.
 - test/sample_checker.py tries the sample checker on roots, near misses and skipped parts.

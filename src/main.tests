@@ -326,7 +326,8 @@ test "a timeout is flagged and not scored, and a ruling releases the parts behin
     _worker = start_command("work --checker slow")
     wait(5s)
     expect output_of("rule 1 right") == "flag 1: 10? is right for 12\n"
-    expect totals() == ["ann, on time: 3/6", "bo, on time: 6/6"]
+    wait(5s)
+    expect totals() == ["ann, on time: 5/6", "bo, on time: 6/6"]
     _ = output_of("rule 1 wrong")  // The teacher puts a slip right.
     wait(5s)
     expect results("ann").contains("1(b)  2/3  follow-through")
@@ -459,7 +460,7 @@ test "a ruling stands when it races with a retry and the worker" {
     })
 
     wait(1m)
-    expect results().contains("1(a)  2/2  correct") and totals() == ["ann, on time: 2/6"]
+    expect results().contains("1(a)  2/2  correct") and totals() == ["ann, on time: 4/6"]
     expect worker.exit_code() is none
   })
 }

@@ -39,7 +39,14 @@ fn Attempt.verdict_on(self, part: Part) -> Verdict? {
   @verdicts.get(against_key(part, try @answers.get(part.name)))
 }
 
-fn Attempt.is_mistake(self, part: Part) -> Bool { @verdict_on(part) is some(:wrong) }
+// Later parts may follow from a mistake, or from an own value that was accepted, such as 1.71.
+fn Attempt.is_followed(self, part: Part) -> Bool {
+  match @verdict_on(part) {
+    some(:wrong) => true
+    some(:right) => @has_own_value(part)
+    none | some(:undecided(_)) => false
+  }
+}
 
 fn Attempt.is_in_doubt(self, part: Part) -> Bool {
   @answers.has(part.name) and @verdict_on(part) is none | some(:undecided(_))
@@ -303,8 +310,8 @@ pub fn Attempt.outcome(self, part: Part) -> Outcome {
   }
 }
 
-// An answer that differs from the key is checked again if it builds on a mistake. That may be
-// several parts back, since a part in between can carry it and still be close enough to the key.
+// An answer that differs from the key is checked again if it builds on a mistake or on accepted
+// rounding. That may be several parts back, since those in between may be blank, or the key's.
 fn Attempt.second_look(self, part: Part, answer: Str) -> Outcome {
   require @answers.get(part.name) == answer
 
@@ -314,7 +321,7 @@ fn Attempt.second_look(self, part: Part, answer: Str) -> Outcome {
     sources.has(earlier.name) == builds_on(self, part, earlier)
   }
 
-  if not @problem.parts.any(earlier => sources.has(earlier.name) and @is_mistake(earlier)) {
+  if not @problem.parts.any(earlier => sources.has(earlier.name) and @is_followed(earlier)) {
     doubtful =
       @problem.parts.first_where(earlier => sources.has(earlier.name) and @is_in_doubt(earlier))
     return if doubtful is some(earlier) { :held(earlier.name) } else { :wrong }

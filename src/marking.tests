@@ -62,9 +62,15 @@ test "the key's answer earns full marks even after a mistake" {
   expect mark("10 36 37 48") == "0 3 1 4"
 }
 
-test "there's no second look without a mistake to follow" {
+test "there's no second look without a mistake or an own value to follow" {
   expect mark("12 30 37 48", too_hard: ["3*a"]) == "2 0 1 4"
   expect mark("- 30 37 48", too_hard: ["3*a"]) == "0 0 1 4"
+}
+
+test "any accepted answer that isn't the key's own text is followed, even past a flag" {
+  expect mark("012 30 - -", too_hard: ["3*a"]) == "2 flagged 0 0"
+  expect mark("12 036 - 47", too_hard: ["12"]) == "flagged 3 0 0"
+  expect mark("012 36 - 47", too_hard: ["12"]) == "flagged 3 0 held:a"
 }
 
 test "a blank part doesn't stop another part's mistake from being followed" {
