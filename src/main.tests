@@ -643,3 +643,25 @@ test "rounding that was accepted is followed, and the key's own values aren't" {
     expect results("ed").contains("1(c)  ?/3  waiting for a teacher (flag 1)")
   })
 }
+
+test "a correction that loses parts is refused, unless it's meant to" {
+  with_department(() => {
+    _ = submit("ann", "12 36 ")
+    work()
+    saved = read_file("marking/keys.log")
+    renamed = key.replace(`"name": "1"`, `"name": "Q1"`)
+    complaint = refusal("publish -", renamed)
+    expect complaint.contains("1(a), 1(b), 1(c)") and complaint.contains("--drop-parts")
+
+    // Nobody has answered 1(c).
+    complaint_about_c = refusal("publish -", key.replace(`"name": "c"`, `"name": "d"`))
+    expect complaint_about_c.contains("1(c)") and not complaint_about_c.contains("1(b)")
+    expect read_file("marking/keys.log") == saved and totals() == ["ann, on time: 5/6"]
+
+    write_file("renamed.json", renamed)
+    expect output_of("publish renamed.json --drop-parts")
+      == "published hw, due 2027-03-01T10:00:00.000Z\n"
+    expect totals() == ["ann, on time: 0/6"]
+    publish(renamed)  // It's only compared with the current key.
+  })
+}
