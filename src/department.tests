@@ -283,8 +283,20 @@ fn Term.publish(edit self, assignment: Assignment, paper: Paper) {
   due = @start + 1m * paper.due_step + 30s  // Each step takes a minute.
   problems = by_problem.map((name, parts) => Problem { name, parts })
   key = AnswerKey { assignment: assignment.name, due, problems }
-  _ = intake.publish(folder, json.encode(key))
+  kept = paper.parts().map(part => part.label())
+  current = @model.papers.get(assignment)?.parts() else []
+  lost = current.map(part => part.label()).filter(label => not kept.has(label))
+  if not lost.is_empty() { expect_refusal(key, lost) }
+  _ = intake.publish(folder, json.encode(key), may_drop_parts: not lost.is_empty())
   @model.papers[assignment] = paper
+}
+
+fn expect_refusal(key: AnswerKey, lost: [Text]) {
+  saved = io.read("{folder}/keys.log")
+  complaint = intake.publish(folder, json.encode(key), may_drop_parts: false) catch e { "{e}" }
+  labels = slots.map(((problem, name)) => "{problem}({name})")
+  expect labels.filter(label => complaint.contains(label)) == lost
+  expect io.read("{folder}/keys.log") == saved
 }
 
 fn Term.submit(edit self, student: Student, assignment: Assignment, values: [Value?], step: Int) {

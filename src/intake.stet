@@ -9,11 +9,25 @@ import ./keys { AnswerKey, Name, Problem }
 import ./marking { Answers }
 import ./records { Publication, Submission }
 
-pub fn publish(folder: Path, text: [u8]) -> Text {
+pub fn publish(folder: Path, text: [u8], may_drop_parts: Bool) -> Text {
+  // Unless the teacher asks for it, a correction leaves no answer without its part.
+  claim before Journal<Publication>.append(_, saved) {
+    may_drop_parts
+      or (last Journal<Publication>.read_new returned earlier
+        and keeps_current_parts(saved.key, earlier))
+  }
+
   key = json.decode_strict<AnswerKey>(text) catch e { fail invalid("the key is invalid", e) }
   io.make_folders(folder)
   Department.open(folder).publications.append(Publication { published: Clock.now(), key })
   "published {key.assignment}, due {key.due}"
+}
+
+spec fn keeps_current_parts(key: AnswerKey, earlier: [Publication]) -> Bool {
+  current = earlier.last_where(each => each.key.assignment == key.assignment) else return true
+  every problem in current.key.problems {
+    every part in problem.parts { key.has_part(problem.name, part.name) }
+  }
 }
 
 pub fn submit(folder: Path, student: Name, assignment: Name, text: [u8]) -> Text {

@@ -44,6 +44,12 @@ fn uses_only_earlier_parts(parts: [Part]) -> Bool {
   true
 }
 
+pub spec fn AnswerKey.has_part(self, problem_name: Str, part_name: Str) -> Bool {
+  any problem in @problems {
+    problem.name == problem_name and any part in problem.parts { part.name == part_name }
+  }
+}
+
 pub fn Part.follow_through_marks(self) -> Marks {
   claim result <= @marks
 

@@ -22,13 +22,17 @@ data Marker {
 }
 
 type Command =
-  | publish(key: cli.FileOrDash)  // publish an assignment's key, or correct it
+  | publish(key: cli.FileOrDash, Publish)  // publish an assignment's key, or correct it
   | submit(student: Name, assignment: Name, answers: cli.FileOrDash)  // hand in work, or redo it
   | work(Work)  // mark work as it arrives
   | results(assignment: Name, student: Name?)  // list the marks for every part
   | flags  // list the checks that need a teacher
   | rule(flag: Int, verdict: Ruling)  // settle a flag, as right or wrong
   | retry(flags: List<Int>)  // send these flags back to the checkers, or else all of them
+
+data Publish {
+  drop_parts: Bool,  // publish it even if it lacks parts that the current key has
+}
 
 data Work {
   checker: cli.Setting,    // the program that compares answers
@@ -69,7 +73,8 @@ fn run_worker(folder: Path, work: Work) {
 
 fn run(folder: Path, command: Command) {
   match command {
-    :publish(key) => print_line(intake.publish(folder, read_input(key)))
+    :publish(key, options) =>
+      print_line(intake.publish(folder, read_input(key), may_drop_parts: options.drop_parts))
     :submit(student, assignment, answers) =>
       print_line(intake.submit(folder, student, assignment, read_input(answers)))
     :work(work) => run_worker(folder, work)

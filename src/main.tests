@@ -5,8 +5,8 @@ import io
 import json
 import tasks
 import server/scenarios {
-  CommandResult, check_all_or_nothing, power_loss, read_file, run_command, start_command, wait,
-  write_file,
+  CommandResult, check_all_or_nothing, check_concurrent, power_loss, read_file, run_command,
+  start_command, wait, write_file,
 }
 import ./arithmetic { number_in }
 import ./marking { Question }
@@ -663,5 +663,40 @@ test "a correction that loses parts is refused, unless it's meant to" {
       == "published hw, due 2027-03-01T10:00:00.000Z\n"
     expect totals() == ["ann, on time: 0/6"]
     publish(renamed)  // It's only compared with the current key.
+  })
+}
+
+fn key_with_parts(names: Str) -> Text {
+  parts = names.words().map(name => "\{\"name\": \"{name}\", \"marks\": 1, \"answer\": \"1\"}")
+  `{"assignment": "hw", "due": "2027-03-01T10:00:00Z", "problems": [{"name": "1", "parts": [`
+    + parts.join(",")
+    + "]}]}"
+}
+
+test "adding or reordering parts needs no option, and nor does another assignment" {
+  with_department(() => {
+    publish(key_with_parts("c d a b"))
+    publish(key_with_parts("z").replace(`"hw"`, `"quiz"`))
+  })
+}
+
+test "of two corrections that each add a part at the same time, one is refused" {
+  set_time_limit(120s)
+  with_department(() => {
+    write_file("d.json", key_with_parts("a b c d"))
+    write_file("e.json", key_with_parts("a b c e"))
+    outcomes =
+      simulate(only: [], () => tasks.map(["d", "e"], name => run_command("publish {name}.json")))
+    expect outcomes.map(outcome => outcome.exit_code).sorted() == [0, 1]
+  })
+}
+
+test "a correction is compared with one that drops parts at the same time" {
+  set_time_limit(120s)
+  with_department(() => {
+    _ = submit("ann", "12 36 37")
+    write_file("d.json", key_with_parts("a b c d"))
+    write_file("e.json", key_with_parts("a e"))
+    check_concurrent("publish d.json", "publish e.json --drop-parts", reads: ["results hw"])
   })
 }
