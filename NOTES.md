@@ -3,7 +3,6 @@
 ## Open questions
 Each of these can cost a student marks without anyone being told, so the owner should decide them first.
 
-- **Should a correction that renames or removes an answered part be refused?** It's accepted with no warning. Renaming problem 1 to Q1 makes everyone's answers to it blank, until the old name is published again. Uploads that still use the old name are refused, and may be late by the time they're redone.
 - **Should a bad last line in a journal stop everything?** It's taken for a crash: readers pass over it silently, and the next writer erases it. So a last line that's edited by hand or decays loses an upload that has a receipt, or brings back the key before a correction. Stopping instead would need someone to mend the file after some power failures.
 - **How large may an upload be?** There's no limit, so that page should set one. One answer of 100 MB makes `results` take 500 MB for everyone, for the rest of the term.
 
@@ -22,10 +21,11 @@ Each of these can cost a student marks without anyone being told, so the owner s
 - Lateness costs nothing here. Late work is marked in full and labeled with how late it was, and any penalty is the teacher's.
 - The last upload that was on time counts. If a student also hands in late, the last late one is marked and listed beside it, and the teacher chooses.
 - Of a student's uploads, the last is the one with the latest time on its receipt, whichever was saved last, and even if the clock was set back between them. Of two with the same time, the one saved later is the last.
-- Corrections go by the order in which they're saved, so of two `publish` commands that overlap, the one that began first may win.
+- Corrections go by the order in which they're saved, so of two `publish` commands that overlap, the one that began first may win. Each is compared with the key that was saved just before it.
 - A resubmission replaces the whole of the earlier one, so a part that it leaves out is blank.
 - Names are compared exactly, so Ann and ann are two students.
-- Work that answers a problem or part that the key doesn't have is refused whole. If a correction removes or renames a part, answers to the old name are ignored.
+- Work that answers a problem or part that the key doesn't have is refused whole.
+- A correction that lacks any part of the assignment's current key is refused, whether or not anyone has answered that part. With `--drop-parts` it's published, and answers to the old names are ignored until those names are published again.
 - An answer that matches the key earns full marks, even after a mistake.
 - Follow-through is worth the part's full marks, unless the key gives it fewer.
 - A part builds on the parts that it `uses`, and on all that those build on.

@@ -30,7 +30,7 @@ Bo's `9^9^9` was too much for the checker, so a teacher decides. If it's wrong, 
 ## Commands
 | Command | What it does |
 |-|-|
-| `publish KEY` | Publishes an assignment's key. Publish it again to correct it, or to move the deadline |
+| `publish KEY` | Publishes an assignment's key. Publish it again to correct it, or to move the deadline. A correction that removes or renames a part is refused, unless you give `--drop-parts` |
 | `submit STUDENT ASSIGNMENT ANSWERS` | Hands in or resubmits work, and prints a receipt. The worker needn't be running |
 | `work --checker PROGRAM` | Marks work as it arrives, until it's stopped. Takes `--pool N` (4), `--timeout DURATION` (30s) and `--until-idle` |
 | `results ASSIGNMENT [STUDENT]` | Lists the marks for every part |
@@ -66,6 +66,8 @@ The numbers are those of the rules in NOTES.md. Each proof is about calls that r
 4. **Nothing is lost.** There's no receipt until the work has been added to its journal and synced, with each answer that isn't blank under its own part. Each upload that's read back is filed under its student and assignment. A student whose counted work waits for a checker, as far as the worker has read, is always in line or being served, so an idle worker has left none of it unchecked. That a journal keeps its earlier lines and reads back what was written, and that the worker's loop keeps reading, asking and saving verdicts, are only tested.
 5. **Turns.** New work and remarking each have a line. In each, nobody has two places or two checkers, and handing in gets nobody ahead of a student who is waiting. A question that's handed out is one that the served student's counted work waits for, and nobody ahead of them in that line had one that needed a checker. The dispatcher never has more questions out than the pool's size, never has one out twice, and only stops handing them out when the pool is full or nobody is in line. How the two lines share the pool, and that each question takes one process, are only tested.
 6. **Results.** The work chosen for the results is all the counted work of the students asked for, and no other. A sheet is marked by the key that was saved last, and has each of its parts once, in order, with the marks earned. The total is the sum of those, and parts that have no mark yet are counted apart. Printing the sheets, once each and in order, is only tested.
+
+Without `--drop-parts`, `publish` only saves a key that has every part of the assignment's current key, as it last read that. That no other key is saved in between, and the wording of a refusal, are only tested.
 
 ## What's only tested
 Besides the jobs named above, that's the command line and running real checkers.

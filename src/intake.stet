@@ -19,8 +19,32 @@ pub fn publish(folder: Path, text: [u8], may_drop_parts: Bool) -> Text {
 
   key = json.decode_strict<AnswerKey>(text) catch e { fail invalid("the key is invalid", e) }
   io.make_folders(folder)
-  Department.open(folder).publications.append(Publication { published: Clock.now(), key })
+  var department = Department.open(folder)
+
+  // No other key can be saved between the comparison and the save.
+  _lock = io.lock("{folder}/")
+  if not may_drop_parts {
+    refuse_missing_parts(key, department.publications.read_new())
+  }
+
+  department.publications.append(Publication { published: Clock.now(), key })
   "published {key.assignment}, due {key.due}"
+}
+
+fn current_key(publications: [Publication], assignment: Str) -> read AnswerKey? {
+  publications.last_where(publication => publication.key.assignment == assignment)?.key
+}
+
+fn refuse_missing_parts(key: AnswerKey, earlier: [Publication]) {
+  claim succeeds == keeps_current_parts(key, earlier)
+
+  current = current_key(earlier, key.assignment) else return
+  missing = current.parts_missing_from(key)
+  if missing.is_empty() { return }
+  labels = system.unquoted_line(missing.map(((problem, part)) => "{problem}({part})").join(", "))
+  fail error.other(
+    "the key lacks {labels}, which the current key has: give --drop-parts to publish it anyway"
+  )
 }
 
 spec fn keeps_current_parts(key: AnswerKey, earlier: [Publication]) -> Bool {
@@ -53,7 +77,7 @@ pub fn submit(folder: Path, student: Name, assignment: Name, text: [u8]) -> Text
 
   var department = Department.open(folder)
   publications = department.publications.read_new()
-  key = publications.last_where(publication => publication.key.assignment == assignment)?.key
+  key = current_key(publications, assignment)
     else fail error.other("there's no assignment {assignment}")
 
   submission = Submission { student, assignment, arrived, answers: tidy(written, key) }

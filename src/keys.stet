@@ -50,6 +50,22 @@ pub spec fn AnswerKey.has_part(self, problem_name: Str, part_name: Str) -> Bool 
   }
 }
 
+// Each is the name of a problem and the name of one of its parts.
+fn AnswerKey.places(self) -> List<(Name, Name)> {
+  claim every place: (Name, Name) { result.has(place) == @has_part(place.0, place.1) }
+
+  @problems.flat_map(problem => problem.parts.map(part => (problem.name, part.name)))
+}
+
+pub fn AnswerKey.parts_missing_from(self, other: AnswerKey) -> List<(Name, Name)> {
+  claim every place: (Name, Name) {
+    result.has(place) == (@has_part(place.0, place.1) and not other.has_part(place.0, place.1))
+  }
+
+  kept = Set.of(other.places())
+  @places().filter(place => not kept.has(place))
+}
+
 pub fn Part.follow_through_marks(self) -> Marks {
   claim result <= @marks
 
