@@ -700,3 +700,27 @@ test "a correction is compared with one that drops parts at the same time" {
     check_concurrent("publish d.json", "publish e.json --drop-parts", reads: ["results hw"])
   })
 }
+
+test "a damaged last upload is warned of, and is kept when the next one cuts it off" {
+  uploads: List<Text> = [saved_upload("ann", `"a":"14"`), saved_upload("ann", `"a":"12"`)]
+  with_saved_folder(uploads, [saved_check("12", "14", "wrong")], () => {
+    expect run_command("results hw").stderr == ""
+    saved = read_file("marking/submissions.log") else panic("ann has handed in")
+    damaged = saved.replace(`"a":"12"`, `"a":"13"`)
+    write_file("marking/submissions.log", damaged)
+
+    outcome = run_command("results hw")
+    expect outcome.exit_code == 0 and outcome.stderr.contains("submissions.log")
+    expect outcome.stdout == """
+      ann, on time: 0/7
+        1(a)  0/2  wrong
+        1(b)  0/2  blank
+        1(c)  0/3  blank
+
+      """
+
+    _ = submit("bo", "12  ")
+    expect read_file("marking/submissions.log.dropped") == "{damaged.lines()[1]}\n"
+    expect run_command("results hw").stderr == ""
+  })
+}
