@@ -29,6 +29,13 @@ pub fn Journal.append<T: Json>(self, record: T) {
     after io.Appender.add(_, _) returned _ { io.Appender.sync returned _ }
   }
 
+  // Nothing is cut off until those very bytes have been saved elsewhere.
+  claim before io.Appender.cut_to(cut, size) {
+    size == cut.size
+      or (last read_range(cut.file, size, cut.size) returned dropped
+        and io.append_lines(lines: dropped) returned _)
+  }
+
   text = json.encode(record)
   var log = io.open_appender(@path)
   end = end_of_whole_lines(log.file, log.size)

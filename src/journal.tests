@@ -147,3 +147,53 @@ test "a reader never carries on in a journal that has lost what it read" (
     expect reader.read_new() fails io.Error { reason: :changed, .. }
   }
 }
+
+type Mishap = changed(place: u8, to: u8) | cut_short(place: u8)
+
+// Spoils the last line, which starts at `start`, and returns what's left of it.
+fn spoil(start: Size, mishap: Mishap) -> List<u8> {
+  length = Fs.files["log"].size - start
+  match mishap {
+    :changed(place, byte) => Fs.files["log"][start + place % length] = byte
+    :cut_short(place) => Fs.files["log"].truncate(start + place % length)
+  }
+
+  copy Fs.files["log"][start..]
+}
+
+// The lines of the journal and of the file beside it.
+fn surviving_lines() -> List<List<u8>> {
+  ["log", "log.dropped"].flat_map(
+    name => (Fs.files.get(name) else []).split('\n').map(line => copy line)
+  )
+}
+
+test "whatever becomes of the last lines, no line is ever erased" (mishaps: [Mishap; 4]) {
+  var spoiled = List<List<u8>>()
+  for index, mishap in mishaps {
+    open().append("before{index}")
+    start = Fs.files["log"].size
+    open().append("spoiled{index}")
+    spoiled.append(spoil(start, mishap).split('\n').map(line => copy line))
+    open().append("after{index}")
+    expect spoiled.all(line => surviving_lines().has(line))
+  }
+}
+
+test "a power failure while a bad line is dropped doesn't erase it" {
+  open().append("a")
+  line = spoil(0, :changed(0, 'x')).trim_end()
+  io.sync("log")
+  Disk.power_loss_after = each(0..24)
+  open().append("b") catch _ {}
+  Disk.restart(each(0..10))
+  expect surviving_lines().has(line)
+}
+
+test "a bad line stays where it is if it can't be kept elsewhere" {
+  open().append("a")
+  line = spoil(0, :changed(0, 'x'))
+  io.make_folders("log.dropped")
+  expect open().append("b") fails _
+  expect Fs.files["log"] == line
+}

@@ -724,3 +724,24 @@ test "a damaged last upload is warned of, and is kept when the next one cuts it 
     expect run_command("results hw").stderr == ""
   })
 }
+
+test "results and flags warn of any journal whose last line is bad and ends in a line break" {
+  with_saved_folder([saved_upload("ann", `"a":"14"`)], [saved_check("12", "14", "wrong")], () => {
+    command = each("results hw", "flags")
+    printed = output_of(command)
+    path = "marking/{each("keys.log", "submissions.log", "verdicts.log")}"
+    saved = read_file(path) else panic("every journal has a line")
+    bad_line = each(saved.replace("2", "3").trim_end(), "")
+
+    write_file(path, saved + bad_line)  // This is how a crash leaves it.
+    expect run_command(command) == CommandResult { stdout: printed }
+
+    write_file(path, "{saved}{bad_line}\n")
+    outcome = run_command(command)
+    expect outcome.exit_code == 0 and outcome.stdout == printed
+    expect outcome.stderr.contains(path) and outcome.stderr.lines().size == 1
+
+    write_file(path, "{bad_line}\n")  // It may be the only line.
+    expect run_command(command).stderr.contains(path)
+  })
+}
