@@ -3,7 +3,6 @@
 ## Open questions
 Each of these can cost a student marks without anyone being told, so the owner should decide them first.
 
-- **Should a bad last line in a journal stop everything?** It's taken for a crash: readers pass over it silently, and the next writer erases it. So a last line that's edited by hand or decays loses an upload that has a receipt, or brings back the key before a correction. Stopping instead would need someone to mend the file after some power failures.
 - **How large may an upload be?** There's no limit, so that page should set one. One answer of 100 MB makes `results` take 500 MB for everyone, for the rest of the term.
 
 ## Rules that always hold
@@ -41,5 +40,6 @@ Each of these can cost a student marks without anyone being told, so the owner s
 - Remarking gets the checkers that new work leaves free. While new work waits, it gets a turn only if it has no checker and three others have gone since its last.
 - A checker that prints more than 1 MiB, or leaves a process running when it exits, is flagged. One that can't be started stops the worker, and flags nothing.
 - Stopping the worker flags nothing. The checks that were under way are made again by the next run.
-- A journal's last line is dropped if it's incomplete or fails its checksum, as after a crash. Any other bad line stops the commands that read that journal, and they name the line.
+- A journal's last line is passed over if it's incomplete or fails its checksum, as after a crash. If it ends in a line break, `results` and `flags` warn on standard error and name the journal, for as long as the line is there. Any other bad line stops the commands that read that journal, and they name the line.
+- Before the next writer cuts off a bad last line, it adds it to a file beside the journal, such as submissions.log.dropped. If it can't, it fails and leaves the journal as it is. Nothing reads that file, and a crash may leave a line in it twice.
 - If a journal is restored or replaced so that the last line that a running worker read is no longer in its place, the worker stops and names the file. The next run reads it afresh.

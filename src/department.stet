@@ -18,9 +18,9 @@ pub fn Department.open(folder: Path) -> Department {
   }
 
   Department {
-    publications: Journal<Publication>.new("{folder}/keys.log"),
-    submissions: Journal<Submission>.new("{folder}/submissions.log"),
-    decisions: Journal<Decision>.new("{folder}/verdicts.log"),
+    publications: Journal<Publication>.new(folder, "keys.log"),
+    submissions: Journal<Submission>.new(folder, "submissions.log"),
+    decisions: Journal<Decision>.new(folder, "verdicts.log"),
   }
 }
 
@@ -32,8 +32,14 @@ pub fn Department.read_new(edit self) -> News {
   }
 }
 
-pub fn read_gradebook(folder: Path) -> Gradebook {
+pub fn read_gradebook(folder: Path, warns_of_damage: Bool = false) -> Gradebook {
   var department = Department.open(folder), book = Gradebook.new()
   _ = book.update(department.read_new())
+  if warns_of_damage {
+    department.publications.warn_of_damage()
+    department.submissions.warn_of_damage()
+    department.decisions.warn_of_damage()
+  }
+
   book
 }

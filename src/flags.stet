@@ -32,7 +32,7 @@ fn open_flags(book: Gradebook) -> List<OpenFlag> {
 }
 
 pub fn list(folder: Path) -> Text {
-  flags = open_flags(department.read_gradebook(folder))
+  flags = open_flags(department.read_gradebook(folder, warns_of_damage: true))
   if flags.is_empty() { "nothing is flagged\n" } else { flags.map(describe).join("\n") }
 }
 

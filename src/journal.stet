@@ -1,8 +1,9 @@
 // A file of records that only grows, and that several processes may read and add to at once. Each
 // line is a checksum, a space and a record in JSON.
 //
-// Only one line is ever unsynced, so a crash can only tear the last one. Readers ignore that, and
-// the next writer cuts it off. A bad line anywhere else is damage, and is reported.
+// Only one line is ever unsynced, so a crash can only tear the last one. Readers pass over a bad
+// last line, and the next writer moves it to a file beside the journal, in case it was damage and
+// not a crash. A bad line anywhere else is damage, and is reported.
 import crc
 import error
 import io
@@ -11,9 +12,18 @@ import json { Json }
 const checksum_size = 8
 
 // `end`, `lines_read` and `last_read` say how far this process has read.
-pub type Journal<T> { path: Path, end: Size = 0, lines_read: Size = 0, last_read: Landmark? = none }
+pub type Journal<T> {
+  path: Path,
+  dropped_path: Path,  // Bad last lines are kept here.
+  end: Size = 0,
+  lines_read: Size = 0,
+  last_read: Landmark? = none,
+  ends_in_damage: Bool = false,  // The last read passed over a line that has its line break.
+}
 
-pub fn Journal.new<T>(path: Path) -> Journal<T> { Journal<T> { path } }
+pub fn Journal.new<T>(folder: Path, name: Str) -> Journal<T> {
+  Journal<T> { path: "{folder}/{name}", dropped_path: "{folder}/{name}.dropped" }
+}
 
 // A line by which to tell that the file is still the one that was read, and not a restored copy.
 data Landmark { start: Size, checksum: List<u8> }
@@ -40,7 +50,10 @@ pub fn Journal.append<T: Json>(self, record: T) {
   var log = io.open_appender(@path)
   end = end_of_whole_lines(log.file, log.size)
   if end < log.size {
-    Log.line("{@path.display()}: dropping a last line that was never finished")
+    io.append_lines(@dropped_path, read_range(log.file, end, log.size))
+    Log.line(
+      "{@path.display()}: dropping a bad last line, which is kept in {@dropped_path.display()}"
+    )
   }
 
   log.cut_to(end)
@@ -52,11 +65,13 @@ pub fn Journal.append<T: Json>(self, record: T) {
 
 // Returns the records that have been added since the last call, by any process.
 pub fn Journal.read_new<T: Json + Owned>(edit self) -> List<T> {
+  @ends_in_damage = false
   size = io.stat(@path)?.size else 0
   if size == 0 and @end == 0 { return [] }
 
   file = io.open(@path)
-  end = if size == @end { @end } else { settled_end(file) }
+  (end, ends_in_damage) = if size == @end { (@end, false) } else { settled_end(file) }
+  @ends_in_damage = ends_in_damage
   if end < @end or (@last_read is some(line) and not line.is_in(file)) { fail file.error(:changed) }
   if end == @end { return [] }
 
@@ -79,12 +94,23 @@ pub fn Journal.read_new<T: Json + Owned>(edit self) -> List<T> {
   records
 }
 
-// The lock keeps out a line whose writer may yet take it back. Those before it never change.
-fn settled_end(file: io.File) -> Size {
+// A bad line that was written to its end may have been confirmed, unlike one that a crash cut
+// short.
+pub fn Journal.warn_of_damage<T>(self) {
+  if @ends_in_damage {
+    Log.line("warning: {@path.display()}: the last line is damaged, and has been passed over")
+  }
+}
+
+// Returns where the whole lines end, and whether a bad one follows that ends in a line break. The
+// lock keeps out a line whose writer may yet take it back. Those before it never change.
+fn settled_end(file: io.File) -> (Size, Bool) {
   file.lock(shared: true)
-  end = end_of_whole_lines(file, file.size())
+  size = file.size()
+  end = end_of_whole_lines(file, size)
+  ends_in_damage = end < size and start_of_line(file, size) == size
   file.unlock()
-  end
+  (end, ends_in_damage)
 }
 
 fn checksum(text: [u8]) -> Text { Int(crc.crc32(0, text)).hex(checksum_size) }

@@ -3,7 +3,7 @@ import system { FakeDisk, FakeLog }
 
 with Fs, Disk, FileInfo, FileControl = FakeDisk.new(), Log = FakeLog.new()
 
-fn open() -> Journal<Text> { Journal<Text>.new("log") }
+fn open() -> Journal<Text> { Journal<Text>.new(".", "log") }
 
 fn read_all() -> List<Text> {
   var reader = open()
@@ -82,7 +82,7 @@ test "a power failure loses no record that was confirmed" {
 
 test "a whole line that isn't a record is reported, and never skipped" {
   open().append("a")
-  Journal<Int>.new("log").append(7)
+  Journal<Int>.new(".", "log").append(7)
   _ = read_all() catch e {
     expect "{e}".contains("line 2: ")
     return

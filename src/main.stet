@@ -78,8 +78,10 @@ fn run(folder: Path, command: Command) {
     :submit(student, assignment, answers) =>
       print_line(intake.submit(folder, student, assignment, read_input(answers)))
     :work(work) => run_worker(folder, work)
-    :results(assignment, student) =>
-      io.write_stdout(reports.results(department.read_gradebook(folder), assignment, student))
+    :results(assignment, student) => {
+      book = department.read_gradebook(folder, warns_of_damage: true)
+      io.write_stdout(reports.results(book, assignment, student))
+    }
     :flags => io.write_stdout(flags.list(folder))
     :rule(number, ruling) => print_line(flags.rule(folder, number, ruling))
     :retry(numbers) => print_line(flags.retry(folder, numbers))
