@@ -745,3 +745,20 @@ test "results and flags warn of any journal whose last line is bad and ends in a
     expect run_command(command).stderr.contains(path)
   })
 }
+
+// Only 1(a) is answered.
+fn upload_of_size(size: Size) -> Text {
+  (start, end) = (`{"1": {"a": "`, `"}}`)
+  start + "7".repeat(size - start.size - end.size) + end
+}
+
+test "an upload of more than 1,048,576 bytes is refused, and the earlier one stands" {
+  with_department(() => {
+    _ = submit("ann", "12 36 37")
+    saved = read_file("marking/submissions.log")
+    expect refusal("submit ann hw -", upload_of_size(1_048_577)).contains("1,048,576")
+    expect read_file("marking/submissions.log") == saved
+    expect run_command("submit ann hw -", input: upload_of_size(1_048_576)).exit_code == 0
+    expect totals() == ["ann, on time: 0/6 so far, with 2 still to be decided"]
+  })
+}
