@@ -9,6 +9,9 @@ import ./keys { AnswerKey, Name, Problem }
 import ./marking { Answers }
 import ./records { Publication, Submission }
 
+// Every upload stays in memory for the whole term, in each command that needs marks.
+pub const max_upload_bytes = 1_048_576
+
 pub fn publish(folder: Path, text: [u8], may_drop_parts: Bool) -> Text {
   // Unless the teacher asks for it, a correction leaves no answer without its part.
   claim before Journal<Publication>.append(_, saved) {
@@ -55,6 +58,8 @@ spec fn keeps_current_parts(key: AnswerKey, earlier: [Publication]) -> Bool {
 }
 
 pub fn submit(folder: Path, student: Name, assignment: Name, text: [u8]) -> Text {
+  proved require text.size <= max_upload_bytes
+
   // There's no receipt until the work has been saved, under the student's name.
   claim if succeeds { Journal<Submission>.append returned _ }
   claim before Journal<Submission>.append(_, saved) {

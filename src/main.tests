@@ -762,3 +762,33 @@ test "an upload of more than 1,048,576 bytes is refused, and the earlier one sta
     expect totals() == ["ann, on time: 0/6 so far, with 2 still to be decided"]
   })
 }
+
+test "the limit is on bytes, whatever they are and wherever they come from" {
+  with_department(() => {
+    upload = each(
+      upload_of_size(1_048_577).replace("77", "é"),
+      answers("12 36 37") + " ".repeat(1_048_576),
+    )
+
+    write_file("answers.json", upload)
+    expect refusal("submit ann hw answers.json").contains("1,048,576")
+
+    // It doesn't wait for the end of an upload that may have none.
+    process = start_command("submit ann hw -")
+    process.type_text(upload)
+    expect process.wait_for_exit(1m) == 1 and process.stderr().contains("1,048,576")
+    expect results() == "nothing has been handed in\n"
+  })
+}
+
+test "the limit doesn't apply to keys, or to uploads that are already saved" {
+  huge = "7".repeat(1_048_577)
+  with_saved_folder(
+    [saved_upload("ann", `"a":"` + huge + `"`)],
+    [saved_check("12", huge, "right")],
+    () => {
+      publish(sevenths_key + " ".repeat(1_048_577))
+      expect totals() == ["ann, on time: 2/7"]
+    },
+  )
+}
