@@ -1,9 +1,7 @@
 # Notes
 
 ## Open questions
-Each of these can cost a student marks without anyone being told, so the owner should decide them first.
-
-- **How large may an upload be?** There's no limit, so that page should set one. One answer of 100 MB makes `results` take 500 MB for everyone, for the rest of the term.
+- **Should the warning about a damaged line outlast the line?** It ends when the next writer moves the line to JOURNAL.dropped. In a rush that may be before any teacher has run `results`, and then only that writer's standard error and the file itself show that an upload with a receipt is missing. The alternative is to warn for as long as the file exists, which would include lines that a crash cut short.
 
 ## Rules that always hold
 1. If I carry on correctly from my own mistake or my own accepted rounding, I get the follow-through marks, even if I skipped a step.
@@ -21,6 +19,7 @@ Each of these can cost a student marks without anyone being told, so the owner s
 - The last upload that was on time counts. If a student also hands in late, the last late one is marked and listed beside it, and the teacher chooses.
 - Of a student's uploads, the last is the one with the latest time on its receipt, whichever was saved last, and even if the clock was set back between them. Of two with the same time, the one saved later is the last.
 - Corrections go by the order in which they're saved, so of two `publish` commands that overlap, the one that began first may win. Each is compared with the key that was saved just before it.
+- An upload of more than 1,048,576 bytes is refused, and the earlier one stands. Larger ones that are already saved still count.
 - A resubmission replaces the whole of the earlier one, so a part that it leaves out is blank.
 - Names are compared exactly, so Ann and ann are two students.
 - Work that answers a problem or part that the key doesn't have is refused whole.

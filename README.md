@@ -45,7 +45,7 @@ If `results` or `flags` warns that a journal's last line is damaged, an upload, 
 ## Keys, answers and checkers
 A **key** is like examples/key.json. Each part has a `name`, its `marks` and its `answer`. One that builds on earlier parts of its problem has a `follow_through`, with the parts that it `uses`, a `formula` in their names, and optionally fewer `marks`. A part's optional `method` is passed to the checker as it is.
 
-**Answers** are strings, by problem and then part: `{"1": {"a": "10", "b": "30"}}`.
+**Answers** are strings, by problem and then part: `{"1": {"a": "10", "b": "30"}}`. An upload may have up to 1,048,576 bytes.
 
 A **checker** is started for each question, and reads it as one line on standard input:
 
@@ -69,7 +69,7 @@ The numbers are those of the rules in NOTES.md. Each proof is about calls that r
 5. **Turns.** New work and remarking each have a line. In each, nobody has two places or two checkers, and handing in gets nobody ahead of a student who is waiting. A question that's handed out is one that the served student's counted work waits for, and nobody ahead of them in that line had one that needed a checker. The dispatcher never has more questions out than the pool's size, never has one out twice, and only stops handing them out when the pool is full or nobody is in line. How the two lines share the pool, and that each question takes one process, are only tested.
 6. **Results.** The work chosen for the results is all the counted work of the students asked for, and no other. A sheet is marked by the key that was saved last, and has each of its parts once, in order, with the marks earned. The total is the sum of those, and parts that have no mark yet are counted apart. Printing the sheets, once each and in order, is only tested.
 
-Without `--drop-parts`, `publish` only saves a key that has every part of the assignment's current key, as it last read that. That no other key is saved in between, and the wording of a refusal, are only tested.
+Without `--drop-parts`, `publish` only saves a key that has every part of the assignment's current key, as it last read that. `submit` never takes an upload of more than 1,048,576 bytes. That no other key is saved in between, that an upload of just that size is taken, and the wording of both refusals are only tested.
 
 ## What's only tested
 Besides the jobs named above, that's the command line and running real checkers.

@@ -2,15 +2,17 @@
 //
 // Reads the command line, runs one command and prints what it returns.
 import cli
+import error
 import io
 import printf
 import sockets
+import system
 import tasks
 import ./checker { Checker }
 import ./department
 import ./dispatch { PoolSize }
 import ./flags { Ruling }
-import ./intake
+import ./intake { max_upload_bytes }
 import ./keys { Name }
 import ./reports
 import ./worker
@@ -49,7 +51,15 @@ Work is cli.Cli {
 
 Marker is cli.Cli { folder as "--folder FOLDER", command as "COMMAND" }
 
-fn read_input(file: cli.FileOrDash) -> List<u8> { io.reader_or_stdin(file.path()).read_all() }
+fn read_key(file: cli.FileOrDash) -> List<u8> { io.reader_or_stdin(file.path()).read_all() }
+
+fn read_upload(file: cli.FileOrDash) -> List<u8> {
+  io.reader_or_stdin(file.path())
+      .read_all(max_upload_bytes) catch io.Error { reason: :too_large, .. } {
+    limit = system.unquoted_line(max_upload_bytes.with_commas())
+    fail error.other("the answers are too large: the limit is {limit} bytes")
+  }
+}
 
 fn print_line(line: Str) { io.write_stdout("{printf.replace_control_chars(line)}\n") }
 
@@ -74,9 +84,9 @@ fn run_worker(folder: Path, work: Work) {
 fn run(folder: Path, command: Command) {
   match command {
     :publish(key, options) =>
-      print_line(intake.publish(folder, read_input(key), may_drop_parts: options.drop_parts))
+      print_line(intake.publish(folder, read_key(key), may_drop_parts: options.drop_parts))
     :submit(student, assignment, answers) =>
-      print_line(intake.submit(folder, student, assignment, read_input(answers)))
+      print_line(intake.submit(folder, student, assignment, read_upload(answers)))
     :work(work) => run_worker(folder, work)
     :results(assignment, student) => {
       book = department.read_gradebook(folder, warns_of_damage: true)

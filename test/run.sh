@@ -70,3 +70,16 @@ wait $worker || status=$?
 trap - EXIT
 test $status = 143  # This is how the shell reports SIGTERM.
 wait_for is_gone "$(cat sleeper)"
+
+# The largest upload is marked, and one byte more is refused, even if the input never ends.
+upload_of_size() { printf '{"1": {"a": "'; head -c $(($1 - 16)) /dev/zero | tr '\0' 7; printf '"}}'; }
+upload_of_size 1048576 | "$PROGRAM" submit cy hw -
+for too_much in 'upload_of_size 1048577' yes; do
+  status=0
+  $too_much | "$PROGRAM" submit cy hw - 2> complaint || status=$?
+  test $status = 1
+  grep 1,048,576 complaint
+done
+submit bo 10 36
+"$PROGRAM" work --checker ./checker --until-idle
+shows cy '0/2  wrong'
