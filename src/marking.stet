@@ -113,15 +113,33 @@ fn Attempt.needed_for(self, follow: FollowThrough, carriers: Set<Name>) -> Set<N
   needed
 }
 
+fn Attempt.value_of(self, part: Part) -> Given {
+  Given { part: part.name, value: @answers.get(part.name) else part.answer }
+}
+
 // No verdict has a say in what's given, so a timeout can't change the question.
 fn Attempt.own_values(self, follow: FollowThrough) -> List<Given> {
   claim result == own_givens(@problem.parts, @answers, follow)
+
+  // Most students skip nothing, and looking for skipped steps doubles the cost of a long problem.
+  if follow.uses.all(name => @answers.has(name)) {
+    spec parts = @problem.parts
+    prove every part in parts {
+      needs(parts, @answers, parts.size, follow, part.name) == follow.uses.has(part.name)
+    }
+
+    prove every part in parts {
+      if follow.uses.has(part.name) { skipped_step(parts, @answers, part) is none }
+    }
+
+    return @problem.parts.filter(part => follow.uses.has(part.name)).map(part => @value_of(part))
+  }
 
   carriers = @carriers()
   needed = @needed_for(follow, carriers)
   @problem.parts.filter(part => needed.has(part.name)).map(part => match @skipped(part, carriers) {
     some(step) => Given { part: part.name, formula: step.formula }
-    none => Given { part: part.name, value: @answers.get(part.name) else part.answer }
+    none => @value_of(part)
   })
 }
 
