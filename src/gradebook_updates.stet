@@ -137,6 +137,8 @@ fn Gradebook.decide_all(edit self, decisions: [Decision]) {
   claim if decisions.all(decision => decision is :checked(_)) { @only_gives_work_to(old self, []) }
 
   for index, decision in decisions {
+    // Each verdict is what the decisions so far make it, and the claim on rulings follows from
+    // that.
     invariant @has_verdicts_since(old self, decisions[..index])
 
     match decision {
