@@ -10,7 +10,7 @@
 4. Once I have a receipt, my work is never lost, and it gets marked.
 5. Nobody gets ahead of me by handing in more, and no more checkers run than the pool allows.
 6. My results list every part, and its marks are by the current key, never by one that has been corrected.
-7. Folders that an earlier version wrote still open, with their verdicts, rulings and flag numbers.
+7. Folders that an earlier version wrote still open, and a question with no skipped part keeps its verdict, its ruling and its flag's number.
 
 ## Other rules
 - Anyone who can write the files in the department's folder may do everything. Students are expected to hand in through an upload page or a script that knows who they are.

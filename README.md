@@ -22,7 +22,7 @@ That prints:
       1(b)  3/3  correct
       1(c)  ?/2  waiting for 1(a)
 
-Bo's `9^9^9` was too much for the checker, so a teacher decides. If it's wrong, the worker's next run looks at 1(c) again:
+Bo's `9^9^9` was too much for the checker, so a teacher decides. Either way it isn't the key's 12, so the worker's next run looks at 1(c) again:
 
     out/marker flags
     out/marker rule 1 wrong
@@ -40,7 +40,7 @@ Bo's `9^9^9` was too much for the checker, so a teacher decides. If it's wrong, 
 
 They can all run at once, but a folder has only one worker. Records go in ./marking, or in `--folder FOLDER`. A file named `-` is standard input. The exit code is 1 for a failure, and 2 for a wrong command line.
 
-If `results` or `flags` warns that a journal's last line is damaged, an upload, a correction or a verdict is missing from what it shows. The next command that writes to that journal moves the line to a file beside it, such as marking/submissions.log.dropped. The warning then ends, so read that file, and hand in, publish or rule again.
+If `results` or `flags` warns that a journal's last line is damaged, an upload, a correction or a verdict is missing from what it shows. The next command that writes to that journal moves the line to a file beside it, such as marking/submissions.log.dropped. The warning then ends, so read that file to see what has to be done again. Work that's handed in again gets a new time, and may be late.
 
 ## Keys, answers and checkers
 A **key** is like examples/key.json. Each part has a `name`, its `marks` and its `answer`. One that builds on earlier parts of its problem has a `follow_through`, with the parts that it `uses`, a `formula` in their names, and optionally fewer `marks`. A part's optional `method` is passed to the checker as it is.
@@ -65,7 +65,7 @@ The numbers are those of the rules in NOTES.md. Each proof is about calls that r
 1. **Follow-through.** A part is follow-through, and worth the key's follow-through marks, exactly when it differs from the key, builds (directly or through other parts) on an answer that was found wrong, or that was found right but isn't the key's exact text, and was found right with the student's own values. That check is given exactly the parts that it needs, in the key's order, with the formula for each skipped one. Having such an answer accepted, and not refused, never changes a later part's mark. A part waits for a checker exactly when one of those checks is still to be made. It's only held behind a part that it builds on and that's still to be decided, so once nothing in a problem is with a checker or a teacher, every part has a mark. Whether a checker is right is its own affair.
 2. **Timeouts.** A checker's run counts as "wrong" or "right" only if it printed that and exited with 0. A part whose check is undecided is flagged with that very question, and has no mark. A part that does have a mark would have the same one however the undecided checks had come out. Each undecided question has a flag number of its own, which never changes. Each question's verdict is the one that was read back for it, so a timeout never turns into "wrong". A teacher's last ruling stands, whatever checks and retries are saved after it, and a retry clears only the undecided question that it names. The commands `flags`, `rule` and `retry`, which list and save those, are only tested.
 3. **Lateness.** `submit` saves a time that it read from the clock before it opened the folder. Work is late exactly when that time is after the due time. The uploads that count are the student's last to arrive on time and their last to arrive late, in whatever order they were saved. That the clock is read as soon as the input ends is only tested.
-4. **Nothing is lost.** There's no receipt until the work has been added to its journal and synced, with each answer that isn't blank under its own part. Each upload that's read back is filed under its student and assignment. A student whose counted work waits for a checker, as far as the worker has read, is always in line or being served, so an idle worker has left none of it unchecked. Nothing is cut off a journal until those bytes have been added to another file. That a journal keeps its earlier lines, reads back what was written and warns of a damaged last line, and that the worker's loop keeps reading, asking and saving verdicts, are only tested.
+4. **Nothing is lost.** There's no receipt until the work has been added to its journal and synced, with each answer that isn't blank under its own part. Each upload that's read back is filed under its student and assignment. A student whose counted work waits for a checker, as far as the worker has read, is always in line or being served, so an idle worker has left none of it unchecked. A writer only cuts bytes off a journal once it has saved those very bytes. That they go in the file beside it, that a journal keeps its earlier lines, reads back what was written and warns of a damaged last line, and that the worker's loop keeps reading, asking and saving verdicts, are only tested.
 5. **Turns.** New work and remarking each have a line. In each, nobody has two places or two checkers, and handing in gets nobody ahead of a student who is waiting. A question that's handed out is one that the served student's counted work waits for, and nobody ahead of them in that line had one that needed a checker. The dispatcher never has more questions out than the pool's size, never has one out twice, and only stops handing them out when the pool is full or nobody is in line. How the two lines share the pool, and that each question takes one process, are only tested.
 6. **Results.** The work chosen for the results is all the counted work of the students asked for, and no other. A sheet is marked by the key that was saved last, and has each of its parts once, in order, with the marks earned. The total is the sum of those, and parts that have no mark yet are counted apart. Printing the sheets, once each and in order, is only tested.
 
@@ -76,7 +76,7 @@ Besides the jobs named above, that's the command line and running real checkers.
 - src/department.tests plays generated terms through the commands' code and their journals, and compares the results and flags with a plain model after each step. They have two assignments, rulings, retries, restarts, a worker that lags, and corrections to answers, formulas, methods, marks, deadlines and the list of parts.
 - src/marking.tests carries mistakes and rounding through generated problems by arithmetic, with any steps skipped, to see that a slip costs only its own part.
 - src/worker.tests compares generated evenings' marks with marks worked out by arithmetic.
-- src/main.tests runs the whole program on a simulated machine, with races, kills, power failures and a failing disk, to see that work with a receipt is kept and marked.
+- src/main.tests runs the whole program on a simulated machine, with races, kills, power failures and a failing disk, to see that work with a receipt is kept and marked. It also opens folders that are written out by hand in the earlier format (rule 7).
 - test/sample_checker.py tries the sample checker on roots, near misses and skipped parts.
 
 A key's rules and a journal's checksums are checked at run time, as they're read.
