@@ -1,7 +1,9 @@
 # Notes
 
 ## Open questions
-- **Should the warning about a damaged line outlast the line?** It ends when the next writer moves the line to JOURNAL.dropped. In a rush that may be before any teacher has run `results`, and then only that writer's standard error and the file itself show that an upload with a receipt is missing. The alternative is to warn for as long as the file exists, which would include lines that a crash cut short.
+- **Should a row wait when only its status is in doubt?** If an earlier upload could at best tie with the grade, the row is shown, since nothing can beat it. The grade can't change, but `status` and `penalty` become the earlier upload's if it does tie.
+- **Should an extension be able to lower a grade?** It can. Work that's now on time replaces the earlier on-time upload even if it's worse, and two late uploads may come to have the same penalty, so that only the last counts. A changed penalty can do the latter too. `extend` doesn't warn of it, and taking the extension back restores the grade.
+- **Should `grades` defuse a name such as `=1+1`?** It prints names exactly, so that a gradebook can match them. A spreadsheet may run such a name as a formula, and a terminal may obey its control characters. That matters only if students can choose their names.
 
 ## Rules that always hold
 1. If I carry on correctly from my own mistake or my own accepted rounding, I get the follow-through marks, even if I skipped a step.
@@ -11,12 +13,18 @@
 5. Nobody gets ahead of me by handing in more, and no more checkers run than the pool allows.
 6. My results list every part, and its marks are by the current key, never by one that has been corrected.
 7. Folders that an earlier version wrote still open, and a question with no skipped part keeps its verdict, its ruling and its flag's number.
+8. A grade that's shown would be the same however the undecided checks had come out.
+9. Handing in late never lowers the grade that I'd earned on time, or at a smaller penalty.
+10. An extension changes only that student's deadline for that assignment, and the work that then counts gets marked.
 
 ## Other rules
 - Anyone who can write the files in the department's folder may do everything. Students are expected to hand in through an upload page or a script that knows who they are.
-- Work arrives when `submit` has read all of it. Work that arrives exactly at the due time is on time.
-- Lateness costs nothing here. Late work is marked in full and labeled with how late it was, and any penalty is the teacher's.
-- The last upload that was on time counts. If a student also hands in late, the last late one is marked and listed beside it, and the teacher chooses.
+- Work arrives when `submit` has read all of it. Work that arrives exactly at the student's deadline is on time.
+- A student's deadline is the later of the current key's and their last saved extension. Receipts, results, flags and grades go by it as if it had always been theirs. Extensions outlast corrections, and one that's earlier than the key's deadline takes effect if a correction moves that before it.
+- Late work loses the current key's `late_penalty`, as a percentage of the marks that it earned, for each 24 hours or part of 24 hours after the student's deadline, up to 100 percent. Work that's exactly 24 hours late loses it once. A correction that leaves the field out sets it to 0.
+- The last upload that was on time counts, and so does the last late one at each penalty, even at 0 or 100 percent. All of them are marked, and `results` lists them in order of arrival, with marks before the penalty.
+- A grade is the best of the counted uploads, by marks so far after the penalty, and the earliest on a tie. It's `waiting` if any of them would beat that with full marks for its undecided parts, even a part that could only earn follow-through marks.
+- Anyone on a roster who has handed in nothing for the assignment is `missing`, even if they have an extension. A roster has to be UTF-8, and any kind of space around a name is ignored.
 - Of a student's uploads, the last is the one with the latest time on its receipt, whichever was saved last, and even if the clock was set back between them. Of two with the same time, the one saved later is the last.
 - Corrections go by the order in which they're saved, so of two `publish` commands that overlap, the one that began first may win. Each is compared with the key that was saved just before it.
 - An upload of more than 1,048,576 bytes is refused, and the earlier one stands. Larger ones that are already saved still count.
@@ -36,9 +44,10 @@
 - A teacher can rule on any flag again, and the last ruling stands. A check that was never flagged can't be overruled.
 - After a correction, a part that it changes shows as waiting until it has been remarked, and not with its old mark.
 - A turn is one question. A student has at most one checker for new work, and one for remarking.
+- Work that had been replaced, and that an extension or a changed penalty makes count, is remarking. Work that counted all along keeps its line.
 - Remarking gets the checkers that new work leaves free. While new work waits, it gets a turn only if it has no checker and three others have gone since its last.
 - A checker that prints more than 1 MiB, or leaves a process running when it exits, is flagged. One that can't be started stops the worker, and flags nothing.
 - Stopping the worker flags nothing. The checks that were under way are made again by the next run.
-- A journal's last line is passed over if it's incomplete or fails its checksum, as after a crash. If it ends in a line break, `results` and `flags` warn on standard error and name the journal, for as long as the line is there. Any other bad line stops the commands that read that journal, and they name the line.
-- Before the next writer cuts off a bad last line, it adds it to a file beside the journal, such as submissions.log.dropped. If it can't, it fails and leaves the journal as it is. Nothing reads that file, and a crash may leave a line in it twice.
+- A journal's last line is passed over if it's incomplete or fails its checksum, as after a crash. If it ends in a line break, `results`, `flags` and `grades` warn on standard error and name the journal, for as long as the line is there. Any other bad line stops the commands that read that journal, and they name the line.
+- Before the next writer cuts off a bad last line, it adds it to a file beside the journal, such as submissions.log.dropped. If it can't, it fails and leaves the journal as it is. A crash may leave a line in that file twice. `results`, `flags` and `grades` name the file on standard error until a teacher removes it, even if it only has a line that a crash cut short.
 - If a journal is restored or replaced so that the last line that a running worker read is no longer in its place, the worker stops and names the file. The next run reads it afresh.
