@@ -40,7 +40,7 @@ Bo's `9^9^9` was too much for the checker, so a teacher decides. Either way it i
 
 They can all run at once, but a folder has only one worker. Records go in ./marking, or in `--folder FOLDER`. A file named `-` is standard input. The exit code is 1 for a failure, and 2 for a wrong command line.
 
-If `results` or `flags` warns that a journal's last line is damaged, an upload, a correction or a verdict is missing from what it shows. The next command that writes to that journal moves the line to a file beside it, such as marking/submissions.log.dropped. The warning then ends, so read that file to see what has to be done again. Work that's handed in again gets a new time, and may be late.
+If `results` or `flags` warns that a journal's last line is damaged, an upload, a correction or a verdict is missing from what it shows. The next command that writes to that journal moves the line to a file beside it, such as marking/submissions.log.dropped. They then warn of that file for as long as it exists, so read it to see what has to be done again, and remove it. Work that's handed in again gets a new time, and may be late.
 
 ## Keys, answers and checkers
 A **key** is like examples/key.json. Each part has a `name`, its `marks` and its `answer`. One that builds on earlier parts of its problem has a `follow_through`, with the parts that it `uses`, a `formula` in their names, and optionally fewer `marks`. A part's optional `method` is passed to the checker as it is.

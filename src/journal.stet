@@ -95,10 +95,15 @@ pub fn Journal.read_new<T: Json + Owned>(edit self) -> List<T> {
 }
 
 // A bad line that was written to its end may have been confirmed, unlike one that a crash cut
-// short.
+// short. Call this after reading, so that a line that's moved meanwhile is seen in one place or the
+// other.
 pub fn Journal.warn_of_damage<T>(self) {
   if @ends_in_damage {
     Log.line("warning: {@path.display()}: the last line is damaged, and has been passed over")
+  }
+
+  if io.exists(@dropped_path) {
+    Log.line("warning: {@dropped_path.display()} has dropped lines: check them, and then remove it")
   }
 }
 

@@ -721,6 +721,8 @@ test "a damaged last upload is warned of, and is kept when the next one cuts it 
 
     _ = submit("bo", "12  ")
     expect read_file("marking/submissions.log.dropped") == "{damaged.lines()[1]}\n"
+    expect run_command("results hw").stderr.contains("marking/submissions.log.dropped")
+    io.remove("marking/submissions.log.dropped")
     expect run_command("results hw").stderr == ""
   })
 }
@@ -743,6 +745,23 @@ test "results and flags warn of any journal whose last line is bad and ends in a
 
     write_file(path, "{bad_line}\n")  // It may be the only line.
     expect run_command(command).stderr.contains(path)
+  })
+}
+
+test "each file of dropped lines is named for as long as it exists, even without its journal" {
+  with_department(() => {
+    command = each("results hw", "flags")
+    printed = output_of(command)
+    paths = ["keys", "submissions", "verdicts"].map(name => "{name}.log.dropped")
+    for path in paths { write_file("marking/{path}", "") }
+    for index, path in paths {
+      outcome = run_command(command)
+      expect outcome.exit_code == 0 and outcome.stdout == printed
+      expect paths.filter(named => outcome.stderr.contains(named)) == paths[index..]
+      io.remove("marking/{path}")
+    }
+
+    expect run_command(command) == CommandResult { stdout: printed }
   })
 }
 
