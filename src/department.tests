@@ -7,7 +7,7 @@ import tasks
 import ./coordinator { Coordinator }
 import ./flags { Ruling }
 import ./intake
-import ./keys { AnswerKey, FollowThrough, Name, Part, Problem }
+import ./keys { AnswerKey, FollowThrough, Name, Part, Percent, Problem }
 import ./marking { Question, Verdict }
 import ./records { Finding }
 import ./reports
@@ -25,7 +25,15 @@ data Scheme { answer: Value, basis: Basis, formula: Value, method: Value?, marks
 type Few = u8 where it <= 2
 
 // Problem 1 has the parts a, b and c, and problem 2 has a and b. Only 1(a) is always there.
-data Paper { first: Scheme, others: [Scheme?; 4], due_step: StepNumber }
+data Paper { first: Scheme, others: [Scheme?; 4], due_step: StepNumber, penalty: Penalty }
+
+table Penalty | percent: Percent {
+  free        | 0
+  mild        | 15
+  harsh       | 60
+  total       | 100
+}
+
 const slots = [("1", "a"), ("1", "b"), ("1", "c"), ("2", "a"), ("2", "b")]
 
 type Action =
@@ -42,6 +50,8 @@ data Step { action: Action, is_worker_behind: Bool }
 // A short term seldom gets as far as a ruling, so all of them are long.
 const term_length = 40
 type Steps = [Step; term_length]
+const steps_in_a_day = 6
+const step_length = 24h / steps_in_a_day
 type StepNumber = u8 where it <= term_length
 
 // The model.
@@ -167,11 +177,21 @@ fn Model.row(self, part: ModelPart, parts: [ModelPart], upload: Upload) -> Row {
   Row { marks: 0, status: "wrong" }
 }
 
+// Returns none for work that was on time.
+fn Model.penalty(self, upload: Upload) -> Int? {
+  paper = @papers[upload.assignment]
+  var lost: Int? = none
+  for _ in paper.due_step..upload.step by steps_in_a_day {
+    lost = min((lost else 0) + paper.penalty.percent, 100)
+  }
+
+  lost
+}
+
 fn Model.counted(self, student: Student, assignment: Assignment) -> List<Upload> {
-  paper = @papers.get(assignment) else return []
   own = @uploads.filter(upload => upload.student == student and upload.assignment == assignment)
-  [false, true].filter_map(is_late => {
-    own.last_where(upload => (upload.step > paper.due_step) == is_late)
+  own.filter(upload => {
+    not own.any(later => later.step > upload.step and @penalty(later) == @penalty(upload))
   })
 }
 
@@ -190,7 +210,7 @@ fn Model.results(self, assignment: Assignment) -> List<Text> {
       rows.push("{part.label()} {shown}/{part.worth()} {row.status}")
     }
 
-    timing = if upload.step > paper.due_step { "late" } else { "on time" }
+    timing = if @penalty(upload) is none { "on time" } else { "late" }
     rest = open.map(marks => " so far, with {marks} still to be decided") else ""
     lines.push("{upload.student}, {timing}: {earned}/{possible}{rest}")
     lines.append(rows)
@@ -280,9 +300,15 @@ fn Term.publish(edit self, assignment: Assignment, paper: Paper) {
     })
   }
 
-  due = @start + 1m * paper.due_step + 30s  // Each step takes a minute.
+  due = @start + step_length * paper.due_step + 30s
   problems = by_problem.map((name, parts) => Problem { name, parts })
-  key = AnswerKey { assignment: assignment.name, due, problems }
+  key = AnswerKey {
+    assignment: assignment.name,
+    due,
+    late_penalty: paper.penalty.percent,
+    problems,
+  }
+
   kept = paper.parts().map(part => part.label())
   current = @model.papers.get(assignment)?.parts() else []
   lost = current.map(part => part.label()).filter(label => not kept.has(label))
@@ -399,7 +425,7 @@ fn play_term(papers: [Paper; 2], steps: [Step]) {
     term.play(step.action, number)
     if not step.is_worker_behind { term.catch_up() }
     term.compare()
-    _ = tasks.sleep(1m)
+    _ = tasks.sleep(step_length)
   }
 
   // With its flags sent back to checkers that now answer, every part gets a mark.

@@ -1,7 +1,8 @@
 // All that the journals say, in memory, and the marks that follow from it.
 part gradebook_updates
 
-import ./keys { AnswerKey, Marks, Name, Part, Problem }
+import ./deadlines { Terms }
+import ./keys { AnswerKey, Marks, Name, Part, Percent, Problem }
 import ./marking { Answers, Attempt, Outcome, Question, Verdict, Verdicts }
 import ./records { Decision, Finding, News, Publication, Submission }
 
@@ -217,14 +218,15 @@ pub spec fn Gradebook.is_counted(self, work: Submission, key: AnswerKey) -> Bool
 
   uploads = @uploads(work.student, key.assignment)
   any position, upload in uploads {
-    counts(uploads, position, key.due) and identical(work, upload)
+    counts(uploads, position, deadlines.terms_under(key)) and identical(work, upload)
   }
 }
 
 pub fn Gradebook.counted_work(self, student: Str, key: AnswerKey) -> List<Submission> {
   spec uploads = @uploads(student, key.assignment)
+  spec terms = deadlines.terms_under(key)
 
-  // It's the student's own last upload on each side of the deadline, and nothing else.
+  // It's the student's own last upload on time and at each penalty, and nothing else.
   claim every work in result {
     work.student == student and work.assignment == key.assignment and @is_counted(work, key)
   }
@@ -235,57 +237,53 @@ pub fn Gradebook.counted_work(self, student: Str, key: AnswerKey) -> List<Submis
     }
   }
 
-  claim result.size <= 1 or (result.size == 2 and result[0].arrived <= key.due < result[1].arrived)
+  claim every index in 1..result.size { result[index - 1].arrived < result[index].arrived }
 
-  // The harm: handing in again, however late, never costs a student having been on time.
+  // The harm: handing in again, however late, never costs a student having been on time, or having
+  // had a smaller penalty.
   claim every upload in uploads {
     any work in result {
-      work.arrived >= upload.arrived and (work.arrived <= key.due or upload.arrived > key.due)
+      work.arrived >= upload.arrived
+        and terms.penalty_due(work.arrived) == terms.penalty_due(upload.arrived)
     }
   }
 
   history = @submissions.get(student)?.get(key.assignment) else return []
-  (on_time, late) = counted(history, key)
-  [on_time, late].filter_map(position => history[try position])
+  counted(history, deadlines.terms_under(key)).map(position => history[position])
 }
 
-// True if no other upload on the same side of the deadline arrived after this one. Of two that
-// arrived at the same instant, the one that was saved later is the later.
-spec fn counts(history: [Submission], position: Int, due: Moment) -> Bool {
+// True if no other upload at the same penalty, or on time like this one, arrived after it. Of two
+// that arrived at the same instant, the one that was saved later is the later.
+spec fn counts(history: [Submission], position: Int, terms: Terms) -> Bool {
   0 <= position < history.size and every other in 0..history.size {
-    if (history[other].arrived > due) == (history[position].arrived > due) {
+    if terms.penalty_due(history[other].arrived) == terms.penalty_due(history[position].arrived) {
       history[other].arrived < history[position].arrived
         or (history[other].arrived == history[position].arrived and other <= position)
     }
   }
 }
 
-// Returns the positions of the two submissions that count: the last that was on time, and the last
-// that was late. A resubmission after the deadline mustn't cost a student the work they did before.
-fn counted(history: [Submission], key: AnswerKey) -> (Size?, Size?) {
-  claim (result.0 is none) == every submission in history { submission.arrived > key.due }
-  claim if result.0 is some(on_time) {
-    counts(history, on_time, key.due) and history[on_time].arrived <= key.due
-  }
-
-  claim (result.1 is none) == every submission in history { submission.arrived <= key.due }
-  claim if result.1 is some(late) {
-    counts(history, late, key.due) and history[late].arrived > key.due
-  }
-
-  (last_to_arrive(history, key, false), last_to_arrive(history, key, true))
+// Returns the positions of the submissions that count, in order of arrival. A resubmission that
+// loses more for being late mustn't cost a student the work they did before.
+fn counted(history: [Submission], terms: Terms) -> List<Size> {
+  penalties = Set.of(history.map(work => terms.penalty(work.arrived)))
+  penalties
+    .filter_map(penalty => last_to_arrive(history, terms, penalty))
+    .sorted_by(position => history[position].arrived)
 }
 
 // Uploads that wait for the journal get it in any order, so the last one saved may be an old one.
-fn last_to_arrive(history: [Submission], key: AnswerKey, is_late: Bool) -> Size? {
+fn last_to_arrive(history: [Submission], terms: Terms, penalty: Percent?) -> Size? {
   var last: Size? = none
   for position, submission in history {
-    invariant (last is none) == every i in 0..position { (history[i].arrived > key.due) != is_late }
+    invariant (last is none)
+      == every i in 0..position { terms.penalty_due(history[i].arrived) != penalty }
     invariant if last is some(best) {
-      counts(history[..position], best, key.due) and (history[best].arrived > key.due) == is_late
+      counts(history[..position], best, terms)
+        and terms.penalty_due(history[best].arrived) == penalty
     }
 
-    if (records.lateness(submission, key) is not none) != is_late { continue }
+    if terms.penalty(submission.arrived) != penalty { continue }
     if last is some(best) and history[best].arrived > submission.arrived { continue }
     last = position
   }

@@ -2,20 +2,20 @@ import ./keys { Part, Problem }
 
 const due = Moment.epoch() + 1h
 
-fn sample_key() -> AnswerKey {
+fn sample_key(late_penalty: Percent) -> AnswerKey {
   parts: List<Part> = [Part { name: "a", marks: 1, answer: "12" }]
-  AnswerKey { assignment: "hw", due, problems: [Problem { name: "1", parts }] }
+  AnswerKey { assignment: "hw", due, late_penalty, problems: [Problem { name: "1", parts }] }
 }
 
 // Saves an upload for each of the times, which are from the deadline. Says which of them count.
-fn counted_of(arrivals: [Duration]) -> Text {
+fn counted_of(arrivals: [Duration], late_penalty: Percent = 0) -> Text {
   var book = Gradebook.new()
   for position, arrival in arrivals {
     answers = Map<Text, Answers>.of_pairs([("1", Answers.of_pairs([("a", "{position}")]))])
     book.receive(Submission { student: "ann", assignment: "hw", arrived: due + arrival, answers })
   }
 
-  book.counted_work("ann", sample_key()).map(work => work.answers["1"]["a"]).join(" ")
+  book.counted_work("ann", sample_key(late_penalty)).map(work => work.answers["1"]["a"]).join(" ")
 }
 
 test "the upload that arrived last counts, whichever was saved last" {
@@ -30,6 +30,14 @@ test "of uploads that arrived at the same instant, the one that was saved last c
 
 test "work that arrives exactly at the due time is on time" {
   expect counted_of([-1s, 0s, 1us]) == "1 2"
+}
+
+test "the last late upload at each penalty counts, and they're listed in order of arrival" {
+  arrivals = [49h, 24h, 1h, -1s, 25h, 2400h, 48h]
+  expect counted_of(arrivals, late_penalty: 0) == "3 5"
+  expect counted_of(arrivals, late_penalty: 10) == "3 1 6 0 5"
+  expect counted_of(arrivals, late_penalty: 50) == "3 1 5"
+  expect counted_of(arrivals, late_penalty: 100) == "3 5"
 }
 
 test "a retry that's saved just after a ruling doesn't undo it" {

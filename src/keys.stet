@@ -9,8 +9,14 @@ pub type Name = Text
 pub type Expression = Text where not it.is_blank(), "can't be blank"
 
 pub type Marks = u32
+pub type Percent = Int where 0 <= it <= 100
 
-pub data AnswerKey is Json { assignment: Name, due: Moment, problems: List<Problem> }
+pub data AnswerKey is Json {
+  assignment: Name,
+  due: Moment,
+  late_penalty: Percent = 0,  // What late work loses for each 24 hours, or part of them.
+  problems: List<Problem>,
+}
   where not problems.is_empty(), "needs at least one problem",
     are_distinct(problems.map(problem => problem.name)), "has two problems of the same name"
 

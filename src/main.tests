@@ -128,6 +128,19 @@ test "bad keys and bad work are refused, with the reason" {
   })
 }
 
+fn key_with_penalty(penalty: Str) -> Text {
+  key.replace(`"problems"`, `"late_penalty": ` + penalty + `, "problems"`)
+}
+
+test "a late penalty is a whole number from 0 to 100" {
+  with_department(() => {
+    for penalty in ["0", "100"] { publish(key_with_penalty(penalty)) }
+    for penalty in ["101", "-1", "2.5", `"10"`, "null", "true", "[]", "1e400", "9".repeat(30)[..]] {
+      expect refusal("publish -", key_with_penalty(penalty)).contains("late_penalty")
+    }
+  })
+}
+
 fn output_of(arguments: Str) -> Text {
   outcome = run_command(arguments)
   expect outcome.exit_code == 0
