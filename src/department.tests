@@ -6,6 +6,7 @@ import system { FakeDisk, FakeLog }
 import tasks
 import ./coordinator { Coordinator }
 import ./flags { Ruling }
+import ./grades
 import ./intake
 import ./keys { AnswerKey, FollowThrough, Name, Part, Percent, Problem }
 import ./marking { Question, Verdict }
@@ -219,6 +220,32 @@ fn Model.results(self, assignment: Assignment) -> List<Text> {
   if lines.is_empty() { ["nothing has been handed in"] } else { lines }
 }
 
+// In hundredths. A part that has no mark yet gets full marks or none.
+fn Model.points(self, upload: Upload, is_hopeful: Bool) -> Int {
+  parts = @papers[upload.assignment].parts()
+  marks = parts.sum(part => {
+    @row(part, parts, upload).marks else if is_hopeful { part.worth() } else { 0 }
+  })
+
+  marks * 100 - marks * (@penalty(upload) else 0)
+}
+
+// What `grades` should print, after its header.
+fn Model.grades(self, assignment: Assignment) -> List<Text> {
+  out_of = @papers[assignment].parts().sum(part => part.worth())
+  Student.all.filter_map(student => {
+    counted = @counted(student, assignment)
+    best = try counted.first_where(upload => {
+      counted.all(other => @points(other, false) <= @points(upload, false))
+    })
+
+    points = @points(best, false)
+    if counted.any(other => @points(other, true) > points) { return "{student},,{out_of},waiting," }
+    timing = @penalty(best).map(lost => "late,{lost}") else "on time,0"
+    "{student},{(F64(points) / 100.0).to_fixed(2)},{out_of},{timing}"
+  })
+}
+
 // Returns each check that a counted part waits for, and where, as in "ann: hw 1(b)".
 fn Model.awaited(self) -> List<(Text, Text)> {
   var found = List<(Text, Text)>()
@@ -397,6 +424,8 @@ fn Term.compare(self) {
     })
 
     expect lines == @model.results(assignment)
+    rows = grades.list(book, assignment.name).lines()[1..].map(line => copy line)
+    expect rows == @model.grades(assignment)
   }
 
   expect flags.list(folder).words().list().join(" ") == @model.flags()
@@ -443,7 +472,7 @@ fn play_term(papers: [Paper; 2], steps: [Step]) {
   }
 }
 
-test "whatever happens, the results and flags are the model's" (papers: [Paper; 2], steps: Steps) {
+test "whatever happens, all that's shown is the model's" (papers: [Paper; 2], steps: Steps) {
   set_time_limit(120s)
   play_term(papers, steps)
 }

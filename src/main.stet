@@ -12,6 +12,7 @@ import ./checker { Checker }
 import ./department
 import ./dispatch { PoolSize }
 import ./flags { Ruling }
+import ./grades
 import ./intake { max_upload_bytes }
 import ./keys { Name }
 import ./reports
@@ -28,6 +29,7 @@ type Command =
   | submit(student: Name, assignment: Name, answers: cli.FileOrDash)  // hand in work, or redo it
   | work(Work)  // mark work as it arrives
   | results(assignment: Name, student: Name?)  // list the marks for every part
+  | grades(assignment: Name)  // print each student's grade, as CSV
   | flags  // list the checks that need a teacher
   | rule(flag: Int, verdict: Ruling)  // settle a flag, as right or wrong
   | retry(flags: List<Int>)  // send these flags back to the checkers, or else all of them
@@ -91,6 +93,10 @@ fn run(folder: Path, command: Command) {
     :results(assignment, student) => {
       book = department.read_gradebook(folder, warns_of_damage: true)
       io.write_stdout(reports.results(book, assignment, student))
+    }
+    :grades(assignment) => {
+      book = department.read_gradebook(folder, warns_of_damage: true)
+      io.write_stdout(grades.list(book, assignment))
     }
     :flags => io.write_stdout(flags.list(folder))
     :rule(number, ruling) => print_line(flags.rule(folder, number, ruling))

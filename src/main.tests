@@ -520,11 +520,12 @@ fn write_journal(name: Str, lines: [Text]) {
   write_file("marking/{name}", summed.join(""))
 }
 
-fn saved_upload(student: Str, parts: Str) -> Text {
+fn saved_upload(student: Str, parts: Str, arrived: Str = "10T20:00:00") -> Text {
   `{"student":"`
     + student
-    + `","assignment":"hw","arrived":"2026-09-10T20:00:00.000Z",`
-    + `"answers":{"1":{`
+    + `","assignment":"hw","arrived":"2026-09-`
+    + arrived
+    + `.000Z","answers":{"1":{`
     + parts
     + "}}}"
 }
@@ -740,9 +741,9 @@ test "a damaged last upload is warned of, and is kept when the next one cuts it 
   })
 }
 
-test "results and flags warn of any journal whose last line is bad and ends in a line break" {
+test "results, flags and grades warn of any journal whose last line is bad but complete" {
   with_saved_folder([saved_upload("ann", `"a":"14"`)], [saved_check("12", "14", "wrong")], () => {
-    command = each("results hw", "flags")
+    command = each("results hw", "flags", "grades hw")
     printed = output_of(command)
     path = "marking/{each("keys.log", "submissions.log", "verdicts.log")}"
     saved = read_file(path) else panic("every journal has a line")
@@ -763,7 +764,7 @@ test "results and flags warn of any journal whose last line is bad and ends in a
 
 test "each file of dropped lines is named for as long as it exists, even without its journal" {
   with_department(() => {
-    command = each("results hw", "flags")
+    command = each("results hw", "flags", "grades hw")
     printed = output_of(command)
     paths = ["keys", "submissions", "verdicts"].map(name => "{name}.log.dropped")
     for path in paths { write_file("marking/{path}", "") }
@@ -823,4 +824,80 @@ test "the limit doesn't apply to keys, or to uploads that are already saved" {
       expect totals() == ["ann, on time: 2/7"]
     },
   )
+}
+
+// b is 3a and c is 2b.
+const doubles_key = `{"assignment":"hw","due":"2026-09-11T00:00:00.000Z","problems":[{"name":"1",`
+  + `"parts":[{"name":"a","marks":2,"answer":"12"},{"name":"b","marks":3,"answer":"36",`
+  + `"follow_through":{"uses":["a"],"formula":"3*a","marks":2}},`
+  + `{"name":"c","marks":2,"answer":"72","follow_through":{"uses":["b"],"formula":"2*b"}}]}]}`
+
+// Runs a scene in a folder from before there were penalties, where some of the class were late.
+fn with_late_class(scene: fn()) {
+  (right, partial) = (`"a":"12","b":"36","c":"72"`, `"a":"12","b":"36"`)
+  (slipped, doubtful) = (`"a":"14","b":"42","c":"84"`, `"a":"x=12","b":"36","c":"72"`)
+  uploads: List<Text> = [
+    saved_upload("ann", slipped),
+    saved_upload("bo", partial),
+    saved_upload("di", doubtful),
+    saved_upload("ed", right),
+    saved_upload("Lee, Jo", `"a":"12"`, arrived: "11T00:00:00"),
+    saved_upload("ed", doubtful, arrived: "11T08:00:00"),
+    saved_upload("cy", right, arrived: "11T10:00:00"),
+    saved_upload("cy", partial, arrived: "11T20:00:00"),
+    saved_upload("ann", right, arrived: "12T00:00:00"),
+    saved_upload("bo", right, arrived: "13T00:00:01"),
+    saved_upload("cy", slipped, arrived: "23T00:00:00"),
+  ]
+
+  checks = [
+    saved_check("12", "12", "right"),
+    saved_check("36", "36", "right"),
+    saved_check("72", "72", "right"),
+    saved_check("12", "14", "wrong"),
+    saved_check("36", "42", "wrong"),
+    saved_check("72", "84", "wrong"),
+    saved_check("3*a", "42", "right", given: `{"part":"a","value":"14"}`),
+    saved_check("2*b", "84", "right", given: `{"part":"b","value":"42"}`),
+    saved_check("12", "x=12", "?").replace(`"?"`, `{"undecided":"the checker exited with 1"}`),
+  ].map(check => check.replace(`,"method":"within 0.01"`, ""))
+
+  with_saved_folder(uploads, checks, () => {
+    write_journal("keys.log", [
+      `{"published":"2026-09-01T09:00:00.000Z","key":` + doubles_key + "}",
+    ])
+    scene()
+  })
+}
+
+fn publish_penalty() {
+  publish(doubles_key.replace(`"problems"`, `"late_penalty":10,"problems"`))
+}
+
+test "each student gets one grade, by the current key's penalty" {
+  with_late_class(() => {
+    expect output_of("grades hw") == """
+      student,grade,out_of,status,penalty
+      "Lee, Jo",2.00,7,on time,0
+      ann,7.00,7,late,0
+      bo,7.00,7,late,0
+      cy,4.00,7,late,0
+      di,,7,waiting,
+      ed,7.00,7,on time,0
+
+      """
+
+    publish_penalty()
+    expect output_of("grades hw") == """
+      student,grade,out_of,status,penalty
+      "Lee, Jo",2.00,7,on time,0
+      ann,6.30,7,late,10
+      bo,5.00,7,on time,0
+      cy,4.50,7,late,10
+      di,,7,waiting,
+      ed,7.00,7,on time,0
+
+      """
+    expect refusal("grades other") == "marker: there's no assignment other\n"
+  })
 }
