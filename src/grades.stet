@@ -1,6 +1,7 @@
 // One grade for each student, as CSV for a teacher's own gradebook.
 import csv
 import error
+import unicode
 import ./deadlines
 import ./gradebook { Gradebook }
 import ./keys { AnswerKey, Name, Percent }
@@ -41,13 +42,25 @@ fn row(student: Str, grade: Grade, out_of: Int) -> List<Text> {
   }
 }
 
-pub fn list(book: Gradebook, assignment: Name) -> Text {
+fn names_on(roster: Str) -> Set<Text> {
+  var names = Set<Text>()
+  for line in roster.lines() {
+    name = unicode.trim(line)
+    if not name.is_empty() { names.add(name) }
+  }
+
+  names
+}
+
+// Has a row for everyone who has handed in or is on the roster, which has one name to a line.
+pub fn list(book: Gradebook, assignment: Name, roster: Str = "") -> Text {
   key = book.key(assignment) else fail error.other("there's no assignment {assignment}")
   out_of = key.problems.sum(problem => problem.parts.sum(part => Int(part.marks)))
   var text = "student,grade,out_of,status,penalty\n"
-  for student in book.students().sorted() {
+  enrolled = names_on(roster)
+  for student in enrolled.union(Set.of(book.students())).keys().sorted() {
     earned = grade(book, student, key)
-    if earned is :missing { continue }
+    if earned is :missing and not enrolled.has(student) { continue }
     csv.add_exact_row(edit text, row(student, earned, out_of), ',', line_ending: :lf)
   }
 

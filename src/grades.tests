@@ -28,8 +28,8 @@ fn upload(student: Name, delay: Duration, written: Str) -> Submission {
   Submission { student, assignment: "hw", arrived: due + delay, answers }
 }
 
-fn rows_of(book: Gradebook) -> Text {
-  list(book, "hw").trim_prefix("student,grade,out_of,status,penalty\n")
+fn rows_of(book: Gradebook, roster: Str = "") -> Text {
+  list(book, "hw", roster).trim_prefix("student,grade,out_of,status,penalty\n")
 }
 
 fn row_for(late_penalty: Percent, uploads: [(Duration, Str)]) -> Text {
@@ -70,8 +70,16 @@ test "a name is quoted if it has a comma, a quotation mark or a line break" {
   expect rows_of(book) == names.map(name => "{name},5.00,5,on time,0\n").join("")
 }
 
-test "work for another assignment gives no row" {
+test "work for another assignment gives no row, or a missing one if the student is on the roster" {
   var book = sample_book(0)
   book.receive(Submission { ..upload("ann", 0s, "yy"), assignment: "quiz" })
   expect list(book, "hw") == "student,grade,out_of,status,penalty\n"
+  expect rows_of(book, roster: "ann") == "ann,,5,missing,\n"
+}
+
+test "a roster may come from a spreadsheet" {
+  var book = sample_book(0)
+  book.receive(upload("ann", 0s, "yy"))
+  expect rows_of(book, roster: "\u{feff}ann\u{a0}\r\n \t\r\n\tLee, Jo \r\nann")
+    == "\"Lee, Jo\",,5,missing,\nann,5.00,5,on time,0\n"
 }

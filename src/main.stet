@@ -29,7 +29,7 @@ type Command =
   | submit(student: Name, assignment: Name, answers: cli.FileOrDash)  // hand in work, or redo it
   | work(Work)  // mark work as it arrives
   | results(assignment: Name, student: Name?)  // list the marks for every part
-  | grades(assignment: Name)  // print each student's grade, as CSV
+  | grades(assignment: Name, Grades)  // print each student's grade, as CSV
   | flags  // list the checks that need a teacher
   | rule(flag: Int, verdict: Ruling)  // settle a flag, as right or wrong
   | retry(flags: List<Int>)  // send these flags back to the checkers, or else all of them
@@ -45,12 +45,17 @@ data Work {
   until_idle: Bool,        // exit once there's nothing left to check
 }
 
+data Grades {
+  roster: cli.FileOrDash?,  // the class, one name to a line, to show who has handed in nothing
+}
+
 type Timeout = Duration where it > 0s, "has to be more than 0s"
 
 Work is cli.Cli {
   checker as "--checker PROGRAM", timeout as "--timeout DURATION"
 }
 
+Grades is cli.Cli { roster as "--roster FILE" }
 Marker is cli.Cli { folder as "--folder FOLDER", command as "COMMAND" }
 
 fn read_key(file: cli.FileOrDash) -> List<u8> { io.reader_or_stdin(file.path()).read_all() }
@@ -61,6 +66,11 @@ fn read_upload(file: cli.FileOrDash) -> List<u8> {
     limit = system.unquoted_line(max_upload_bytes.with_commas())
     fail error.other("the answers are too large: the limit is {limit} bytes")
   }
+}
+
+fn read_roster(file: cli.FileOrDash) -> Text {
+  io.reader_or_stdin(file.path()).read_all().into_text()
+    else fail error.other("the roster isn't UTF-8 text")
 }
 
 fn print_line(line: Str) { io.write_stdout("{printf.replace_control_chars(line)}\n") }
@@ -94,9 +104,10 @@ fn run(folder: Path, command: Command) {
       book = department.read_gradebook(folder, warns_of_damage: true)
       io.write_stdout(reports.results(book, assignment, student))
     }
-    :grades(assignment) => {
+    :grades(assignment, options) => {
+      roster = if options.roster is some(file) { read_roster(file) } else { "" }
       book = department.read_gradebook(folder, warns_of_damage: true)
-      io.write_stdout(grades.list(book, assignment))
+      io.write_stdout(grades.list(book, assignment, roster))
     }
     :flags => io.write_stdout(flags.list(folder))
     :rule(number, ruling) => print_line(flags.rule(folder, number, ruling))

@@ -901,3 +901,34 @@ test "each student gets one grade, by the current key's penalty" {
     expect refusal("grades other") == "marker: there's no assignment other\n"
   })
 }
+
+test "a roster adds a row for each student who has handed in nothing" {
+  with_late_class(() => {
+    publish_penalty()
+    roster = "fay\nann\n\n  dan \nfay\nbo\n"
+    write_file("class.txt", roster)
+    printed = output_of("grades hw --roster class.txt")
+    expect printed == """
+      student,grade,out_of,status,penalty
+      "Lee, Jo",2.00,7,on time,0
+      ann,6.30,7,late,10
+      bo,5.00,7,on time,0
+      cy,4.50,7,late,10
+      dan,,7,missing,
+      di,,7,waiting,
+      ed,7.00,7,on time,0
+      fay,,7,missing,
+
+      """
+    expect run_command("grades hw --roster -", input: roster).stdout == printed
+  })
+}
+
+test "a roster that can't be read gives no CSV" {
+  with_department(() => {
+    write_file("latin1.txt", concat(["Zo", [0xeb]]))
+    expect refusal("grades hw --roster latin1.txt").contains("UTF-8")
+    expect refusal("grades hw --roster absent.txt").contains("absent.txt")
+    expect refusal("grades hw --roster marking").contains("marking")
+  })
+}
