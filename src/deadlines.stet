@@ -3,8 +3,11 @@ import ./keys { AnswerKey, Percent }
 
 pub data Terms { due: Moment, late_penalty: Percent }
 
-pub fn terms_under(key: AnswerKey) -> Terms {
-  Terms { due: key.due, late_penalty: key.late_penalty }
+// `extended` is the time in the student's last extension, which can't bring their deadline forward.
+pub fn terms_under(key: AnswerKey, extended: Moment?) -> Terms {
+  claim result.due >= key.due
+
+  Terms { due: max(key.due, extended else key.due), late_penalty: key.late_penalty }
 }
 
 // The key's percentage for each 24 hours or part of them, up to 100.

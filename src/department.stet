@@ -3,12 +3,14 @@ import error
 import io
 import ./gradebook { Gradebook }
 import ./journal { Journal }
-import ./records { Decision, News, Publication, Submission }
+import ./records { Decision, Extension, News, Publication, Submission }
 
-// The journals are separate so that handing in, which has to be quick, reads only the keys.
+// The journals are separate so that handing in, which has to be quick, reads only the keys and
+// the extensions.
 pub data Department {
   publications: Journal<Publication>,
   submissions: Journal<Submission>,
+  extensions: Journal<Extension>,
   decisions: Journal<Decision>,
 }
 
@@ -20,6 +22,7 @@ pub fn Department.open(folder: Path) -> Department {
   Department {
     publications: Journal<Publication>.new(folder, "keys.log"),
     submissions: Journal<Submission>.new(folder, "submissions.log"),
+    extensions: Journal<Extension>.new(folder, "extensions.log"),
     decisions: Journal<Decision>.new(folder, "verdicts.log"),
   }
 }
@@ -28,6 +31,7 @@ pub fn Department.read_new(edit self) -> News {
   News {
     publications: @publications.read_new(),
     submissions: @submissions.read_new(),
+    extensions: @extensions.read_new(),  // No upload is seen without an extension saved before it.
     decisions: @decisions.read_new(),
   }
 }
@@ -38,6 +42,7 @@ pub fn read_gradebook(folder: Path, warns_of_damage: Bool = false) -> Gradebook 
   if warns_of_damage {
     department.publications.warn_of_damage()
     department.submissions.warn_of_damage()
+    department.extensions.warn_of_damage()
     department.decisions.warn_of_damage()
   }
 

@@ -40,6 +40,7 @@ const slots = [("1", "a"), ("1", "b"), ("1", "c"), ("2", "a"), ("2", "b")]
 type Action =
   | publish(Assignment, Paper)
   | submit(Student, Assignment, [Value?; 5])
+  | extend(Student, Assignment, due_step: StepNumber)
   | finish(choice: u8, Reply)
   | finish_many([Reply; 7])
   | rule(choice: u8, Ruling)
@@ -64,6 +65,7 @@ data Row { marks: Int?, status: Text, check: Text? = none }
 type Model {
   papers: Map<Assignment, Paper> = Map(),
   uploads: List<Upload> = [],
+  extensions: Map<(Student, Assignment), Int> = Map(),
   replies: Map<Text, Reply> = Map(),  // By the check, in the words that `flags` has for it.
   flagged: List<Text> = [],           // Flag 1 is the first.
 }
@@ -178,11 +180,15 @@ fn Model.row(self, part: ModelPart, parts: [ModelPart], upload: Upload) -> Row {
   Row { marks: 0, status: "wrong" }
 }
 
+fn Model.due_step(self, student: Student, assignment: Assignment) -> Int {
+  max(Int(@papers[assignment].due_step), @extensions.get((student, assignment)) else 0)
+}
+
 // Returns none for work that was on time.
 fn Model.penalty(self, upload: Upload) -> Int? {
   paper = @papers[upload.assignment]
   var lost: Int? = none
-  for _ in paper.due_step..upload.step by steps_in_a_day {
+  for _ in @due_step(upload.student, upload.assignment)..upload.step by steps_in_a_day {
     lost = min((lost else 0) + paper.penalty.percent, 100)
   }
 
@@ -310,6 +316,8 @@ fn check_of(question: Question) -> Text {
   wording(question.expected, given, question.method, question.answer)
 }
 
+fn Term.deadline(self, due_step: Int) -> Moment { @start + step_length * due_step + 30s }
+
 fn Term.publish(edit self, assignment: Assignment, paper: Paper) {
   var by_problem = Map<Text, List<Part>>()
   for part in paper.parts() {
@@ -327,7 +335,7 @@ fn Term.publish(edit self, assignment: Assignment, paper: Paper) {
     })
   }
 
-  due = @start + step_length * paper.due_step + 30s
+  due = @deadline(paper.due_step)
   problems = by_problem.map((name, parts) => Problem { name, parts })
   key = AnswerKey {
     assignment: assignment.name,
@@ -359,8 +367,16 @@ fn Term.submit(edit self, student: Student, assignment: Assignment, values: [Val
     if values[index] is some(value) { answers[part.label()] = value.name }
   }
 
-  _ = intake.submit(folder, student.name, assignment.name, json.encode(written))
+  receipt = intake.submit(folder, student.name, assignment.name, json.encode(written))
+  expect receipt.ends_with("on time") == (step <= @model.due_step(student, assignment))
   @model.uploads.push(Upload { student, assignment, answers, step })
+}
+
+fn Term.extend(edit self, student: Student, assignment: Assignment, due_step: Int) {
+  receipt = intake.extend(folder, student.name, assignment.name, @deadline(due_step))
+  @model.extensions[(student, assignment)] = due_step
+  expect receipt
+    == "{assignment} is due {@deadline(@model.due_step(student, assignment))} for {student}"
 }
 
 fn Term.finish(edit self, choice: Int, reply: Reply) {
@@ -435,6 +451,7 @@ fn Term.play(edit self, action: Action, step: Int) {
   match action {
     :publish(assignment, paper) => @publish(assignment, paper)
     :submit(student, assignment, values) => @submit(student, assignment, values, step)
+    :extend(student, assignment, due_step) => @extend(student, assignment, due_step)
     :finish(choice, reply) => @finish(choice, reply)
     :finish_many(replies) => for reply in replies {
       @catch_up()

@@ -4,13 +4,15 @@ part gradebook_updates
 import ./deadlines { Terms }
 import ./keys { AnswerKey, Marks, Name, Part, Percent, Problem }
 import ./marking { Answers, Attempt, Outcome, Question, Verdict, Verdicts }
-import ./records { Decision, Finding, News, Publication, Submission }
+import ./records { Decision, Extension, Finding, News, Publication, Submission }
 
 pub type Gradebook {
   // By assignment, oldest first. Only the last key gives marks.
   publications: Map<Text, List<Publication>> = Map(),
   // By student and then by assignment, in the order that they were saved.
   submissions: Map<Text, Map<Text, List<Submission>>> = Map(),
+  // The same. Only the last extension sets a deadline.
+  extensions: Map<Text, Map<Text, List<Extension>>> = Map(),
   pub readonly verdicts: Verdicts = Map(),
   // Every question that has ever been flagged, numbered from 1. A number is never used again.
   flag_numbers: Map<Question, Int> = Map(),
@@ -54,6 +56,23 @@ pub spec fn Gradebook.uploads(self, student: Str, assignment: Str) -> [Submissio
   by_assignment = @submissions.get(student) else return []
   history = by_assignment.get(assignment) else return []
   history
+}
+
+// The time in the extension that was saved last for this student and assignment.
+pub spec fn Gradebook.extended_to(self, student: Str, assignment: Str) -> Moment? {
+  by_assignment = @extensions.get(student) else return none
+  history = by_assignment.get(assignment) else return none
+  if history.is_empty() { none } else { history[history.size - 1].due }
+}
+
+// The student's deadline is the later of the key's and their extension's.
+pub spec fn Gradebook.terms_due(self, student: Str, key: AnswerKey) -> Terms {
+  due = match @extended_to(student, key.assignment) {
+    some(extended) if extended > key.due => extended
+    else => key.due
+  }
+
+  Terms { due, late_penalty: key.late_penalty }
 }
 
 pub fn Gradebook.new() -> Gradebook {
@@ -107,13 +126,43 @@ pub fn Gradebook.receive(edit self, take submission: Submission) {
   by_assignment.get_or_insert(submission.assignment, []).push(submission)
 }
 
-// True if nothing differs but what's known of this one question.
-spec fn only_verdict_differs(before: Gradebook, after: Gradebook, question: Question) -> Bool {
+pub fn Gradebook.extend(edit self, extension: Extension) {
+  // It changes only that student's deadline for that assignment.
+  claim every student: Text {
+    every assignment: Text {
+      @extended_to(student, assignment)
+        == if student == extension.student and assignment == extension.assignment {
+          some(extension.due)
+        } else {
+          (old self).extended_to(student, assignment)
+        }
+    }
+  }
+
+  claim identical(self, Gradebook { ..old self, extensions: @extensions })
+  claim every student: Text {
+    if student != extension.student and @has_unchecked(student) {
+      (old self).has_unchecked(student)
+    }
+  } by {
+    others_are_unaffected(old self, self, student)
+  }
+
+  edit by_assignment = @extensions.get_or_insert(extension.student, Map())
+  by_assignment.get_or_insert(extension.assignment, []).push(extension)
+}
+
+spec fn only_verdicts_differ(before: Gradebook, after: Gradebook) -> Bool {
   identical(after.publications, before.publications)
     and identical(after.submissions, before.submissions)
-    and every other: Question {
-      other == question or after.verdicts.get(other) == before.verdicts.get(other)
-    }
+    and identical(after.extensions, before.extensions)
+}
+
+// True if nothing differs but what's known of this one question.
+spec fn only_verdict_differs(before: Gradebook, after: Gradebook, question: Question) -> Bool {
+  only_verdicts_differ(before, after) and every other: Question {
+    other == question or after.verdicts.get(other) == before.verdicts.get(other)
+  }
 }
 
 // Records a checker's finding, unless a teacher ruled while the checker was working.
@@ -187,6 +236,12 @@ pub fn Gradebook.key(self, assignment: Str) -> read AnswerKey? {
   @publications.get(assignment)?.last()?.key
 }
 
+pub fn Gradebook.terms(self, student: Str, key: AnswerKey) -> Terms {
+  claim result == @terms_due(student, key)
+
+  deadlines.terms_under(key, @extensions.get(student)?.get(key.assignment)?.last()?.due)
+}
+
 pub fn Gradebook.students(self) -> List<Text> {
   claim every student: Text { result.has(student) == @submissions.has(student) }
   claim every student: Text {
@@ -218,13 +273,13 @@ pub spec fn Gradebook.is_counted(self, work: Submission, key: AnswerKey) -> Bool
 
   uploads = @uploads(work.student, key.assignment)
   any position, upload in uploads {
-    counts(uploads, position, deadlines.terms_under(key)) and identical(work, upload)
+    counts(uploads, position, @terms_due(work.student, key)) and identical(work, upload)
   }
 }
 
 pub fn Gradebook.counted_work(self, student: Str, key: AnswerKey) -> List<Submission> {
   spec uploads = @uploads(student, key.assignment)
-  spec terms = deadlines.terms_under(key)
+  spec terms = @terms_due(student, key)
 
   // It's the student's own last upload on time and at each penalty, and nothing else.
   claim every work in result {
@@ -249,7 +304,7 @@ pub fn Gradebook.counted_work(self, student: Str, key: AnswerKey) -> List<Submis
   }
 
   history = @submissions.get(student)?.get(key.assignment) else return []
-  counted(history, deadlines.terms_under(key)).map(position => history[position])
+  counted(history, @terms(student, key)).map(position => history[position])
 }
 
 // True if no other upload at the same penalty, or on time like this one, arrived after it. Of two

@@ -3,9 +3,10 @@ part of gradebook
 
 // Returns the students who may have something new to check.
 pub fn Gradebook.update(edit self, take news: News) -> List<Text> {
-  // The last key that was published is in force, every upload is filed, and a teacher's last ruling
-  // stands whatever the checkers say before or after it.
+  // The last key and extensions that were saved are in force, every upload is filed, and a
+  // teacher's last ruling stands whatever the checkers say before or after it.
   claim @has_keys_since(old self, (old news).publications)
+  claim @has_extensions_since(old self, (old news).extensions)
   claim @has_uploads_since(old self, (old news).submissions)
   claim @has_rulings_since(old self, (old news).decisions)
 
@@ -15,12 +16,14 @@ pub fn Gradebook.update(edit self, take news: News) -> List<Text> {
   // Whoever has been given something to check is named, unless they had something already.
   claim @only_gives_work_to(old self, result)
 
-  News { publications, submissions, decisions } = take news
+  News { publications, submissions, extensions, decisions } = take news
   affects_everyone =
     not publications.is_empty() or decisions.any(decision => decision is not :checked(_))
-  students: List<Text> = submissions.map(submission => submission.student)
+  var students: List<Text> = submissions.map(submission => submission.student)
+  students.append(extensions.map(extension => extension.student))
   @publish_all(publications)
   @receive_all(submissions)
+  @extend_all(extensions)
   @decide_all(decisions)
   if affects_everyone { @students() } else { students }
 }
@@ -30,6 +33,17 @@ spec fn Gradebook.has_keys_since(self, before: Gradebook, published: [Publicatio
     @current_key(assignment)
       == (published.last_where(each => each.key.assignment == assignment)?.key
         else before.current_key(assignment))
+  }
+}
+
+spec fn Gradebook.has_extensions_since(self, before: Gradebook, granted: [Extension]) -> Bool {
+  every student: Text {
+    every assignment: Text {
+      @extended_to(student, assignment)
+        == (granted.last_where(
+          each => each.student == student and each.assignment == assignment
+        )?.due else before.extended_to(student, assignment))
+    }
   }
 }
 
@@ -131,9 +145,25 @@ fn Gradebook.receive_all(edit self, take submissions: List<Submission>) {
   }
 }
 
+fn Gradebook.extend_all(edit self, extensions: [Extension]) {
+  claim @has_extensions_since(old self, extensions)
+  claim identical(self, Gradebook { ..old self, extensions: @extensions })
+  claim every student: Text {
+    if @has_unchecked(student) {
+      (old self).has_unchecked(student) or extensions.any(each => each.student == student)
+    }
+  }
+
+  for index, extension in extensions {
+    invariant @has_extensions_since(old self, extensions[..index])
+
+    @extend(extension)
+  }
+}
+
 fn Gradebook.decide_all(edit self, decisions: [Decision]) {
   claim @has_rulings_since(old self, decisions) and @has_verdicts_since(old self, decisions)
-  claim identical(@publications, old @publications) and identical(@submissions, old @submissions)
+  claim only_verdicts_differ(old self, self)
   claim if decisions.all(decision => decision is :checked(_)) { @only_gives_work_to(old self, []) }
 
   for index, decision in decisions {
@@ -151,7 +181,7 @@ fn Gradebook.decide_all(edit self, decisions: [Decision]) {
 
 fn Gradebook.record_all(edit self, findings: [Finding]) {
   claim @has_findings_since(old self, findings) and @only_gives_work_to(old self, [])
-  claim identical(@publications, old @publications) and identical(@submissions, old @submissions)
+  claim only_verdicts_differ(old self, self)
 
   for index, finding in findings {
     invariant @has_findings_since(old self, findings[..index])
@@ -162,7 +192,7 @@ fn Gradebook.record_all(edit self, findings: [Finding]) {
 
 fn Gradebook.retry_all(edit self, questions: [Question]) {
   claim @has_retries_since(old self, questions)
-  claim identical(@publications, old @publications) and identical(@submissions, old @submissions)
+  claim only_verdicts_differ(old self, self)
 
   for index, question in questions {
     invariant @has_retries_since(old self, questions[..index])
@@ -171,12 +201,13 @@ fn Gradebook.retry_all(edit self, questions: [Question]) {
   }
 }
 
-// Other people's uploads and the checkers' findings give nothing to check to a student who had
-// none.
+// Other people's uploads and extensions, and the checkers' findings, give nothing to check to a
+// student who had none.
 proof fn others_are_unaffected(before: Gradebook, after: Gradebook, student: Str) {
   require identical(after.publications, before.publications)
   require every assignment: Text {
     identical(after.uploads(student, assignment), before.uploads(student, assignment))
+      and after.extended_to(student, assignment) == before.extended_to(student, assignment)
   }
 
   require every question, verdict in before.verdicts { after.verdicts.get(question) == verdict }

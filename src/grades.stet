@@ -2,7 +2,6 @@
 import csv
 import error
 import unicode
-import ./deadlines
 import ./gradebook { Gradebook }
 import ./keys { AnswerKey, Name, Percent }
 import ./records { Submission }
@@ -15,7 +14,7 @@ type Grade = missing | waiting | given(Score)
 
 fn score(book: Gradebook, work: Submission, key: AnswerKey) -> Score {
   parts = book.mark(work, key)
-  penalty = deadlines.terms_under(key).penalty(work.arrived)
+  penalty = book.terms(work.student, key).penalty(work.arrived)
   kept = 100 - (penalty else 0)
   Score {
     so_far: parts.sum(marked => Int(marked.marks else 0)) * kept,

@@ -1,13 +1,15 @@
-// Takes in keys from teachers and work from students. Each function returns a receipt to print.
+// Takes in keys and extensions from teachers and work from students. Each function returns a
+// receipt to print.
 import error
 import io
 import json
 import system
+import ./deadlines
 import ./department { Department }
 import ./journal { Journal }
 import ./keys { AnswerKey, Name, Problem }
 import ./marking { Answers }
-import ./records { Publication, Submission }
+import ./records { Extension, Publication, Submission }
 
 // Every upload stays in memory for the whole term, in each command that needs marks.
 pub const max_upload_bytes = 1_048_576
@@ -57,6 +59,22 @@ spec fn keeps_current_parts(key: AnswerKey, earlier: [Publication]) -> Bool {
   }
 }
 
+pub fn extend(folder: Path, student: Name, assignment: Name, due: Moment) -> Text {
+  // It saves just the extension that was asked for, and says nothing until it has.
+  claim if succeeds { Journal<Extension>.append returned _ }
+  claim before Journal<Extension>.append(_, saved) {
+    saved.student == student and saved.assignment == assignment and saved.due == due
+  }
+
+  var department = Department.open(folder)
+  publications = department.publications.read_new()
+  key = current_key(publications, assignment)
+    else fail error.other("there's no assignment {assignment}")
+
+  department.extensions.append(Extension { student, assignment, granted: Clock.now(), due })
+  "{assignment} is due {deadlines.terms_under(key, due).due} for {student}"
+}
+
 pub fn submit(folder: Path, student: Name, assignment: Name, text: [u8]) -> Text {
   proved require text.size <= max_upload_bytes
 
@@ -85,9 +103,14 @@ pub fn submit(folder: Path, student: Name, assignment: Name, text: [u8]) -> Text
   key = current_key(publications, assignment)
     else fail error.other("there's no assignment {assignment}")
 
+  extensions = department.extensions.read_new()
+  extension =
+    extensions.last_where(each => each.student == student and each.assignment == assignment)
+  terms = deadlines.terms_under(key, extension?.due)
+
   submission = Submission { student, assignment, arrived, answers: tidy(written, key) }
   department.submissions.append(submission)
-  timing = records.describe_lateness(records.lateness(submission, key))
+  timing = records.describe_lateness(records.lateness(submission, terms.due))
   "received {assignment} from {student} at {arrived}, {timing}"
 }
 

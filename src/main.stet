@@ -27,6 +27,7 @@ data Marker {
 type Command =
   | publish(key: cli.FileOrDash, Publish)  // publish an assignment's key, or correct it
   | submit(student: Name, assignment: Name, answers: cli.FileOrDash)  // hand in work, or redo it
+  | extend(student: Name, assignment: Name, due: Moment)  // give one student a later deadline
   | work(Work)  // mark work as it arrives
   | results(assignment: Name, student: Name?)  // list the marks for every part
   | grades(assignment: Name, Grades)  // print each student's grade, as CSV
@@ -99,6 +100,7 @@ fn run(folder: Path, command: Command) {
       print_line(intake.publish(folder, read_key(key), may_drop_parts: options.drop_parts))
     :submit(student, assignment, answers) =>
       print_line(intake.submit(folder, student, assignment, read_upload(answers)))
+    :extend(student, assignment, due) => print_line(intake.extend(folder, student, assignment, due))
     :work(work) => run_worker(folder, work)
     :results(assignment, student) => {
       book = department.read_gradebook(folder, warns_of_damage: true)

@@ -431,15 +431,16 @@ test "whatever fails while marking, no mark is wrong, and a retry finishes the w
   })
 }
 
-test "whatever fails, a correction or a ruling happens in full or not at all" {
+test "whatever fails, a correction, an extension or a ruling happens in full or not at all" {
   set_time_limit(120s)
   with_department(() => {
+    wait(2h)
     _ = submit("ann", "12? 36 37")
     work()
     write_file("corrected.json", key.replace(`"37"`, `"31"`))
-    command = each("publish corrected.json", "rule 1 right")
+    command = each("publish corrected.json", "extend ann hw 2027-03-02T00:00:00Z", "rule 1 right")
     check_all_or_nothing(command, reads: ["results hw"], ignored_files: [
-      "marking/keys.log", "marking/verdicts.log",
+      "marking/keys.log", "marking/extensions.log", "marking/verdicts.log",
     ])
   })
 }
@@ -743,9 +744,10 @@ test "a damaged last upload is warned of, and is kept when the next one cuts it 
 
 test "results, flags and grades warn of any journal whose last line is bad but complete" {
   with_saved_folder([saved_upload("ann", `"a":"14"`)], [saved_check("12", "14", "wrong")], () => {
+    _ = output_of("extend ann hw 2026-09-12T00:00:00Z")
     command = each("results hw", "flags", "grades hw")
     printed = output_of(command)
-    path = "marking/{each("keys.log", "submissions.log", "verdicts.log")}"
+    path = "marking/{each("keys.log", "submissions.log", "extensions.log", "verdicts.log")}"
     saved = read_file(path) else panic("every journal has a line")
     bad_line = each(saved.replace("2", "3").trim_end(), "")
 
@@ -766,7 +768,7 @@ test "each file of dropped lines is named for as long as it exists, even without
   with_department(() => {
     command = each("results hw", "flags", "grades hw")
     printed = output_of(command)
-    paths = ["keys", "submissions", "verdicts"].map(name => "{name}.log.dropped")
+    paths = ["keys", "submissions", "extensions", "verdicts"].map(name => "{name}.log.dropped")
     for path in paths { write_file("marking/{path}", "") }
     for index, path in paths {
       outcome = run_command(command)
@@ -930,5 +932,101 @@ test "a roster that can't be read gives no CSV" {
     expect refusal("grades hw --roster latin1.txt").contains("UTF-8")
     expect refusal("grades hw --roster absent.txt").contains("absent.txt")
     expect refusal("grades hw --roster marking").contains("marking")
+  })
+}
+
+test "results and grades go by an extension, as if it had always been the deadline" {
+  with_late_class(() => {
+    publish_penalty()
+    expect output_of("extend cy hw 2026-09-11T05:00:00-05:00")
+      == "hw is due 2026-09-11T10:00:00.000Z for cy\n"
+    expect results("cy") == """
+      cy, on time: 7/7
+        1(a)  2/2  correct
+        1(b)  3/3  correct
+        1(c)  2/2  correct
+
+      cy, late by 10h: 5/7
+        1(a)  2/2  correct
+        1(b)  3/3  correct
+        1(c)  0/2  blank
+
+      cy, late by 11d 14h: 4/7
+        1(a)  0/2  wrong
+        1(b)  2/3  follow-through
+        1(c)  2/2  follow-through
+
+      """
+
+    expect output_of("extend bo hw 2026-09-01T00:00:00Z")
+      == "hw is due 2026-09-11T00:00:00.000Z for bo\n"
+    write_file("marking/submissions.log.dropped", `00000000 {"student":"gus"` + "\n")
+    outcome = run_command("grades hw")
+    expect outcome.exit_code == 0 and outcome.stderr.contains("submissions.log.dropped")
+    expect outcome.stdout == """
+      student,grade,out_of,status,penalty
+      "Lee, Jo",2.00,7,on time,0
+      ann,6.30,7,late,10
+      bo,5.00,7,on time,0
+      cy,7.00,7,on time,0
+      di,,7,waiting,
+      ed,7.00,7,on time,0
+
+      """
+  })
+}
+
+test "an extension can come first, outlasts a correction, and can be taken back" {
+  with_department(() => {
+    _ = output_of("extend ann hw 2027-03-01T12:00:00Z")
+    expect output_of("grades hw") == "student,grade,out_of,status,penalty\n"
+    publish(key_with_penalty("10"))
+    wait(2h)
+    expect submit("ann", "  ").ends_with(", on time\n")
+      and submit("bo", "  ").contains("late by 1h")
+    expect totals()[0] == "ann, on time: 0/6"
+    _ = output_of("extend ann hw 2000-01-01T00:00:00Z")
+    expect totals()[0].starts_with("ann, late by 1h")
+  })
+}
+
+test "an extension needs an assignment, and takes just the times that a key does" {
+  with_department(() => {
+    expect refusal("extend ann other 2027-03-02T00:00:00Z")
+      == "marker: there's no assignment other\n"
+    for due in ["tomorrow", "2027-03-02", "2027-03-02T00:00:00", "2027-02-30T00:00:00Z", "86400"] {
+      expect run_command("extend ann hw {due}").exit_code == 2
+      _ = refusal("publish -", key.replace("2027-03-01T10:00:00Z", due))
+    }
+
+    expect read_file("marking/extensions.log") is none
+    for due in ["0000-01-01T00:00:00+05:00", "9999-12-31T23:59:59-05:00"] {
+      publish(key.replace("2027-03-01T10:00:00Z", due))
+      _ = output_of("extend ann hw {due}")
+      expect results() == "nothing has been handed in\n"  // It can be read back.
+    }
+  })
+}
+
+test "a running worker marks the work that extensions bring back, while more is handed in" {
+  set_time_limit(120s)
+  with_department(() => {
+    wait(90m)
+    for student in ["ann", "bo"] { _ = submit(student, "10 30 31") }
+    wait(1h)
+    for student in ["ann", "bo"] { _ = submit(student, "  ") }
+    _worker = start_command("work --checker quick")
+    wait(5s)
+    simulate(only: [], () => {
+      _ = tasks.all(
+        () => output_of("extend ann hw 2027-03-01T11:00:00Z"),
+        () => output_of("extend bo hw 2027-03-01T11:00:00Z"),
+        () => submit("ann", "12  "),
+        () => output_of("grades hw"),
+      )
+    })
+
+    wait(1m)
+    expect output_of("grades hw").lines()[1..] == ["ann,3.00,6,on time,0", "bo,3.00,6,on time,0"]
   })
 }

@@ -17,6 +17,10 @@ pub data Submission {
 
 pub Submission is Json { is_saved = true }
 
+// A later one for the same student and assignment replaces it.
+pub data Extension { student: Name, assignment: Name, granted: Moment, due: Moment }
+pub Extension is Json { is_saved = true }
+
 pub data Finding is Json { question: Question, verdict: Verdict }
 
 pub type Decision =
@@ -30,15 +34,16 @@ pub Decision is Json { is_saved = true }
 pub data News {
   publications: List<Publication>,
   submissions: List<Submission>,
+  extensions: List<Extension>,
   decisions: List<Decision>,
 }
 
 // Returns none for work that was on time.
-pub fn lateness(submission: Submission, key: AnswerKey) -> Duration? {
-  claim (result is none) == (submission.arrived <= key.due)
-  claim if result is some(delay) { delay == submission.arrived - key.due }
+pub fn lateness(submission: Submission, due: Moment) -> Duration? {
+  claim (result is none) == (submission.arrived <= due)
+  claim if result is some(delay) { delay == submission.arrived - due }
 
-  if submission.arrived > key.due { submission.arrived - key.due } else { none }
+  if submission.arrived > due { submission.arrived - due } else { none }
 }
 
 // Rounds up to a whole second, so that nothing is "late by 0s".

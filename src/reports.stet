@@ -54,15 +54,16 @@ fn listed_work(book: Gradebook, key: AnswerKey, student: Name?) -> List<Submissi
 }
 
 fn mark_sheet(book: Gradebook, work: Submission, key: AnswerKey) -> MarkSheet {
+  spec due = book.terms_due(work.student, key).due
   claim result.student == work.student and book.has_marks(result.parts, work, key)
   claim match result.lateness {
-    none => work.arrived <= key.due
-    some(delay) => work.arrived > key.due and delay == work.arrived - key.due
+    none => work.arrived <= due
+    some(delay) => work.arrived > due and delay == work.arrived - due
   }
 
   MarkSheet {
     student: work.student,
-    lateness: records.lateness(work, key),
+    lateness: records.lateness(work, book.terms(work.student, key).due),
     parts: book.mark(work, key),
   }
 }
