@@ -1,6 +1,6 @@
 import tasks
-import ./keys { AnswerKey, Part, Problem }
-import ./records { Finding, Publication, Submission }
+import ./keys { AnswerKey, Part, Percent, Problem }
+import ./records { Extension, Finding, Publication, Submission }
 
 const part_names = ["a", "b", "c", "d"]
 
@@ -23,6 +23,19 @@ fn Rig.publish(edit self, answer: Str) {
 
   @book.publish(Publication { published: Clock.now(), key })
   for student in @book.students() { @dispatcher.enqueue(@book, student) }
+}
+
+fn Rig.set_terms(edit self, due: Moment, late_penalty: Percent) {
+  _ = tasks.sleep(1s)
+  key = @book.key("hw") else panic("it has been published")
+  @book.publish(Publication { published: Clock.now(), key: AnswerKey { ..key, due, late_penalty } })
+  for student in @book.students() { @dispatcher.enqueue(@book, student) }
+}
+
+fn Rig.extend(edit self, student: Str, due: Moment) {
+  _ = tasks.sleep(1s)
+  @book.extend(Extension { student, assignment: "hw", granted: Clock.now(), due })
+  @dispatcher.enqueue(@book, student)
 }
 
 // Each word is the answer to one part.
@@ -143,4 +156,27 @@ test "a student whose work becomes old while they wait is moved to the other lin
   rig.submit("ann", "a1")
   rig.finish(started[0])
   expect rig.drain() == "a1 same"
+}
+
+test "work that an extension or a changed penalty brings back is remarking" {
+  var rig = Rig.new(1)
+  due = Clock.now()
+  rig.set_terms(due, late_penalty: 0)
+  rig.submit("ann", "a1 a2 a3")
+  _ = tasks.sleep(24h)
+  rig.submit("ann", "later")
+  expect rig.drain() == "later"
+  if each(true, false) { rig.extend("ann", due + 1h) } else { rig.set_terms(due, late_penalty: 10) }
+  rig.submit("bo", "b1 b2 b3 b4")
+  expect rig.drain() == "b1 b2 a1 b3 b4 a2 a3"
+}
+
+test "work that counted all along keeps its place when the student gets an extension" {
+  var rig = Rig.new(1)
+  rig.set_terms(Clock.now(), late_penalty: 0)
+  rig.submit("ann", "a1 a2")
+  rig.extend("ann", Clock.now())
+  rig.submit("ann", "a3")
+  rig.submit("bo", "b1 b2 b3")
+  expect rig.drain() == "a1 b1 a2 b2 a3 b3"
 }

@@ -460,20 +460,32 @@ fn mark_part(attempt: Attempt, part: Part) -> MarkedPart {
   MarkedPart { problem: attempt.problem.name, part: part.name, outcome, marks, out_of: part.marks }
 }
 
+// True if the work had been replaced, until an extension or a changed penalty made it count.
+fn Gradebook.was_brought_back(self, work: Submission) -> Bool {
+  uploads = @submissions.get(work.student)?.get(work.assignment) else return false
+  next = uploads.map(upload => upload.arrived).filter(arrived => arrived > work.arrived).min()
+    else return false
+  publications = @publications.get(work.assignment) else return false
+  extensions = @extensions.get(work.student)?.get(work.assignment) else []
+  deadlines.changes(publications, extensions).any(change => change.separates(work.arrived, next))
+}
+
 pub spec fn Gradebook.is_remark(self, work: Submission) -> Bool {
   opaque
   history = @publications.get(work.assignment) else return false
-  any index in 1..history.size {
+  @was_brought_back(work) or any index in 1..history.size {
     history[index].published >= work.arrived and not @needs_checker(work, history[index - 1].key)
   }
 }
 
-// True if the checkers had finished with this work under a key that has since been corrected. Work
-// that a correction finds still waiting for its first marks isn't old work.
+// True if this work was brought back, or the checkers had finished with it under a key that has
+// since been corrected. Work that a correction finds still waiting for its first marks isn't old
+// work.
 pub fn Gradebook.is_old_work(self, submission: Submission) -> Bool {
   claim result == @is_remark(submission)
 
   history = @publications[submission.assignment]
+  if @was_brought_back(submission) { return true }
   for index in 1..history.size {
     if history[index].published < submission.arrived { continue }
     parts = @mark(submission, history[index - 1].key)

@@ -48,3 +48,48 @@ test "a retry that's saved just after a ruling doesn't undo it" {
   book.retry(question)
   expect book.verdicts[question] == :wrong and book.flagged_question(1) == question
 }
+
+// Each event takes ten hours, and so does each step of a deadline.
+type Event = upload | extend(due_step: Step) | correct(due_step: Step, late_penalty: Rate)
+type Step = u8 where it <= 12
+
+table Rate | percent: Percent {
+  free     | 0
+  mild     | 10
+  harsh    | 50
+}
+
+fn counted_times(book: Gradebook, key: AnswerKey) -> List<Moment> {
+  book.counted_work("ann", key).map(work => work.arrived)
+}
+
+test "work is brought back just when an extension or a penalty is seen to make it count" (
+  events: [Event; 12],
+) {
+  var book = Gradebook.new(), key = sample_key(0), brought_back = List<Moment>()
+  book.publish(Publication { published: due, key })
+  for step, event in events {
+    now = due + 10h * step
+    before = counted_times(book, key)
+    var may_bring_back = false
+    match event {
+      :upload =>
+        book.receive(Submission { student: "ann", assignment: "hw", arrived: now, answers: Map() })
+      :extend(due_step) => {
+        may_bring_back = true
+        extended = due + 10h * due_step
+        book.extend(Extension { student: "ann", assignment: "hw", granted: now, due: extended })
+      }
+      :correct(due_step, rate) => {
+        may_bring_back = rate.percent != key.late_penalty
+        key = AnswerKey { ..key, due: due + 10h * due_step, late_penalty: rate.percent }
+        book.publish(Publication { published: now, key })
+      }
+    }
+
+    for work in book.counted_work("ann", key) {
+      if may_bring_back and not before.has(work.arrived) { brought_back.push(work.arrived) }
+      expect book.was_brought_back(work) == brought_back.has(work.arrived)
+    }
+  }
+}
