@@ -356,7 +356,20 @@ fn unchecked_in_assignment(
     }
   }
 
-  book.counted_work(student, key).flat_map(work => unchecked_in_work(book, work, key))
+  var found = List<(Lane, Question)>()
+  counted = book.counted_work(student, key)
+  for index, work in counted {
+    invariant every lane: Lane {
+      every question: Question {
+        found.has((lane, question))
+          == any done in counted[..index] { is_due_for(book, done, key, lane, question) }
+      }
+    }
+
+    found.append(unchecked_in_work(book, work, key))
+  }
+
+  found
 }
 
 fn unchecked_in_work(book: Gradebook, work: Submission, key: AnswerKey) -> List<(Lane, Question)> {

@@ -321,26 +321,38 @@ spec fn counts(history: [Submission], position: Int, terms: Terms) -> Bool {
 // Returns the positions of the submissions that count, in order of arrival. A resubmission that
 // loses more for being late mustn't cost a student the work they did before.
 fn counted(history: [Submission], terms: Terms) -> List<Size> {
-  penalties = Set.of(history.map(work => terms.penalty(work.arrived)))
-  penalties
-    .filter_map(penalty => last_to_arrive(history, terms, penalty))
-    .sorted_by(position => history[position].arrived)
+  claim every position in result { counts(history, position, terms) }
+  claim every work in history {
+    any position in result {
+      terms.penalty_due(history[position].arrived) == terms.penalty_due(work.arrived)
+    }
+  }
+
+  claim every index in 1..result.size {
+    history[result[index - 1]].arrived < history[result[index]].arrived
+  }
+
+  last_to_arrive(history, terms).values().sorted_by(position => history[position].arrived)
 }
 
 // Uploads that wait for the journal get it in any order, so the last one saved may be an old one.
-fn last_to_arrive(history: [Submission], terms: Terms, penalty: Percent?) -> Size? {
-  var last: Size? = none
+fn last_to_arrive(history: [Submission], terms: Terms) -> Map<Percent?, Size> {
+  claim every work in history { result.has(terms.penalty(work.arrived)) }
+  claim every penalty, best in result {
+    counts(history, best, terms) and terms.penalty_due(history[best].arrived) == penalty
+  }
+
+  var last = Map<Percent?, Size>()
   for position, submission in history {
-    invariant (last is none)
-      == every i in 0..position { terms.penalty_due(history[i].arrived) != penalty }
-    invariant if last is some(best) {
+    invariant every i in 0..position { last.has(terms.penalty(history[i].arrived)) }
+    invariant every penalty, best in last {
       counts(history[..position], best, terms)
         and terms.penalty_due(history[best].arrived) == penalty
     }
 
-    if terms.penalty(submission.arrived) != penalty { continue }
-    if last is some(best) and history[best].arrived > submission.arrived { continue }
-    last = position
+    penalty = terms.penalty(submission.arrived)
+    if last.get(penalty) is some(best) and history[best].arrived > submission.arrived { continue }
+    last[penalty] = position
   }
 
   last
