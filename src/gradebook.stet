@@ -383,6 +383,42 @@ pub spec fn Gradebook.has_marks(
   parts.map(line_of) == key.problems.flat_map(problem => lines_due(@attempt(work, problem)))
 }
 
+// The work's total. A part that's still to be decided gets full marks, or else none.
+pub spec fn Gradebook.marks_due(self, work: Submission, key: AnswerKey, is_hopeful: Bool) -> Int {
+  opaque
+  key.problems.sum(problem => problem.parts.sum(part => {
+    marking.earned(@attempt(work, problem), part) else if is_hopeful { part.marks } else { 0 }
+  }))
+}
+
+pub proof fn sheet_adds_up(
+  book: Gradebook,
+  parts: [MarkedPart],
+  work: Submission,
+  key: AnswerKey,
+  is_hopeful: Bool,
+) {
+  require book.has_marks(parts, work, key)
+  claim parts.sum(marked => marked.marks else if is_hopeful { marked.out_of } else { 0 })
+    == book.marks_due(work, key, is_hopeful)
+
+  lines_add_up(book, work, key.problems, is_hopeful)
+  prove parts.sum(marked => marked.marks else if is_hopeful { marked.out_of } else { 0 })
+    == parts.map(line_of).sum(line => line.2 else if is_hopeful { line.3 } else { 0 })
+}
+
+proof fn lines_add_up(book: Gradebook, work: Submission, problems: [Problem], is_hopeful: Bool) {
+  spec lines = problems.flat_map(problem => lines_due(book.attempt(work, problem)))
+  claim lines.sum(line => line.2 else if is_hopeful { line.3 } else { 0 })
+    == problems.sum(problem => problem.parts.sum(part => {
+      marking.earned(book.attempt(work, problem), part) else if is_hopeful { part.marks } else { 0 }
+    }))
+
+  if not problems.is_empty() {
+    lines_add_up(book, work, problems[..problems.size - 1], is_hopeful)
+  }
+}
+
 // True if some part of this work can't be marked until a checker has answered the question.
 pub spec fn Gradebook.awaits(self, work: Submission, key: AnswerKey, question: Question) -> Bool {
   opaque

@@ -388,6 +388,8 @@ pub proof fn a_timeout_costs_no_marks(actual: Attempt, otherwise: Attempt, part:
     marks_for(part, otherwise.outcome(part)) == marks
   }
 
+  claim if earned(actual, part) is some(marks) { earned(otherwise, part) == marks }
+
   prove every other: Part {
     if first_verdict(actual, other) is some(:right | :wrong) {
       first_verdict(otherwise, other) == first_verdict(actual, other)
