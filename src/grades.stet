@@ -34,8 +34,8 @@ fn score(book: Gradebook, work: Submission, key: AnswerKey) -> Score {
 
   parts = book.mark(work, key)
   penalty = book.terms(work.student, key).penalty(work.arrived)
-  proof gradebook.sheet_adds_up(book, parts, work, key, false)
-  proof gradebook.sheet_adds_up(book, parts, work, key, true)
+  proof gradebook.sheet_adds_up(book, parts, work, key, false)  // This is for `so_far`.
+  proof gradebook.sheet_adds_up(book, parts, work, key, true)   // This is for `at_best`.
   kept = 100 - (penalty else 0)
   Score {
     so_far: parts.sum(marked => Int(marked.marks else 0)) * kept,
