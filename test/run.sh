@@ -83,3 +83,17 @@ done
 submit bo 10 36
 "$PROGRAM" work --checker ./checker --until-idle
 shows cy '0/2  wrong'
+
+# An extension brings back an upload of the largest size, which a running worker then marks.
+sed 's/2999/2020/' corrected.json | "$PROGRAM" publish -
+receipt=$(upload_of_size 1048576 | tr 7 8 | "$PROGRAM" submit di hw -)
+arrived=${receipt#* at }
+sleep 0.1
+submit di 11 37
+"$PROGRAM" work --checker ./checker &
+worker=$!
+trap 'kill $worker 2> /dev/null || true; wait' EXIT
+wait_for shows di '0/3  wrong'
+"$PROGRAM" extend di hw "${arrived%%,*}"
+is_graded() { "$PROGRAM" grades hw | grep -Fx -- "$1" > /dev/null; }
+wait_for is_graded 'di,0.00,5,on time,0'

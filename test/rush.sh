@@ -54,3 +54,8 @@ expect_everyone 29/30
 key 8 | "$PROGRAM" publish -
 "$PROGRAM" work --checker ./checker --pool 8 --until-idle
 expect_everyone 20/30
+
+# Half of the roster has handed in nothing.
+seq $((students * 2)) | sed 's/^/s/' | "$PROGRAM" grades hw --roster - > grades.csv
+test "$(grep -c ',20.00,30,on time,0$' grades.csv)" = "$students"
+test "$(grep -c ',,30,missing,$' grades.csv)" = "$students"
