@@ -1030,3 +1030,12 @@ test "a running worker marks the work that extensions bring back, while more is 
     expect output_of("grades hw").lines()[1..] == ["ann,3.00,6,on time,0", "bo,3.00,6,on time,0"]
   })
 }
+
+test "two extensions at the same time are both saved, as if one came after the other" {
+  set_time_limit(120s)
+  with_late_class(() => {
+    publish_penalty()
+    other = "extend {each("ann", "bo")} hw 2026-09-11T12:00:00Z"
+    check_concurrent("extend bo hw 2026-09-14T00:00:00Z", other, reads: ["results hw"])
+  })
+}
