@@ -1,12 +1,10 @@
 # Notes
 
 ## Open questions
-- **Should a row wait when only its status is in doubt?** If an earlier upload could at best tie with the grade, the row is shown, since nothing can beat it. The grade can't change, but `status` and `penalty` become the earlier upload's if it does tie.
-- **Should an extension be able to lower a grade?** It can. Work that's now on time replaces the earlier on-time upload even if it's worse, and two late uploads may come to have the same penalty, so that only the last counts. A changed penalty can do the latter too. `extend` doesn't warn of it, and taking the extension back restores the grade.
-- **Should `grades` defuse a name such as `=1+1`?** It prints names exactly, so that a gradebook can match them. A spreadsheet may run such a name as a formula, and a terminal may obey its control characters. That matters only if students can choose their names.
+- **What should a listed answer earn if it also follows from an earlier mistake?** The ticket gives it the listed marks, and rule 1 the follow-through marks. It earns the larger, so that a list never costs a student anything. While it could still earn more by following through, it has no mark, as rule 2 requires, and its grade may wait.
 
 ## Rules that always hold
-1. If I carry on correctly from my own mistake or my own accepted rounding, I get the follow-through marks, even if I skipped a step.
+1. If I carry on correctly from my own mistake or my own accepted rounding, I get the follow-through marks, even if I skipped a step. Partial credit may give me more, but never less.
 2. I never lose a mark because a checker timed out or broke. A teacher is asked instead, and a mark that's shown would be the same however the undecided checks had come out.
 3. Whether my work is late depends on when I handed it in, and never on how long it waited.
 4. Once I have a receipt, my work is never lost, and it gets marked.
@@ -16,6 +14,8 @@
 8. A grade that's shown would be the same however the undecided checks had come out.
 9. Handing in late never lowers the grade that I'd earned on time, or at a smaller penalty.
 10. An extension changes only that student's deadline for that assignment, and the work that then counts gets marked.
+11. An answer that matches the key earns full marks, even after a mistake, and whatever the part's `partial_credit` lists.
+12. No part earns more than it's worth.
 
 ## Other rules
 - Anyone who can write the files in the department's folder may do everything. Students are expected to hand in through an upload page or a script that knows who they are.
@@ -24,6 +24,9 @@
 - Late work loses the current key's `late_penalty`, as a percentage of the marks that it earned, for each 24 hours or part of 24 hours after the student's deadline, up to 100 percent. Work that's exactly 24 hours late loses it once. A correction that leaves the field out sets it to 0.
 - The last upload that was on time counts, and so does the last late one at each penalty, even at 0 or 100 percent. All of them are marked, and `results` lists them in order of arrival, with marks before the penalty.
 - A grade is the best of the counted uploads, by marks so far after the penalty, and the earliest on a tie. It's `waiting` if any of them would beat that with full marks for its undecided parts, even a part that could only earn follow-through marks.
+- A row doesn't wait when only its status is in doubt. If an earlier upload could at best tie with the grade, the row is shown, and its `status` and `penalty` become the earlier upload's if it does tie.
+- An extension may lower a grade. Work that's now on time replaces the earlier on-time upload even if it's worse, and two late uploads may come to have the same penalty, so that only the last counts. A changed penalty can do the latter too. `extend` doesn't warn of it, and taking the extension back restores the grade.
+- `grades` prints names exactly, so that a gradebook can match them, even one such as `=1+1` that a spreadsheet may run, or one with control characters.
 - Anyone on a roster who has handed in nothing for the assignment is `missing`, even if they have an extension. A roster has to be UTF-8, and any kind of space around a name is ignored.
 - Of a student's uploads, the last is the one with the latest time on its receipt, whichever was saved last, and even if the clock was set back between them. Of two with the same time, the one saved later is the last.
 - Corrections go by the order in which they're saved, so of two `publish` commands that overlap, the one that began first may win. Each is compared with the key that was saved just before it.
@@ -32,17 +35,20 @@
 - Names are compared exactly, so Ann and ann are two students.
 - Work that answers a problem or part that the key doesn't have is refused whole.
 - A correction that lacks any part of the assignment's current key is refused, whether or not anyone has answered that part. With `--drop-parts` it's published, and answers to the old names are ignored until those names are published again.
-- An answer that matches the key earns full marks, even after a mistake.
 - Follow-through is worth the part's full marks, unless the key gives it fewer.
 - A part builds on the parts that it `uses`, and on all that those build on.
 - An answer is the student's *own value* if its text isn't exactly the key's answer, so 12.0 is one where the key has 12.
 - A blank part earns nothing and isn't a mistake to follow. On a second look, a blank that builds on an own value is *skipped*, and is worked out by its formula, through any number of blanks. Any other blank has the key's value.
 - A part that differs from the key gets a second look if it builds on a known mistake, or on an own value that was found right. If that look finds it right, it earns the follow-through marks.
 - A part that differs from the key, and builds on neither of those, has no mark while a part that it builds on is undecided. Otherwise it's wrong.
+- An answer that a checker or a teacher has found to differ from the key's, and whose text is exactly one in the part's `partial_credit`, earns the listed marks where it would otherwise be wrong. It's still a mistake for later parts to follow, even if it's listed at full marks.
+- If the listed marks are at least the part's follow-through marks, they're given as partial credit at once, with no second look and no wait for an earlier part. A flag on that second look is then no longer open for this part, and has the same number if a correction opens it again.
+- Listed marks are a whole number from 1 to the part's marks. A listed answer can't be blank, be listed twice, or begin or end with the ASCII white space that `submit` trims from answers. It may be the key's own answer. An empty list, `{}`, is the same as none.
+- Adding, changing or removing a list is a correction. It keeps every verdict, ruling and flag number, and checkers aren't sent the list. A correction that leaves the list out removes it.
 - The same question is only checked once, whoever asks it. So students who write the same thing get the same verdict and share a flag, and one ruling settles it for all of them, in any assignment, and even in work that's handed in later.
 - Verdicts outlast a change of checker, even a faulty checker's "wrong". To have a part checked afresh, change its `method` in the key.
 - A teacher can rule on any flag again, and the last ruling stands. A check that was never flagged can't be overruled.
-- After a correction, a part that it changes shows as waiting until it has been remarked, and not with its old mark.
+- After a correction, a part that needs a new check shows as waiting until it has been remarked, and not with its old mark. Any other has its new mark at once.
 - A turn is one question. A student has at most one checker for new work, and one for remarking.
 - Work that had been replaced, and that an extension or a changed penalty makes count, is remarking. Work that counted all along keeps its line.
 - Remarking gets the checkers that new work leaves free. While new work waits, it gets a turn only if it has no checker and three others have gone since its last.
