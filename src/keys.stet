@@ -8,6 +8,10 @@ pub type Name = Text
 // Mathematics in whatever notation the checker reads.
 pub type Expression = Text where not it.is_blank(), "can't be blank"
 
+// Students' answers are trimmed as they're handed in, so no other text could match one.
+pub type ListedAnswer = Text
+  where not it.is_blank() and it == it.trim(), "can't be blank, or begin or end with a space"
+
 pub type Marks = u32
 pub type Percent = Int where 0 <= it <= 100
 
@@ -31,7 +35,11 @@ pub data Part is Json {
   answer: Expression,
   method: Text? = none,  // Tells the checker how to compare, as in "within 0.01".
   follow_through: FollowThrough? = none,
-} where (follow_through?.marks else 0) <= marks, "gives more for following through than it's worth"
+  partial_credit: Map<ListedAnswer, Marks> = Map(),  // What each known slip earns.
+}
+  where (follow_through?.marks else 0) <= marks, "gives more for following through than it's worth",
+    partial_credit.all((_, listed) => 1 <= listed <= marks),
+    "has partial_credit that isn't from 1 to the part's marks"
 
 // How a part's answer is worked out from earlier parts. `formula` refers to them by name.
 pub data FollowThrough is Json { uses: List<Name>, formula: Expression, marks: Marks? = none }

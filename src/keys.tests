@@ -30,6 +30,11 @@ test "following through earns the full marks, unless the key says otherwise" {
   expect full.follow_through_marks() == 3 and fewer.follow_through_marks() == 1
 }
 
+test "an empty list for partial credit is the same as none" {
+  listless = json.decode_strict<Part>(part_a)
+  expect json.decode_strict<Part>(part_a.replace("}", `, "partial_credit": {}}`)) == listless
+}
+
 test "a part can only build on an earlier one" {
   uses_a = part_b(`{"uses": ["a"], "formula": "3*a"}`)
   expect complaint_about(key_with_parts([part_a, uses_a])) == "none"

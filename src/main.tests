@@ -1039,3 +1039,65 @@ test "two extensions at the same time are both saved, as if one came after the o
     check_concurrent("extend bo hw 2026-09-14T00:00:00Z", other, reads: ["results hw"])
   })
 }
+
+// b is 3a. Each list is the part's `partial_credit`, as it's written in the key.
+fn key_with_lists(for_a: Str?, for_b: Str? = none) -> Text {
+  [a, b] = [for_a, for_b].map(list => list.map(text => `,"partial_credit":` + text) else "")
+    else panic("there are two parts")
+  `{"assignment":"hw","due":"2026-09-11T00:00:00.000Z","late_penalty":10,"problems":[{"name":"1",`
+    + `"parts":[{"name":"a","marks":2,"answer":"12"`
+    + a
+    + `},{"name":"b","marks":3,"answer":"36","follow_through":{"uses":["a"],"formula":"3*a"}`
+    + b
+    + "}]}]}"
+}
+
+// Runs a scene in a folder from before there was partial credit, where most of the class slipped.
+fn with_slipping_class(scene: fn()) {
+  uploads: List<Text> = [
+    saved_upload("ann", `"a":"-12","b":"36"`),
+    saved_upload("bo", `"a":"12","b":"15"`),
+    saved_upload("cy", `"a":"-12.0"`),
+    saved_upload("di", `"a":"x=-12","b":"36"`),
+    saved_upload("fay", `"a":"12.0","b":"36"`),
+    saved_upload("ed", `"a":"-12","b":"36"`, arrived: "11T05:00:00"),
+  ]
+
+  checks = [
+    saved_check("12", "-12", "wrong"),
+    saved_check("36", "36", "right"),
+    saved_check("12", "12", "right"),
+    saved_check("36", "15", "wrong"),
+    saved_check("12", "-12.0", "wrong"),
+    saved_check("12", "x=-12", "?").replace(`"?"`, `{"undecided":"the checker exited with 1"}`),
+    saved_check("12", "12.0", "right"),
+  ].map(check => check.replace(`,"method":"within 0.01"`, ""))
+
+  with_saved_folder(uploads, checks, () => {
+    write_journal("keys.log", [
+      `{"published":"2026-09-01T09:00:00.000Z","key":` + key_with_lists(none) + "}",
+    ])
+    scene()
+  })
+}
+
+test "listed marks are from 1 to the part's, and a listed answer has no space around it" {
+  with_slipping_class(() => {
+    for list in ["\{}", `{"-12": 1}`, `{"x = -12": 2, "12": 1}`] { publish(key_with_lists(list)) }
+
+    saved = read_file("marking/keys.log")
+    var entries: List<Text> = [`"-12": 1, "-12": 2`, `"-12": 1, "21": 3`]
+    for marks in ["0", "3", "-1", "1.5", `"1"`, "null", "1e400", "9".repeat(30)[..]] {
+      entries.push(`"-12": ` + marks)
+    }
+
+    for answer in ["", " ", "\u{a0}", " -12", "-12 ", "-12\t", "\n-12", "7 ".repeat(5000)[..]] {
+      entries.push("{json.quote(answer)}: 1")
+    }
+
+    for list in entries.map(entry => "\{{entry}}") + ["null", "1", `["-12"]`] {
+      expect refusal("publish -", key_with_lists(list)).contains("partial_credit")
+      expect read_file("marking/keys.log") == saved
+    }
+  })
+}
