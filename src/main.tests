@@ -1101,3 +1101,106 @@ test "listed marks are from 1 to the part's, and a listed answer has no space ar
     }
   })
 }
+
+test "a listed slip earns its marks in work that's already handed in, by the current list" {
+  with_slipping_class(() => {
+    listed = key_with_lists(`{"-12": 1, "x=-12": 1, "12.0": 1}`, `{"15": 2}`)
+    expect run_command("publish -", input: listed)
+      == CommandResult { stdout: "published hw, due 2026-09-11T00:00:00.000Z\n" }
+    expect results() == """
+      ann, on time: 4/5
+        1(a)  1/2  partial credit
+        1(b)  3/3  correct
+
+      bo, on time: 4/5
+        1(a)  2/2  correct
+        1(b)  2/3  partial credit
+
+      cy, on time: 0/5
+        1(a)  0/2  wrong
+        1(b)  0/3  blank
+
+      di, on time: 3/5 so far, with 2 still to be decided
+        1(a)  ?/2  waiting for a teacher (flag 1)
+        1(b)  3/3  correct
+
+      ed, late by 5h: 4/5
+        1(a)  1/2  partial credit
+        1(b)  3/3  correct
+
+      fay, on time: 5/5
+        1(a)  2/2  correct
+        1(b)  3/3  correct
+
+      """
+
+    expect output_of("rule 1 wrong") == "flag 1: x=-12 is wrong for 12\n"
+    for list in [`{"-12": 3}`, `{" -12": 1}`] {
+      expect refusal("publish -", key_with_lists(list)).contains("partial_credit")
+    }
+
+    expect output_of("grades hw") == """
+      student,grade,out_of,status,penalty
+      ann,4.00,5,on time,0
+      bo,4.00,5,on time,0
+      cy,0.00,5,on time,0
+      di,4.00,5,on time,0
+      ed,3.60,5,late,10
+      fay,5.00,5,on time,0
+
+      """
+
+    publish(key_with_lists(`{"-12.0": 2}`, "\{}"))
+    expect output_of("grades hw") == """
+      student,grade,out_of,status,penalty
+      ann,3.00,5,on time,0
+      bo,2.00,5,on time,0
+      cy,2.00,5,on time,0
+      di,3.00,5,on time,0
+      ed,2.70,5,late,10
+      fay,5.00,5,on time,0
+
+      """
+  })
+}
+
+// The first key, with the answer 30? listed for b, whose follow-through is worth 2.
+fn key_listing_b(marks: Int) -> Text {
+  key.replace(`"answer": "36",`, `"answer": "36", "partial_credit": {"30?": ` + "{marks}},")
+}
+
+test "a list closes a flag that can't change the mark, and a correction opens the same one" {
+  with_department(() => {
+    _ = submit("ann", "10 30? ")
+    work()
+    _ = output_of("rule 1 wrong")
+    work()
+    (flagged, asked) = (output_of("flags"), Checkers.answers())
+
+    publish(key_listing_b(2))
+    expect results().contains("1(b)  2/3  partial credit")
+    expect output_of("flags") == "nothing is flagged\n"
+
+    publish(key_listing_b(1))
+    work()
+    expect results().contains("1(b)  ?/3  waiting for a teacher (flag 2)")
+    expect output_of("flags") == flagged and Checkers.answers() == asked
+    _ = output_of("rule 2 right")
+    expect results().contains("1(b)  2/3  follow-through")
+    _ = output_of("rule 2 wrong")
+    expect results().contains("1(b)  1/3  partial credit")
+  })
+}
+
+test "a running worker makes the second look that a list had saved it, once the list is removed" {
+  with_department(() => {
+    publish(key_listing_b(2))
+    _ = submit("ann", "10 30? ")
+    _worker = start_command("work --checker quick")
+    wait(1m)
+    expect results().contains("1(b)  2/3  partial credit") and Checkers.answers() == "10 30?"
+    publish(key)
+    wait(1m)
+    expect results().contains("1(b)  2/3  follow-through") and Checkers.answers() == "10 30? 30?"
+  })
+}

@@ -21,6 +21,7 @@ pub type Verdicts = Map<Question, Verdict>
 pub type Outcome =
   | correct
   | followed_through
+  | partial_credit(Marks)
   | wrong
   | blank
   | unchecked(Question)  // A checker has yet to answer this.
@@ -324,8 +325,17 @@ pub fn Attempt.outcome(self, part: Part) -> Outcome {
     none => :unchecked(question)
     some(:undecided(_)) => :flagged(question)
     some(:right) => :correct
-    some(:wrong) => @second_look(part, answer)
+    some(:wrong) => @best_credit(part, answer)
   }
+}
+
+// An answer that differs from the key earns the larger of its listed marks and its follow-through
+// marks. A listed one only waits for a second look if that could earn it more.
+fn Attempt.best_credit(self, part: Part, answer: Str) -> Outcome {
+  listed = part.partial_credit.get(answer) else return @second_look(part, answer)
+  if listed >= part.follow_through_marks() { return :partial_credit(listed) }
+  outcome = @second_look(part, answer)
+  if outcome is :wrong { :partial_credit(listed) } else { outcome }
 }
 
 // An answer that differs from the key is checked again if it builds on a mistake or on accepted
@@ -369,6 +379,7 @@ pub fn marks_for(part: Part, outcome: Outcome) -> Marks? {
   match outcome {
     :correct => part.marks
     :followed_through => part.follow_through_marks()
+    :partial_credit(listed) => listed
     :wrong | :blank => 0
     :unchecked(_) | :flagged(_) | :held(_) => none
   }

@@ -1,5 +1,6 @@
 import json
 import ./arithmetic { number_in }
+import ./keys { ListedAnswer }
 
 // a is 12, b is 3a, c is b + 1, and d is a + b.
 fn sample_problem() -> Problem {
@@ -23,8 +24,7 @@ fn check(question: Question, too_hard: [Str]) -> Verdict {
 }
 
 // Marks answers such as "12 36 - 48", where a dash is a blank part, until no check is left to do.
-fn mark(written: Str, too_hard: [Str] = []) -> Text {
-  problem = sample_problem()
+fn mark(written: Str, too_hard: [Str] = [], problem: Problem = sample_problem()) -> Text {
   var answers = Answers(), verdicts = Verdicts()
   for index, word in written.words().list() {
     if word != "-" { answers[problem.parts[index].name] = word }
@@ -124,6 +124,48 @@ test "a part that may follow from a flagged one is held, unless it builds on a k
 
 test "a part is held behind a flagged one that it only builds on through another" {
   expect mark("10 36 38 -", too_hard: ["12"]) == "flagged 3 held:a 0"
+}
+
+// The sample, with one answer listed for partial credit.
+fn listing(name: Str, answer: ListedAnswer, marks: Marks) -> Problem {
+  parts = sample_problem().parts.map(part => if part.name == name {
+    Part { ..part, partial_credit: Map.of_pairs([(answer, marks)]) }
+  } else {
+    part
+  })
+
+  Problem { name: "1", parts }
+}
+
+test "only a listed answer's own text earns its marks, and it's still a mistake to follow" {
+  expect mark("10 30 31 40", problem: listing("a", "10", 1)) == "1 2 1 4"
+  expect mark("10 30 31 40", problem: listing("a", "10", 2)) == "2 2 1 4"
+  expect mark("010 30 31 40", problem: listing("a", "10", 1)) == "0 2 1 4"
+  expect mark("12 10 - -", problem: listing("a", "10", 1)) == "2 0 0 0"
+}
+
+test "an answer that matches the key earns full marks, even if it's listed" {
+  answer = each("12", "012")
+  expect mark("{answer} 36 37 48", problem: listing("a", answer, 1)) == "2 3 1 4"
+}
+
+test "a listed answer has no mark until it's found to differ from the key" {
+  expect mark("10 - - -", too_hard: ["12"], problem: listing("a", "10", each(1, 2)))
+    == "flagged 0 0 0"
+}
+
+test "a listed answer that follows from a mistake earns the larger of the two marks" {
+  expect mark("10 30 - -", problem: listing("b", "30", each(1, 2))) == "0 2 0 0"
+  expect mark("10 30 - -", problem: listing("b", "30", 3)) == "0 3 0 0"
+  expect mark("{each("11", "-")} 30 - -", problem: listing("b", "30", 1)) == "0 1 0 0"
+}
+
+test "a listed answer only waits while following through could earn it more" {
+  (fewer, as_many) = (listing("b", "30", 1), listing("b", "30", 2))
+  expect mark("10 30 - -", too_hard: ["3*a"], problem: fewer) == "0 flagged 0 0"
+  expect mark("10 30 - -", too_hard: ["12"], problem: fewer) == "flagged held:a 0 0"
+  expect mark("10 30 - -", too_hard: ["3*a"], problem: as_many) == "0 2 0 0"
+  expect mark("10 30 - -", too_hard: ["12"], problem: as_many) == "flagged 2 0 0"
 }
 
 type Small = Int where 0 <= it <= 3

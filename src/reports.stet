@@ -101,6 +101,7 @@ fn explain(book: Gradebook, marked: MarkedPart) -> Text {
   match marked.outcome {
     :correct => "correct"
     :followed_through => "follow-through"
+    :partial_credit(_) => "partial credit"
     :wrong => "wrong"
     :blank => "blank"
     :unchecked(_) => "waiting for a checker"
