@@ -8,7 +8,7 @@ import ./coordinator { Coordinator }
 import ./flags { Ruling }
 import ./grades
 import ./intake
-import ./keys { AnswerKey, FollowThrough, Name, Part, Percent, Problem }
+import ./keys { AnswerKey, FollowThrough, ListedAnswer, Marks, Name, Part, Percent, Problem }
 import ./marking { Question, Verdict }
 import ./records { Finding }
 import ./reports
@@ -22,7 +22,15 @@ type Reply = right | wrong | timeout
 type Basis = nothing | first | previous | all
 
 // A part's key, or none if the problem has no such part.
-data Scheme { answer: Value, basis: Basis, formula: Value, method: Value?, marks: (Few, Few) }
+data Scheme {
+  answer: Value,
+  basis: Basis,
+  formula: Value,
+  method: Value?,
+  marks: (Few, Few),
+  credit: [Few; 2]?,  // For x and for y, up to the part's worth. One that gets 0 isn't listed.
+}
+
 type Few = u8 where it <= 2
 
 // Problem 1 has the parts a, b and c, and problem 2 has a and b. Only 1(a) is always there.
@@ -72,6 +80,11 @@ type Model {
 
 fn ModelPart.label(self) -> Text { "{@problem}({@name})" }
 fn ModelPart.worth(self) -> Int { @scheme.marks.0 + @scheme.marks.1 }
+
+fn ModelPart.listed_marks(self, answer: Value) -> Int? {
+  marks = min(Int((try @scheme.credit)[Int(answer)]), @worth())
+  if marks == 0 { none } else { marks }
+}
 
 fn Paper.parts(self) -> List<ModelPart> {
   var parts = List<ModelPart>()
@@ -143,7 +156,17 @@ fn ModelPart.is_given(self, other: ModelPart, parts: [ModelPart], upload: Upload
   })
 }
 
+// A slip gets its listed marks, unless it has earned more without the list, or still might.
 fn Model.row(self, part: ModelPart, parts: [ModelPart], upload: Upload) -> Row {
+  row = @row_without_list(part, parts, upload)
+  if @first_reply(part, upload) != :wrong { return row }
+  answer = Value.from_name(upload.answers[part.label()]) else panic("every answer is a Value")
+  listed = part.listed_marks(answer) else return row
+  at_best = row.marks else Int(part.scheme.marks.0)
+  if at_best > listed { row } else { Row { marks: listed, status: "partial credit" } }
+}
+
+fn Model.row_without_list(self, part: ModelPart, parts: [ModelPart], upload: Upload) -> Row {
   check = first_check(part, upload) else return Row { marks: 0, status: "blank" }
   if @pending(check) is some(row) { return row }
   if @replies[check] == :right { return Row { marks: part.worth(), status: "correct" } }
@@ -322,6 +345,11 @@ fn Term.publish(edit self, assignment: Assignment, paper: Paper) {
   var by_problem = Map<Text, List<Part>>()
   for part in paper.parts() {
     scheme = part.scheme
+    var partial_credit = Map<ListedAnswer, Marks>()
+    for value in Value.all {
+      if part.listed_marks(value) is some(marks) { partial_credit[value.name] = u32(marks) }
+    }
+
     by_problem.get_or_insert(part.problem, []).push(Part {
       name: part.name,
       marks: u32(part.worth()),
@@ -332,6 +360,7 @@ fn Term.publish(edit self, assignment: Assignment, paper: Paper) {
       } else {
         FollowThrough { uses: part.uses, formula: "f{scheme.formula}", marks: scheme.marks.0 }
       },
+      partial_credit,
     })
   }
 
