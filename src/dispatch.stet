@@ -155,7 +155,7 @@ fn Dispatcher.next_lane(self) -> Lane? {
 spec fn is_due(book: Gradebook, turn: Turn, question: Question) -> Bool {
   opaque
   any key: AnswerKey {
-    book.current_key(key.assignment) == key and is_due_in(book, turn, key, question)
+    identical(book.current_key(key.assignment), some(key)) and is_due_in(book, turn, key, question)
   }
 }
 

@@ -255,10 +255,10 @@ pub fn Gradebook.students(self) -> List<Text> {
 
 // Returns the key of each assignment that the student has handed in.
 pub fn Gradebook.assignments_of(self, student: Str) -> List<read AnswerKey> {
-  claim every key in result { @current_key(key.assignment) == key }
+  claim every key in result { identical(@current_key(key.assignment), some(key)) }
   claim every assignment: Text {
     if not @uploads(student, assignment).is_empty() and @current_key(assignment) is some(key) {
-      result.has(key)
+      any listed in result { identical(listed, key) }
     }
   }
 
@@ -441,7 +441,7 @@ pub spec fn Gradebook.has_unchecked(self, student: Str) -> Bool {
   claim if result { @submissions.has(student) }
 
   any key: AnswerKey {
-    @current_key(key.assignment) == key and any work: Submission {
+    identical(@current_key(key.assignment), some(key)) and any work: Submission {
       work.student == student
         and @is_counted(work, key)
         and any question: Question { @awaits(work, key, question) }

@@ -236,13 +236,29 @@ spec fn builds_only_on_the_key(attempt: Attempt, part: Part) -> Bool {
   }
 }
 
+// What the part's list gives for the very text that the student wrote.
+spec fn listed_marks(attempt: Attempt, part: Part) -> Marks? {
+  answer = attempt.answers.get(part.name) else return none
+  part.partial_credit.get(answer)
+}
+
+// True if the answer is listed at no less than following through would earn.
+spec fn is_settled_by_list(attempt: Attempt, part: Part) -> Bool {
+  listed_marks(attempt, part) is some(listed)
+    and listed >= (part.follow_through?.marks else part.marks)
+}
+
+spec fn is_worth_a_second_look(attempt: Attempt, part: Part) -> Bool {
+  has_something_to_follow(attempt, part) and not is_settled_by_list(attempt, part)
+}
+
 // True if the part's mark turns on this question: the comparison with the key, unless that has
-// failed and there's something to follow, and then the one with the student's own values.
+// failed and a second look could earn more, and then the one with the student's own values.
 spec fn turns_on(attempt: Attempt, part: Part, question: Question) -> Bool {
   attempt.answers.get(part.name) == question.answer
     and question.method == part.method
     and if first_verdict(attempt, part) is some(:wrong) {
-      has_something_to_follow(attempt, part)
+      is_worth_a_second_look(attempt, part)
         and part.follow_through is some(follow)
         and question.expected == follow.formula
         and question.given == own_givens(attempt.problem.parts, attempt.answers, follow)
@@ -261,20 +277,26 @@ pub spec fn needs_checker(attempt: Attempt, part: Part) -> Bool {
   attempt.answers.has(part.name)
     and (first_verdict(attempt, part) is none
       or (first_verdict(attempt, part) is some(:wrong)
-        and has_something_to_follow(attempt, part)
+        and is_worth_a_second_look(attempt, part)
         and second_verdict(attempt, part) is none))
 }
 
 // What the brief says that the part has earned, or none while that isn't known.
 pub spec fn earned(attempt: Attempt, part: Part) -> Marks? {
+  claim if result is some(marks) { marks <= part.marks }
+
   if not attempt.answers.has(part.name) { return 0 }
   if first_verdict(attempt, part) is some(:right) { return part.marks }
   if first_verdict(attempt, part) is not some(:wrong) { return none }
-  if builds_only_on_the_key(attempt, part) { return 0 }
+  for_a_slip = listed_marks(attempt, part) else 0
+  if is_settled_by_list(attempt, part) or builds_only_on_the_key(attempt, part) {
+    return for_a_slip
+  }
+
   if not has_something_to_follow(attempt, part) { return none }
   match second_verdict(attempt, part) {
     some(:right) => part.follow_through?.marks else part.marks
-    some(:wrong) => 0
+    some(:wrong) => for_a_slip
     else => none
   }
 }
@@ -282,19 +304,26 @@ pub spec fn earned(attempt: Attempt, part: Part) -> Marks? {
 pub fn Attempt.outcome(self, part: Part) -> Outcome {
   spec first = first_verdict(self, part)
   spec second = second_verdict(self, part)
-  spec is_rechecked = first is some(:wrong) and has_something_to_follow(self, part)
+  spec is_rechecked = first is some(:wrong) and is_worth_a_second_look(self, part)
+  spec listed = listed_marks(self, part)
+
+  // It has been found to differ from the key, and no own value explains that.
+  spec is_a_slip = (is_rechecked and second is some(:wrong))
+    or (first is some(:wrong) and builds_only_on_the_key(self, part))
 
   claim (result is :blank) == not @answers.has(part.name)
   claim (result is :correct) == (first is some(:right))
 
-  // Continuing correctly from a mistake or accepted rounding is follow-through, and nothing else
-  // is.
+  // Continuing correctly from a mistake or accepted rounding is follow-through, unless it's listed
+  // at as many marks or more. Nothing else is.
   claim (result is :followed_through) == (is_rechecked and second is some(:right))
 
-  // A part is wrong once it has been found to differ from the key, and no own value explains that.
-  claim (result is :wrong)
-    == ((is_rechecked and second is some(:wrong))
-      or (first is some(:wrong) and builds_only_on_the_key(self, part)))
+  // A slip is wrong unless it's listed, and then it earns just the listed marks.
+  claim (result is :wrong) == (is_a_slip and listed is none)
+  claim (result is :partial_credit(_))
+    == ((is_a_slip and listed is not none)
+      or (first is some(:wrong) and is_settled_by_list(self, part)))
+  claim if result is :partial_credit(marks) { listed == marks and 1 <= marks <= part.marks }
 
   // A timeout on either look goes to a teacher.
   claim (result is :flagged(_))
@@ -367,9 +396,11 @@ fn Attempt.second_look(self, part: Part, answer: Str) -> Outcome {
 
 // Returns none for a part that can't be scored yet, which isn't the same as no marks.
 pub fn marks_for(part: Part, outcome: Outcome) -> Marks? {
+  proved require if outcome is :partial_credit(listed) { listed <= part.marks }
   claim (result is none) == (outcome is :unchecked(_) | :flagged(_) | :held(_))
   claim if outcome is :wrong | :blank { result == 0 }
   claim if outcome is :correct { result == part.marks }
+  claim if outcome is :partial_credit(listed) { result == listed }
   claim if outcome is :followed_through and part.follow_through is some(follow) {
     result == (follow.marks else part.marks)
   }
@@ -388,7 +419,7 @@ pub fn marks_for(part: Part, outcome: Outcome) -> Marks? {
 // The harm that a timeout mustn't do. If a part has been given a mark, then it would have got the
 // same had the checks that timed out, or haven't been made, come out any other way.
 pub proof fn a_timeout_costs_no_marks(actual: Attempt, otherwise: Attempt, part: Part) {
-  require actual.problem == otherwise.problem, identical(actual.answers, otherwise.answers)
+  require identical(actual.problem, otherwise.problem), identical(actual.answers, otherwise.answers)
   require every question: Question {
     if actual.verdicts.get(question) is some(:right | :wrong) {
       otherwise.verdicts.get(question) == actual.verdicts.get(question)
@@ -411,7 +442,7 @@ pub proof fn a_timeout_costs_no_marks(actual: Attempt, otherwise: Attempt, part:
 // The harm that a tolerance mustn't do. Having an own value accepted, where it might have been
 // called wrong, never changes the mark for a part that comes after it.
 pub proof fn being_right_costs_no_marks(refused: Attempt, accepted: Attempt, part: Part) {
-  require refused.problem == accepted.problem, identical(refused.answers, accepted.answers)
+  require identical(refused.problem, accepted.problem), identical(refused.answers, accepted.answers)
   require first_verdict(accepted, part) == first_verdict(refused, part)
   require second_verdict(accepted, part) == second_verdict(refused, part)
   require every other in refused.problem.parts {
@@ -422,6 +453,25 @@ pub proof fn being_right_costs_no_marks(refused: Attempt, accepted: Attempt, par
   }
 
   claim marks_for(part, accepted.outcome(part)) == marks_for(part, refused.outcome(part))
+}
+
+// The harms that a list mustn't do, which are to mark down an answer that matches the key, and to
+// give more than the part is worth.
+pub proof fn a_list_keeps_to_the_parts_marks(attempt: Attempt, part: Part) {
+  spec marks = marks_for(part, attempt.outcome(part))
+  claim if first_verdict(attempt, part) is some(:right) { marks == part.marks }
+  claim if marks is some(given) { given <= part.marks }
+}
+
+// Nor may a part's list lower or hold up a mark that it would have had, such as for following
+// through.
+pub proof fn a_list_costs_no_marks(attempt: Attempt, part: Part, listed: Part) {
+  require part.partial_credit.is_empty()
+  require listed.name == part.name, listed.marks == part.marks, listed.answer == part.answer
+  require listed.method == part.method, listed.follow_through == part.follow_through
+  claim if marks_for(part, attempt.outcome(part)) is some(without) {
+    marks_for(listed, attempt.outcome(listed)) is some(marks) and marks >= without
+  }
 }
 
 // The harm that holding a part mustn't do, which is to leave it waiting when nobody has been asked
@@ -442,9 +492,10 @@ pub proof fn a_verdict_reopens_nothing(
   part: Part,
   asked: Question,
 ) {
-  require before.problem == after.problem, identical(before.answers, after.answers)
+  require identical(before.problem, after.problem), identical(before.answers, after.answers)
   require every question, verdict in before.verdicts { after.verdicts.get(question) == verdict }
-  require after.problem.parts.has(part), awaits(after, part, asked)
+  require any other in after.problem.parts { identical(other, part) }
+  require awaits(after, part, asked)
   claim any other in before.problem.parts {
     any question: Question { awaits(before, other, question) }
   }
