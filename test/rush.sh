@@ -59,3 +59,11 @@ expect_everyone 20/30
 seq $((students * 2)) | sed 's/^/s/' | "$PROGRAM" grades hw --roster - > grades.csv
 test "$(grep -c ',20.00,30,on time,0$' grades.csv)" = "$students"
 test "$(grep -c ',,30,missing,$' grades.csv)" = "$students"
+
+# Everyone's first slip is among 100,000 that are listed, and earns its mark with no worker running.
+{
+  printf '{"assignment": "hw", "due": "2999-01-01T00:00:00Z", "problems": [{"name": "1", "parts": ['
+  printf '{"partial_credit": {%s},' "$(seq 101 100100 | sed 's/.*/"&": 1/' | paste -sd,)"
+  key 8 | cut -d'{' -f4-
+} | "$PROGRAM" publish -
+expect_everyone 21/30
