@@ -118,7 +118,8 @@ fn Attempt.value_of(self, part: Part) -> Given {
   Given { part: part.name, value: @answers.get(part.name) else part.answer }
 }
 
-// No verdict has a say in what's given, so a timeout can't change the question.
+// No verdict has a say in what's given, so a timeout can't change the question. A plain `filter`
+// would copy each part, with all of its list for partial credit.
 fn Attempt.own_values(self, follow: FollowThrough) -> List<Given> {
   claim result == own_givens(@problem.parts, @answers, follow)
 
@@ -133,14 +134,21 @@ fn Attempt.own_values(self, follow: FollowThrough) -> List<Given> {
       if follow.uses.has(part.name) { skipped_step(parts, @answers, part) is none }
     }
 
-    return @problem.parts.filter(part => follow.uses.has(part.name)).map(part => @value_of(part))
+    return @problem.parts.filter_map(part => if follow.uses.has(part.name) {
+      @value_of(part)
+    } else {
+      none
+    })
   }
 
   carriers = @carriers()
   needed = @needed_for(follow, carriers)
-  @problem.parts.filter(part => needed.has(part.name)).map(part => match @skipped(part, carriers) {
-    some(step) => Given { part: part.name, formula: step.formula }
-    none => @value_of(part)
+  @problem.parts.filter_map(part => {
+    if not needed.has(part.name) { return none }
+    match @skipped(part, carriers) {
+      some(step) => Given { part: part.name, formula: step.formula }
+      none => @value_of(part)
+    }
   })
 }
 
@@ -379,9 +387,10 @@ fn Attempt.second_look(self, part: Part, answer: Str) -> Outcome {
   }
 
   if not @problem.parts.any(earlier => sources.has(earlier.name) and @is_followed(earlier)) {
-    doubtful =
-      @problem.parts.first_where(earlier => sources.has(earlier.name) and @is_in_doubt(earlier))
-    return if doubtful is some(earlier) { :held(earlier.name) } else { :wrong }
+    doubtful = @problem.parts.first_where(
+      earlier => sources.has(earlier.name) and @is_in_doubt(earlier)
+    ) else return :wrong
+    return :held(doubtful.name)
   }
 
   question = @against_own_values(part, follow, answer)
