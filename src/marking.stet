@@ -246,6 +246,7 @@ spec fn builds_only_on_the_key(attempt: Attempt, part: Part) -> Bool {
 
 // What the part's list gives for the very text that the student wrote.
 spec fn listed_marks(attempt: Attempt, part: Part) -> Marks? {
+  opaque
   answer = attempt.answers.get(part.name) else return none
   part.partial_credit.get(answer)
 }
@@ -357,6 +358,7 @@ pub fn Attempt.outcome(self, part: Part) -> Outcome {
   }
 
   answer = @answers.get(part.name) else return :blank
+  prove part.partial_credit.get(answer) == listed_marks(self, part)  // This keeps the proof quick.
   question = against_key(part, answer)
   match @verdicts.get(question) {
     none => :unchecked(question)
