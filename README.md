@@ -1,5 +1,5 @@
 # marker
-Marks multistep math homework through a limited pool of outside checkers. After a wrong part, or rounding that was accepted, it checks the later parts again with the student's own values, even across a skipped step, and gives follow-through marks. Students take turns, a corrected key remarks old work in the background, and a check that times out goes to a teacher. Each student gets one grade, after late penalties and extensions.
+Marks multistep math homework through a limited pool of outside checkers. After a wrong part, or rounding that was accepted, it checks the later parts again with the student's own values, even across a skipped step, and gives follow-through marks. A key can give partial credit for a known slip. Students take turns, a corrected key remarks old work in the background, and a check that times out goes to a teacher. Each student gets one grade, after late penalties and extensions.
 
 ## Try it
 Build it with `stet release -o out/marker`. The sample checker needs Python 3.9 or later.
@@ -58,6 +58,16 @@ An extension applies as if it had always been the deadline. So an upload that's 
 ## Keys, answers and checkers
 A **key** is like examples/key.json. Each part has a `name`, its `marks` and its `answer`. One that builds on earlier parts of its problem has a `follow_through`, with the parts that it `uses`, a `formula` in their names, and optionally fewer `marks`. A part's optional `method` is passed to the checker as it is. The key's optional `late_penalty` is a whole number from 0 to 100, and is 0 if it's left out.
 
+A part's optional **`partial_credit`** lists known slips, and the marks for each:
+
+    {"name": "a", "marks": 2, "answer": "12", "partial_credit": {"-12": 1}}
+
+Once a checker or a teacher has found that `-12` differs from the key's answer, `results` shows `1(a)  1/2  partial credit`. The mark counts like any other, before the late penalty.
+- **Only the text is compared,** so `-12.0` needs an entry of its own.
+- Listed marks are a whole number from 1 to the part's marks, and a listed answer can't be blank, or begin or end with a space. An empty list, `{}`, is the same as none.
+- An answer that matches the key earns full marks, even if it's listed. One that follows correctly from an earlier mistake earns the larger of its listed marks and its follow-through marks, and has no mark while following through could still earn it more.
+- Publish the key again to add, change or remove a list. That applies to work that's already handed in, and keeps every verdict, ruling and flag number. Checkers aren't sent the list.
+
 **Answers** are strings, by problem and then part: `{"1": {"a": "10", "b": "30"}}`. An upload may have up to 1,048,576 bytes.
 
 A **checker** is started for each question, and reads it as one line on standard input:
@@ -75,24 +85,26 @@ The checker prints `right` or `wrong` and exits with 0. Anything else is flagged
 ## What's proved
 The numbers are those of the rules in NOTES.md. Each proof is about calls that return, and says where it stops.
 
-1. **Follow-through.** A part is follow-through, and worth the key's follow-through marks, exactly when it differs from the key, builds (directly or through other parts) on an answer that was found wrong, or that was found right but isn't the key's exact text, and was found right with the student's own values. That check is given exactly the parts that it needs, in the key's order, with the formula for each skipped one. Having such an answer accepted, and not refused, never changes a later part's mark. A part waits for a checker exactly when one of those checks is still to be made. It's only held behind a part that it builds on and that's still to be decided, so once nothing in a problem is with a checker or a teacher, every part has a mark. Whether a checker is right is its own affair.
+1. **Follow-through.** A part is follow-through, and worth the key's follow-through marks, exactly when it differs from the key, builds (directly or through other parts) on an answer that was found wrong, or that was found right but isn't the key's exact text, was found right with the student's own values, and isn't listed for partial credit at that many marks or more. That check is given exactly the parts that it needs, in the key's order, with the formula for each skipped one. Having such an answer accepted, and not refused, never changes a later part's mark. A part waits for a checker exactly when one of those checks is still to be made. It's only held behind a part that it builds on and that's still to be decided, so once nothing in a problem is with a checker or a teacher, every part has a mark. Whether a checker is right is its own affair.
 2. **Timeouts.** A checker's run counts as "wrong" or "right" only if it printed that and exited with 0. A part whose check is undecided is flagged with that very question, and has no mark. A part that does have a mark would have the same one however the undecided checks had come out. Each undecided question has a flag number of its own, which never changes. Each question's verdict is the one that was read back for it, so a timeout never turns into "wrong". A teacher's last ruling stands, whatever checks and retries are saved after it, and a retry clears only the undecided question that it names. The commands `flags`, `rule` and `retry`, which list and save those, are only tested.
 3. **Lateness.** `submit` saves a time that it read from the clock before it opened the folder. On a mark sheet or in a grade, work is late exactly when that time is after the student's deadline, which is the later of the key's and their last extension. The uploads that count are the student's last to arrive on time and their last to arrive at each penalty, in whatever order they were saved. That the clock is read as soon as the input ends, and what a receipt says of lateness, are only tested.
 4. **Nothing is lost.** There's no receipt until the work has been added to its journal and synced, with each answer that isn't blank under its own part. Each upload that's read back is filed under its student and assignment. A student whose counted work waits for a checker, as far as the worker has read, is always in line or being served, so an idle worker has left none of it unchecked. A writer only cuts bytes off a journal once it has saved those very bytes. That they go in the file beside it, that a journal keeps its earlier lines, reads back what was written and warns of a damaged last line or a file of dropped ones, and that the worker's loop keeps reading, asking and saving verdicts, are only tested.
 5. **Turns.** New work and remarking each have a line. In each, nobody has two places or two checkers, and handing in gets nobody ahead of a student who is waiting. A question that's handed out is one that the served student's counted work waits for, and nobody ahead of them in that line had one that needed a checker. The dispatcher never has more questions out than the pool's size, never has one out twice, and only stops handing them out when the pool is full or nobody is in line. How the two lines share the pool, that work which an extension or a changed penalty brings back is remarking, and that each question takes one process, are only tested.
 6. **Results.** The work chosen for the results is all the counted work of the students asked for, and no other. A sheet is marked by the key that was saved last, and has each of its parts once, in order, with the marks earned. The total is the sum of those, and parts that have no mark yet are counted apart. Printing the sheets, once each and in order, is only tested.
 
-Rule 7 is only tested. The rest are about grades:
+Rule 7 is only tested. The next three are about grades, and the last two about partial credit:
 
 8. **A grade is final.** A student's grade is the marks so far of their best counted upload, less its penalty, and is the earliest's on a tie. It's withheld exactly when a counted upload would beat it with full marks for its undecided parts. One that's given would be the same number however the undecided checks had come out, though its status and penalty may become those of an earlier upload that ties. Which students get a row, reading the roster and writing the CSV are only tested.
 9. **Late work.** If a student hands in late, and their grade had been earned on time or at a smaller penalty, any grade that they're then given is at least as high. The row may be `waiting` until that upload is marked.
 10. **Extensions.** `extend` only succeeds once it has saved the student, the assignment and the time that it was given. An extension that's read back changes only that student's deadline for that assignment, and no key, upload or verdict. Corrections leave it in place. The work that then counts is in line or being served, as under 4. The deadline that `extend` prints is only tested.
+11. **A list costs nothing.** An answer that was found to match the key earns the part's full marks, whatever is listed. A part that would have a mark without its list has one with it, and no lower. It gets partial credit, of just the listed marks, exactly when its very text is listed, it was found to differ from the key, and either it would otherwise be wrong or following through is worth no more.
+12. **No part earns more than it's worth.** That rests on the key's rules, which are checked as it's read. The wording of `publish`'s refusal of a bad list is only tested.
 
 Without `--drop-parts`, `publish` only saves a key that has every part of the assignment's current key, as it last read that. `submit` never takes an upload of more than 1,048,576 bytes. That no other key is saved in between, that an upload of just that size is taken, and the wording of both refusals are only tested.
 
 ## What's only tested
 Besides the jobs named above, that's the command line and running real checkers.
-- src/department.tests plays generated terms through the commands' code and their journals, and compares the results, grades and flags with a plain model after each step. They have two assignments, extensions, rulings, retries, restarts, a worker that lags, and corrections to answers, formulas, methods, marks, deadlines, penalties and the list of parts.
+- src/department.tests plays generated terms through the commands' code and their journals, and compares the results, grades and flags with a plain model after each step. They have two assignments, extensions, rulings, retries, restarts, a worker that lags, and corrections to answers, formulas, methods, marks, partial credit, deadlines, penalties and the list of parts.
 - src/gradebook.tests generates uploads, extensions and corrections, to see which work is brought back for remarking.
 - src/marking.tests carries mistakes and rounding through generated problems by arithmetic, with any steps skipped, to see that a slip costs only its own part.
 - src/worker.tests compares generated evenings' marks with marks worked out by arithmetic.
@@ -101,4 +113,4 @@ Besides the jobs named above, that's the command line and running real checkers.
 
 A key's rules and a journal's checksums are checked at run time, as they're read.
 
-test/rush.sh plays a deadline with real processes. With 5,000 students who each hand in twice, a killed worker and a corrected key, it takes about 25 s on four cores. Commands that need marks read the whole folder, which for twelve such assignments takes a second and 500 MB, so start a new folder each term.
+test/rush.sh plays a deadline with real processes. With 5,000 students who each hand in twice, a killed worker and a corrected key, it takes about 25 s on four cores. Commands that need marks read the whole folder, which for twelve such assignments takes a second and 500 MB, so start a new folder each term. Listing 100,000 answers for each of twenty parts adds under a second to each command that reads the keys.
