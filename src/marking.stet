@@ -358,7 +358,6 @@ pub fn Attempt.outcome(self, part: Part) -> Outcome {
   }
 
   answer = @answers.get(part.name) else return :blank
-  prove part.partial_credit.get(answer) == listed_marks(self, part)  // This keeps the proof quick.
   question = against_key(part, answer)
   match @verdicts.get(question) {
     none => :unchecked(question)
@@ -381,6 +380,9 @@ fn Attempt.best_credit(self, part: Part, answer: Str) -> Outcome {
 // rounding. That may be several parts back, since those in between may be blank, or the key's.
 fn Attempt.second_look(self, part: Part, answer: Str) -> Outcome {
   require @answers.get(part.name) == answer
+  claim (result is :wrong)
+    == (builds_only_on_the_key(self, part)
+      or (has_something_to_follow(self, part) and second_verdict(self, part) is some(:wrong)))
 
   follow = part.follow_through else return :wrong
   sources = @problem.sources_of(part)
