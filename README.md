@@ -113,4 +113,4 @@ Besides the jobs named above, that's the command line and running real checkers.
 
 A key's rules and a journal's checksums are checked at run time, as they're read.
 
-test/rush.sh plays a deadline with real processes. With 5,000 students who each hand in twice, a killed worker and a corrected key, it takes about 25 s on four cores. Commands that need marks read the whole folder, which for twelve such assignments takes a second and 500 MB, so start a new folder each term. Listing 100,000 answers for each of twenty parts adds under a second to each command that reads the keys.
+test/rush.sh plays a deadline with real processes. With 5,000 students who each hand in twice, a killed worker and a corrected key, it takes about 25 s on four cores. Commands that need marks read the whole folder, which for twelve such assignments takes a second and 500 MB, so start a new folder each term. Listing 100,000 answers for each of twenty parts adds about a second to each command that reads the keys.
