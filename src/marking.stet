@@ -383,6 +383,9 @@ fn Attempt.second_look(self, part: Part, answer: Str) -> Outcome {
   claim (result is :wrong)
     == (builds_only_on_the_key(self, part)
       or (has_something_to_follow(self, part) and second_verdict(self, part) is some(:wrong)))
+  claim (result is :followed_through)
+    == (has_something_to_follow(self, part) and second_verdict(self, part) is some(:right))
+  claim result is not :correct | :blank | :partial_credit(_)
 
   follow = part.follow_through else return :wrong
   sources = @problem.sources_of(part)
@@ -449,6 +452,12 @@ pub proof fn a_timeout_costs_no_marks(actual: Attempt, otherwise: Attempt, part:
     if first_verdict(actual, other) is some(:right | :wrong) {
       first_verdict(otherwise, other) == first_verdict(actual, other)
     }
+  }
+
+  // These keep the search short.
+  prove listed_marks(otherwise, part) == listed_marks(actual, part)
+  prove if second_verdict(actual, part) is some(:right | :wrong) {
+    second_verdict(otherwise, part) == second_verdict(actual, part)
   }
 }
 
