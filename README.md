@@ -83,24 +83,33 @@ A **checker** is started for each question, and reads it as one line on standard
 The checker prints `right` or `wrong` and exits with 0. Anything else is flagged. It runs with the worker's rights, and `answer` and `value` are a student's text, so it must never run them as code.
 
 ## What's proved
-The numbers are those of the rules in NOTES.md. Each proof is about calls that return, and says where it stops.
+The numbers are those of the rules in NOTES.md. The proofs are about calls that return, and about records as they were read from the folder. Three jobs that all the rules rely on are only tested:
+- **Saving and reading back:** that `publish` saves the key as it was written, and that a journal keeps its lines, gives back what was written and warns of damage.
+- **The worker's loop:** that it keeps reading the folder, starts one checker for each question, and saves the verdict. Whether a checker is right is its own affair.
+- **Printing:** receipts, refusals, mark sheets and the CSV, including the words beside each mark, such as "follow-through".
 
-1. **Follow-through.** A part is follow-through, and worth the key's follow-through marks, exactly when it differs from the key, builds (directly or through other parts) on an answer that was found wrong, or that was found right but isn't the key's exact text, was found right with the student's own values, and isn't listed for partial credit at that many marks or more. That check is given exactly the parts that it needs, in the key's order, with the formula for each skipped one. Having such an answer accepted, and not refused, never changes a later part's mark. A part waits for a checker exactly when one of those checks is still to be made. It's only held behind a part that it builds on and that's still to be decided, so once nothing in a problem is with a checker or a teacher, every part has a mark. Whether a checker is right is its own affair.
-2. **Timeouts.** A checker's run counts as "wrong" or "right" only if it printed that and exited with 0. A part whose check is undecided is flagged with that very question, and has no mark. A part that does have a mark would have the same one however the undecided checks had come out. Each undecided question has a flag number of its own, which never changes. Each question's verdict is the one that was read back for it, so a timeout never turns into "wrong". A teacher's last ruling stands, whatever checks and retries are saved after it, and a retry clears only the undecided question that it names. The commands `flags`, `rule` and `retry`, which list and save those, are only tested.
-3. **Lateness.** `submit` saves a time that it read from the clock before it opened the folder. On a mark sheet or in a grade, work is late exactly when that time is after the student's deadline, which is the later of the key's and their last extension. The uploads that count are the student's last to arrive on time and their last to arrive at each penalty, in whatever order they were saved. That the clock is read as soon as the input ends, and what a receipt says of lateness, are only tested.
-4. **Nothing is lost.** There's no receipt until the work has been added to its journal and synced, with each answer that isn't blank under its own part. Each upload that's read back is filed under its student and assignment. A student whose counted work waits for a checker, as far as the worker has read, is always in line or being served, so an idle worker has left none of it unchecked. A writer only cuts bytes off a journal once it has saved those very bytes. That they go in the file beside it, that a journal keeps its earlier lines, reads back what was written and warns of a damaged last line or a file of dropped ones, and that the worker's loop keeps reading, asking and saving verdicts, are only tested.
-5. **Turns.** New work and remarking each have a line. In each, nobody has two places or two checkers, and handing in gets nobody ahead of a student who is waiting. A question that's handed out is one that the served student's counted work waits for, and nobody ahead of them in that line had one that needed a checker. The dispatcher never has more questions out than the pool's size, never has one out twice, and only stops handing them out when the pool is full or nobody is in line. How the two lines share the pool, that work which an extension or a changed penalty brings back is remarking, and that each question takes one process, are only tested.
-6. **Results.** The work chosen for the results is all the counted work of the students asked for, and no other. A sheet is marked by the key that was saved last, and has each of its parts once, in order, with the marks earned. The total is the sum of those, and parts that have no mark yet are counted apart. Printing the sheets, once each and in order, is only tested.
+1. **Follow-through.** A part earns its follow-through marks exactly when all of these hold:
+   - It was found to differ from the key.
+   - It builds, directly or through other parts, on an answer that was found wrong, or was accepted but isn't the key's exact text.
+   - A second check found it right with the student's own values. That check is given just the parts that it needs, in the key's order, with the formula for each skipped one.
+   - It isn't listed for partial credit at that many marks or more.
 
-Rule 7 is only tested. The next three are about grades, and the last two about partial credit:
+   A later part's mark is the same whether an answer that isn't the key's text was accepted or refused. A part waits for a checker exactly when one of its checks is still to be made, and only waits for a part that it builds on and that's undecided. Once nothing in a problem is with a checker or a teacher, every part has a mark.
+2. **Timeouts.** A check counts as "right" or "wrong" only if the checker printed that and exited with 0, and a timeout that's read back never turns into "wrong". A part whose check is undecided has no mark, and is flagged with that very question. A mark that's given would be the same however the undecided checks had come out. No two flags share a number. A teacher's last ruling stands, whatever checks and retries follow, and a retry clears only the undecided questions that it names. That a flag keeps its number from one command to the next is only tested, as are the commands `flags`, `rule` and `retry`.
+3. **Lateness.** `submit` reads the clock before it opens the folder, and saves that time. On a mark sheet or in a grade, work is late exactly when that time is after the student's deadline, which is the later of the key's and their last extension. The uploads that count are the last to arrive on time and the last to arrive at each penalty, in whatever order they were saved. That the clock is read as soon as the input ends is only tested.
+4. **Nothing is lost.** There's no receipt until the work has been added to its journal and synced, with each answer that isn't blank under its own part. Each upload that's read back is filed under its student and assignment. A student whose counted work needs a checker is always in line or being served, so an idle worker has checked all the counted work that it has read. Nothing is cut off a journal until those very bytes have been saved. That they go in the file beside it is only tested.
+5. **Turns.** New work and remarking each have a line. In each, nobody has two places or two checkers, and handing in gets nobody ahead of a student who is waiting. A checker gets a question from the first student in that line who needs one. No more questions are out than the pool's size, none is out twice, and more are handed out until the pool is full or nobody is in line. How the two lines share the pool is only tested, and so is that work brought back by an extension or a changed penalty is remarking.
+6. **Results.** The results are of all the counted work of the students asked for, and no other. A sheet is marked by the key that was saved last, and has each of its parts once, in order, with the marks earned. The total is the sum of those, and parts that have no mark yet are counted apart.
 
-8. **A grade is final.** A student's grade is the marks so far of their best counted upload, less its penalty, and is the earliest's on a tie. It's withheld exactly when a counted upload would beat it with full marks for its undecided parts. One that's given would be the same number however the undecided checks had come out, though its status and penalty may become those of an earlier upload that ties. Which students get a row, reading the roster and writing the CSV are only tested.
-9. **Late work.** If a student hands in late, and their grade had been earned on time or at a smaller penalty, any grade that they're then given is at least as high. The row may be `waiting` until that upload is marked.
-10. **Extensions.** `extend` only succeeds once it has saved the student, the assignment and the time that it was given. An extension that's read back changes only that student's deadline for that assignment, and no key, upload or verdict. Corrections leave it in place. The work that then counts is in line or being served, as under 4. The deadline that `extend` prints is only tested.
-11. **A list costs nothing.** An answer that was found to match the key earns the part's full marks, whatever is listed. A part that would have a mark without its list has one with it, and no lower. It gets partial credit, of just the listed marks, exactly when its very text is listed, it was found to differ from the key, and either it would otherwise be wrong or following through is worth no more.
-12. **No part earns more than it's worth.** That rests on the key's rules, which are checked as it's read. The wording of `publish`'s refusal of a bad list is only tested.
+Rule 7, that old folders still open, is only tested. The next three are about grades, and the last two about partial credit:
 
-Without `--drop-parts`, `publish` only saves a key that has every part of the assignment's current key, as it last read that. `submit` never takes an upload of more than 1,048,576 bytes. That no other key is saved in between, that an upload of just that size is taken, and the wording of both refusals are only tested.
+8. **A grade is final.** A student's grade is their best counted upload's marks so far, less its penalty, and is the earliest's on a tie. It's withheld exactly when a counted upload would beat it with full marks for its undecided parts. One that's given would be the same number however the undecided checks had come out, though its status and penalty may become those of an earlier upload that ties. That `grades` uses the current key, and gives a row to the right students, is only tested.
+9. **Late work.** Handing in late never lowers a grade that had been earned on time or at a smaller penalty. The row may be `waiting` until that upload is marked.
+10. **Extensions.** `extend` only succeeds once it has saved the student, the assignment and the time that it was given. An extension changes only that student's deadline for that assignment, and no key, upload or verdict. Corrections leave it in place. The work that then counts is in line or being served, as under 4.
+11. **A list costs nothing.** An answer that was found to match the key earns the part's full marks, whatever is listed. A part that would have a mark without its list has one with it, and no lower. It gets the listed marks as partial credit exactly when its very text is listed, it was found to differ from the key, and either it would otherwise be wrong or following through is worth no more.
+12. **No part earns more than it's worth.** That rests on the key's rules, which are checked as it's read.
+
+Without `--drop-parts`, `publish` only saves a key that has every part of the assignment's current key. That no other key is saved between that comparison and the save is only tested. `submit` never takes an upload of more than 1,048,576 bytes. That it takes one of just that size is only tested.
 
 ## What's only tested
 Besides the jobs named above, that's the command line and running real checkers.
