@@ -1,7 +1,7 @@
 # Notes
 
 ## Open questions
-- **What should a listed answer earn if it also follows from an earlier mistake?** The ticket gives it the listed marks, and rule 1 the follow-through marks. It earns the larger, so that a list never costs a student anything. While it could still earn more by following through, it has no mark, as rule 2 requires, and its grade may wait.
+None.
 
 ## Rules that always hold
 1. If I carry on correctly from my own mistake or my own accepted rounding, I get the follow-through marks, even if I skipped a step. Partial credit may give me more, but never less.
@@ -42,6 +42,7 @@
 - A part that differs from the key gets a second look if it builds on a known mistake, or on an own value that was found right. If that look finds it right, it earns the follow-through marks.
 - A part that differs from the key, and builds on neither of those, has no mark while a part that it builds on is undecided. Otherwise it's wrong.
 - An answer that a checker or a teacher has found to differ from the key's, and whose text is exactly one in the part's `partial_credit`, earns the listed marks where it would otherwise be wrong. It's still a mistake for later parts to follow, even if it's listed at full marks.
+- A listed answer that also follows through earns the larger of the two marks. While following through could still earn it more, it has no mark, and its grade may wait.
 - If the listed marks are at least the part's follow-through marks, they're given as partial credit at once, with no second look and no wait for an earlier part. A flag on that second look is then no longer open for this part, and has the same number if a correction opens it again.
 - Listed marks are a whole number from 1 to the part's marks. A listed answer can't be blank, be listed twice, or begin or end with the ASCII white space that `submit` trims from answers. It may be the key's own answer. An empty list, `{}`, is the same as none.
 - Adding, changing or removing a list is a correction. It keeps every verdict, ruling and flag number, and checkers aren't sent the list. A correction that leaves the list out removes it.
@@ -53,7 +54,7 @@
 - Work that had been replaced, and that an extension or a changed penalty makes count, is remarking. Work that counted all along keeps its line.
 - Remarking gets the checkers that new work leaves free. While new work waits, it gets a turn only if it has no checker and three others have gone since its last.
 - A checker that prints more than 1 MiB, or leaves a process running when it exits, is flagged. One that can't be started stops the worker, and flags nothing.
-- Stopping the worker flags nothing. The checks that were under way are made again by the next run.
+- Stopping the worker flags nothing by itself, and the checks that were under way are made again by the next run. A checker that's killed from outside while the worker is stopping may be flagged, which `retry` clears.
 - A journal's last line is passed over if it's incomplete or fails its checksum, as after a crash. If it ends in a line break, `results`, `flags` and `grades` warn on standard error and name the journal, for as long as the line is there. Any other bad line stops the commands that read that journal, and they name the line.
 - Before the next writer cuts off a bad last line, it adds it to a file beside the journal, such as submissions.log.dropped. If it can't, it fails and leaves the journal as it is. A crash may leave a line in that file twice. `results`, `flags` and `grades` name the file on standard error until a teacher removes it, even if it only has a line that a crash cut short.
 - If a journal is restored or replaced so that the last line that a running worker read is no longer in its place, the worker stops and names the file. The next run reads it afresh.
