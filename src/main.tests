@@ -521,6 +521,10 @@ fn write_journal(name: Str, lines: [Text]) {
   write_file("marking/{name}", summed.join(""))
 }
 
+fn write_key(text: Str) {
+  write_journal("keys.log", [`{"published":"2026-09-01T09:00:00.000Z","key":` + text + "}"])
+}
+
 fn saved_upload(student: Str, parts: Str, arrived: Str = "10T20:00:00") -> Text {
   `{"student":"`
     + student
@@ -541,9 +545,7 @@ fn saved_check(expected: Str, answer: Str, verdict: Str, given: Str = "") -> Tex
 
 fn with_saved_folder(uploads: [Text], checks: [Text], scene: fn()) {
   scenarios.run(main, autostart: false, other_programs: _ => 1, () => {
-    write_journal("keys.log", [
-      `{"published":"2026-09-01T09:00:00.000Z","key":` + sevenths_key + "}",
-    ])
+    write_key(sevenths_key)
     write_journal("submissions.log", uploads)
     write_journal("verdicts.log", checks)
     scene()
@@ -656,6 +658,95 @@ test "rounding that was accepted is followed, and the key's own values aren't" {
 
     expect run_command("work --checker broken --until-idle").exit_code == 0
     expect results("ed").contains("1(c)  ?/3  waiting for a teacher (flag 1)")
+  })
+}
+
+// The key's own answers are rounded. b is 100a and c is 2b, all to within 0.01.
+const rounded_key = `{"assignment":"hw","due":"2026-09-11T00:00:00.000Z","problems":[{"name":"1",`
+  + `"parts":[{"name":"a","marks":2,"answer":"1.71","method":"within 0.01"},`
+  + `{"name":"b","marks":3,"answer":"171.43","method":"within 0.01",`
+  + `"follow_through":{"uses":["a"],"formula":"100*a","marks":2}},`
+  + `{"name":"c","marks":3,"answer":"342.86","method":"within 0.01",`
+  + `"follow_through":{"uses":["b"],"formula":"2*b","marks":2}}]}]}`
+
+test "the key's own rounding is followed, across a skipped step too" {
+  uploads: List<Text> = [
+    saved_upload("ann", `"a":"1.71","b":"171"`),
+    saved_upload("cy", `"a":"1.71","b":"175"`),
+    saved_upload("di", `"a":"1.71","c":"342"`),
+    saved_upload("ed", `"a":"1.71","b":"172"`),
+    saved_upload("fay", `"b":"171"`),
+  ]
+
+  a = `{"part":"a","value":"1.71"}`
+  checks: List<Text> = [
+    saved_check("1.71", "1.71", "right"),
+    saved_check("171.43", "171", "wrong"),
+    saved_check("171.43", "172", "wrong"),
+    saved_check("171.43", "175", "wrong"),
+    saved_check("342.86", "342", "wrong"),
+    saved_check("100*a", "171", "right", given: a),
+    saved_check("100*a", "175", "wrong", given: a),
+    saved_check("2*b", "342", "right", given: a + `,{"part":"b","formula":"100*a"}`),
+  ]
+
+  with_saved_folder(uploads, checks, () => {
+    write_key(rounded_key)
+    expect results() == """
+      ann, on time: 4/8
+        1(a)  2/2  correct
+        1(b)  2/3  follow-through
+        1(c)  0/3  blank
+
+      cy, on time: 2/8
+        1(a)  2/2  correct
+        1(b)  0/3  wrong
+        1(c)  0/3  blank
+
+      di, on time: 4/8
+        1(a)  2/2  correct
+        1(b)  0/3  blank
+        1(c)  2/3  follow-through
+
+      ed, on time: 2/8 so far, with 3 still to be decided
+        1(a)  2/2  correct
+        1(b)  ?/3  waiting for a checker
+        1(c)  0/3  blank
+
+      fay, on time: 0/8
+        1(a)  0/2  blank
+        1(b)  0/3  wrong
+        1(c)  0/3  blank
+
+      """
+
+    expect output_of("grades hw") == """
+      student,grade,out_of,status,penalty
+      ann,4.00,8,on time,0
+      cy,2.00,8,on time,0
+      di,4.00,8,on time,0
+      ed,,8,waiting,
+      fay,0.00,8,on time,0
+
+      """
+  })
+}
+
+test "the key's own text isn't followed in a part that has no method" {
+  checks: List<Text> = [
+    saved_check("1.71", "1.71", "right").replace(`,"method":"within 0.01"`, ""),
+    saved_check("171.43", "171", "wrong"),
+  ]
+
+  with_saved_folder([saved_upload("ann", `"a":"1.71","b":"171"`)], checks, () => {
+    write_key(rounded_key.replace(`"1.71","method":"within 0.01"`, `"1.71"`))
+    expect results() == """
+      ann, on time: 2/8
+        1(a)  2/2  correct
+        1(b)  0/3  wrong
+        1(c)  0/3  blank
+
+      """
   })
 }
 
@@ -865,9 +956,7 @@ fn with_late_class(scene: fn()) {
   ].map(check => check.replace(`,"method":"within 0.01"`, ""))
 
   with_saved_folder(uploads, checks, () => {
-    write_journal("keys.log", [
-      `{"published":"2026-09-01T09:00:00.000Z","key":` + doubles_key + "}",
-    ])
+    write_key(doubles_key)
     scene()
   })
 }
@@ -1074,9 +1163,7 @@ fn with_slipping_class(scene: fn()) {
   ].map(check => check.replace(`,"method":"within 0.01"`, ""))
 
   with_saved_folder(uploads, checks, () => {
-    write_journal("keys.log", [
-      `{"published":"2026-09-01T09:00:00.000Z","key":` + key_with_lists(none) + "}",
-    ])
+    write_key(key_with_lists(none))
     scene()
   })
 }
