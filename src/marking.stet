@@ -477,6 +477,17 @@ pub proof fn being_right_costs_no_marks(refused: Attempt, accepted: Attempt, par
   claim marks_for(part, accepted.outcome(part)) == marks_for(part, refused.outcome(part))
 }
 
+// The harm that a key's own rounding mustn't do. Whoever carries on correctly from an answer that a
+// method accepted gets at least the follow-through marks, whatever that answer's text.
+pub proof fn accepted_rounding_is_followed(attempt: Attempt, rounded: Part, part: Part) {
+  require attempt.problem.parts.has(rounded), builds_on(attempt, part, rounded)
+  require rounded.method is not none, first_verdict(attempt, rounded) is some(:right)
+  require first_verdict(attempt, part) is some(:wrong),
+    second_verdict(attempt, part) is some(:right)
+  claim marks_for(part, attempt.outcome(part)) is some(marks)
+    and marks >= (part.follow_through?.marks else part.marks)
+}
+
 // The harms that a list mustn't do, which are to mark down an answer that matches the key, and to
 // give more than the part is worth.
 pub proof fn a_list_keeps_to_the_parts_marks(attempt: Attempt, part: Part) {

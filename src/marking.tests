@@ -190,14 +190,15 @@ fn work_out(sums: [Sum], slips: [Int]) -> List<Int> {
   values
 }
 
-fn problem_of(sums: [Sum]) -> Problem {
+// Each of the key's answers is off by its `rounding`, which its later answers don't carry.
+fn problem_of(sums: [Sum], rounding: [Int] = [0; 5]) -> Problem {
   var parts = List<Part>()
   for position, value in work_out(sums, [0; 5]) {
     used: List<Name> = sums[position].used(position).map(earlier => sum_names[earlier])
     parts.push(Part {
       name: sum_names[position],
       marks: 1,
-      answer: "{value}",
+      answer: "{value + rounding[position]}",
       method: "{sums[position].tolerance}",
       follow_through: if used.is_empty() {
         none
@@ -218,8 +219,13 @@ fn check_sum(question: Question) -> Verdict {
 
 // Returns each part's marks, for a student who makes these slips and carries on correctly from
 // them.
-fn marks_after(sums: [Sum], slips: [Int], blanks: [Bool]) -> List<Marks?> {
-  problem = problem_of(sums)
+fn marks_after(
+  sums: [Sum],
+  slips: [Int],
+  blanks: [Bool],
+  rounding: [Int] = [0; 5],
+) -> List<Marks?> {
+  problem = problem_of(sums, rounding)
   var answers = Answers(), verdicts = Verdicts()
   for position, value in work_out(sums, slips) {
     if not blanks[position] { answers[sum_names[position]] = "{value}" }
@@ -269,5 +275,25 @@ test "with any mix of rounding, mistakes and blanks, each step earns its mark on
   for position, marks in marks_after(sums, slips.map(slip => Int(slip else 0)), blanks) {
     is_sound = slips[position] is some(slip) and slip <= sums[position].tolerance
     expect marks == if is_sound { 1 } else { 0 }
+  }
+}
+
+// The student rounds just as the key does wherever they don't build on anything.
+test "however the key is rounded, carrying on from the same rounding earns every mark" (
+  sums: [Sum; 5],
+  offsets: [Small; 5],
+  skips: [Bool; 5],
+) {
+  var rounding = [0; 5], slips = [0; 5], blanks = skips
+  for position, sum in sums {
+    rounding[position] = min(offsets[position], sum.tolerance)
+    if sum.used(position).is_empty() {
+      slips[position] = rounding[position]
+      blanks[position] = false
+    }
+  }
+
+  for position, marks in marks_after(sums, slips, blanks, rounding) {
+    expect marks == if blanks[position] { 0 } else { 1 }
   }
 }
