@@ -4,7 +4,7 @@
 None.
 
 ## Rules that always hold
-1. If I carry on correctly from my own mistake or my own accepted rounding, I get the follow-through marks, even if I skipped a step. Partial credit may give me more, but never less.
+1. If I carry on correctly from my own mistake or my own accepted rounding, I get the follow-through marks, even if I skipped a step or my rounding is the key's. Partial credit may give me more, but never less.
 2. I never lose a mark because a checker timed out or broke. A teacher is asked instead, and a mark that's shown would be the same however the undecided checks had come out.
 3. Whether my work is late depends on when I handed it in, and never on how long it waited.
 4. Once I have a receipt, my work is never lost, and it gets marked.
@@ -37,7 +37,7 @@ None.
 - A correction that lacks any part of the assignment's current key is refused, whether or not anyone has answered that part. With `--drop-parts` it's published, and answers to the old names are ignored until those names are published again.
 - Follow-through is worth the part's full marks, unless the key gives it fewer.
 - A part builds on the parts that it `uses`, and on all that those build on.
-- An answer is the student's *own value* if its text isn't exactly the key's answer, so 12.0 is one where the key has 12.
+- An answer is the student's *own value* if its text isn't exactly the key's answer, so 12.0 is one where the key has 12. In a part that has a `method`, every answer is one, even with the key's text. That goes for work that's already handed in, which may then wait for a second look.
 - A blank part earns nothing and isn't a mistake to follow. On a second look, a blank that builds on an own value is *skipped*, and is worked out by its formula, through any number of blanks. Any other blank has the key's value.
 - A part that differs from the key gets a second look if it builds on a known mistake, or on an own value that was found right. If that look finds it right, it earns the follow-through marks.
 - A part that differs from the key, and builds on neither of those, has no mark while a part that it builds on is undecided. Otherwise it's wrong.

@@ -56,7 +56,7 @@ Late work loses the key's `late_penalty`, as a percentage of what it earned, for
 An extension applies as if it had always been the deadline. So an upload that's now on time replaces an earlier one, even a better one.
 
 ## Keys, answers and checkers
-A **key** is like examples/key.json. Each part has a `name`, its `marks` and its `answer`. One that builds on earlier parts of its problem has a `follow_through`, with the parts that it `uses`, a `formula` in their names, and optionally fewer `marks`. A part's optional `method` is passed to the checker as it is. The key's optional `late_penalty` is a whole number from 0 to 100, and is 0 if it's left out.
+A **key** is like examples/key.json. Each part has a `name`, its `marks` and its `answer`. One that builds on earlier parts of its problem has a `follow_through`, with the parts that it `uses`, a `formula` in their names, and optionally fewer `marks`. A part's optional `method` is passed to the checker as it is, and makes any answer to that part the student's own value for later parts to follow, even one with the key's text. The key's optional `late_penalty` is a whole number from 0 to 100, and is 0 if it's left out.
 
 A part's optional **`partial_credit`** lists known slips, and the marks for each:
 
@@ -90,11 +90,11 @@ The numbers are those of the rules in NOTES.md. The proofs are about calls that 
 
 1. **Follow-through.** A part earns its follow-through marks exactly when all of these hold:
    - It was found to differ from the key.
-   - It builds, directly or through other parts, on an answer that was found wrong, or was accepted but isn't the key's exact text.
+   - It builds, directly or through other parts, on an answer that was found wrong, or on one that was accepted and either isn't the key's exact text or is in a part with a `method`.
    - A second check found it right with the student's own values. That check is given just the parts that it needs, in the key's order, with the formula for each skipped one.
    - It isn't listed for partial credit at that many marks or more.
 
-   A later part's mark is the same whether an answer that isn't the key's text was accepted or refused. A part waits for a checker exactly when one of its checks is still to be made, and only waits for a part that it builds on and that's undecided. Once nothing in a problem is with a checker or a teacher, every part has a mark.
+   A later part's mark is the same whether an answer of that last kind was accepted or refused. A part waits for a checker exactly when one of its checks is still to be made, and only waits for a part that it builds on and that's undecided. Once nothing in a problem is with a checker or a teacher, every part has a mark.
 2. **Timeouts.** A check counts as "right" or "wrong" only if the checker printed that and exited with 0, and a timeout that's read back never turns into "wrong". A part whose check is undecided has no mark, and is flagged with that very question. A mark that's given would be the same however the undecided checks had come out. No two flags share a number. A teacher's last ruling stands, whatever checks and retries follow, and a retry clears only the undecided questions that it names. That a flag keeps its number from one command to the next is only tested, as are the commands `flags`, `rule` and `retry`.
 3. **Lateness.** `submit` reads the clock before it opens the folder, and saves that time. On a mark sheet or in a grade, work is late exactly when that time is after the student's deadline, which is the later of the key's and their last extension. The uploads that count are the last to arrive on time and the last to arrive at each penalty, in whatever order they were saved. That the clock is read as soon as the input ends is only tested.
 4. **Nothing is lost.** There's no receipt until the work has been added to its journal and synced, with each answer that isn't blank under its own part. Each upload that's read back is filed under its student and assignment. A student whose counted work needs a checker is always in line or being served, so an idle worker has checked all the counted work that it has read. Nothing is cut off a journal until those very bytes have been saved. That they go in the file beside it is only tested.
@@ -115,7 +115,7 @@ Without `--drop-parts`, `publish` only saves a key that has every part of the as
 Besides the jobs named above, that's the command line and running real checkers.
 - src/department.tests plays generated terms through the commands' code and their journals, and compares the results, grades and flags with a plain model after each step. They have two assignments, extensions, rulings, retries, restarts, a worker that lags, and corrections to answers, formulas, methods, marks, partial credit, deadlines, penalties and the list of parts.
 - src/gradebook.tests generates uploads, extensions and corrections, to see which work is brought back for remarking.
-- src/marking.tests carries mistakes and rounding through generated problems by arithmetic, with any steps skipped, to see that a slip costs only its own part.
+- src/marking.tests carries mistakes and rounding through generated problems by arithmetic, with any steps skipped, to see that a slip costs only its own part, and that the key's own rounding costs nothing.
 - src/worker.tests compares generated evenings' marks with marks worked out by arithmetic.
 - src/main.tests runs the whole program on a simulated machine, with races, kills, power failures and a failing disk, to see that work with a receipt is kept and marked. It also opens folders that are written out by hand in the earlier format (rule 7).
 - test/sample_checker.py tries the sample checker on roots, near misses and skipped parts.

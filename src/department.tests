@@ -139,6 +139,7 @@ fn ModelPart.builds_on(self, other: ModelPart, parts: [ModelPart]) -> Bool {
 }
 
 fn ModelPart.has_own_value(self, upload: Upload) -> Bool {
+  if @scheme.method is not none { return upload.answers.has(@label()) }
   upload.answers.get(@label()) is some(answer) and answer != @scheme.answer.name
 }
 

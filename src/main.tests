@@ -606,7 +606,7 @@ test "a mistake is followed through a step that was skipped" {
   })
 }
 
-test "rounding that was accepted is followed, and the key's own values aren't" {
+test "rounding that was accepted is followed, and a blank that builds on the key isn't" {
   uploads: List<Text> = [
     saved_upload("bo", `"a":"12","b":"1.71","c":"171"`),
     saved_upload("cy", `"a":"12","b":"1.71","c":"175"`),
@@ -639,10 +639,10 @@ test "rounding that was accepted is followed, and the key's own values aren't" {
         1(b)  2/2  correct
         1(c)  0/3  wrong
 
-      di, on time: 4/7
+      di, on time: 4/7 so far, with 3 still to be decided
         1(a)  2/2  correct
         1(b)  2/2  correct
-        1(c)  0/3  wrong
+        1(c)  ?/3  waiting for a checker
 
       ed, on time: 4/7 so far, with 3 still to be decided
         1(a)  2/2  correct
@@ -657,7 +657,8 @@ test "rounding that was accepted is followed, and the key's own values aren't" {
       """
 
     expect run_command("work --checker broken --until-idle").exit_code == 0
-    expect results("ed").contains("1(c)  ?/3  waiting for a teacher (flag 1)")
+    expect results("di").contains("1(c)  ?/3  waiting for a teacher (flag 1)")
+    expect results("ed").contains("1(c)  ?/3  waiting for a teacher (flag 2)")
   })
 }
 

@@ -53,9 +53,10 @@ fn Attempt.is_in_doubt(self, part: Part) -> Bool {
   @answers.has(part.name) and @verdict_on(part) is none | some(:undecided(_))
 }
 
-// An own value is an answer whose text isn't exactly the key's, whatever a checker makes of it.
+// An own value is an answer whose text isn't exactly the key's, whatever a checker makes of it. In
+// a part with a method every answer is one, since the key's may itself be rounded.
 fn Attempt.has_own_value(self, part: Part) -> Bool {
-  @answers.get(part.name) is some(answer) and answer != part.answer
+  @answers.get(part.name) is some(answer) and (part.method is not none or answer != part.answer)
 }
 
 // Returns the names of the parts that have an own value, or build on one.
@@ -164,7 +165,8 @@ spec fn first_verdict(attempt: Attempt, part: Part) -> Verdict? {
 }
 
 spec fn is_own_value(answers: Answers, part: Part) -> Bool {
-  answers.get(part.name) is some(answer) and answer != part.answer
+  answer = answers.get(part.name) else return false
+  if part.method is none { answer != part.answer } else { true }
 }
 
 // True if the part that's named has an own value, or builds on one. Only parts before `end` count.
@@ -469,7 +471,7 @@ pub proof fn being_right_costs_no_marks(refused: Attempt, accepted: Attempt, par
   require second_verdict(accepted, part) == second_verdict(refused, part)
   require every other in refused.problem.parts {
     first_verdict(accepted, other) == first_verdict(refused, other)
-      or (refused.answers.get(other.name) != other.answer
+      or ((other.method is not none or refused.answers.get(other.name) != other.answer)
         and first_verdict(refused, other) is some(:wrong)
         and first_verdict(accepted, other) is some(:right))
   }

@@ -84,9 +84,10 @@ test "a blank that builds on an own value is worked out, and still earns nothing
 
 // What the last part's second look is given, as a checker reads it. The parts are a, b = a, c = b,
 // d, and e = c + d + a.
-fn given_for(written: Str) -> Text {
+fn given_for(written: Str, method: Text? = none) -> Text {
   uses = [[false; 4], [true; 4], [false, true, false, false], [false; 4], [true, false, true, true]]
-  problem = problem_of(uses.map(used => Sum { uses: used, tolerance: 0 }))
+  parts = problem_of(uses.map(used => Sum { uses: used, tolerance: 0 })).parts
+  problem = Problem { name: "1", parts: parts.map(part => Part { ..part, method }) }
   var answers = Answers()
   for index, word in written.words().list() {
     if word != "-" { answers[sum_names[index]] = word }
@@ -110,6 +111,12 @@ test "each part that's needed is given once, in the key's order" {
 test "a blank that builds on no own value has the key's, and what it uses isn't given" {
   expect given_for(each("10 - - 7", "- 10 - 7", "- - - 7"))
     == `[{"part":"a","value":"10"},{"part":"c","value":"10"},{"part":"d","value":"7"}]`
+}
+
+test "with a method, the key's text is carried as any other is, and a blank isn't" {
+  written = each("10 - - 7", "- 10 - 7", "10 10 - 7", "- - - 7")
+  expect given_for(written, "within 1")
+    == given_for(written.replace("10", "010")).replace("010", "10")
 }
 
 test "a timeout is flagged, on the first look or the second" {
