@@ -6,14 +6,16 @@ import sys
 from pathlib import Path
 
 CHECKER = Path(__file__).resolve().parent.parent / "examples" / "checker.py"
+failures = []
 
 
-def expect(verdict, answer, expected, given=(), **method):
+# `verdicts` is those that will do, as in "right or flagged".
+def expect(verdicts, answer, expected, given=(), **method):
     question = json.dumps({"expected": expected, "given": given, "answer": answer, **method})
     run = subprocess.run([sys.executable, CHECKER], input=question, capture_output=True, text=True)
     said = run.stdout.strip() if run.returncode == 0 else "flagged"
-    if said != verdict:
-        sys.exit(f"{question} is {said}, but should be {verdict}")
+    if said not in verdicts.split(" or "):
+        failures.append(f"{question} is {said}, but should be {verdicts}")
 
 
 expect("right", "4.29", "b/7", [{"part": "b", "value": "30"}], method="within 0.01")
@@ -39,3 +41,15 @@ for base in (2, 3, 10, 12):
 
 expect("wrong", "10^-60", "0")
 expect("flagged", "(-8)^(1/3)", "-2")
+
+# Rounding can grow, and a value can be smaller than it. Where the checker can't tell, it flags.
+root_two = [{"part": "a", "value": "2^(1/2)"}]
+expect("right or flagged", "0", "(a^2-2)^(1/2)", root_two)
+expect("right or flagged", "(2*2^(1/2)+((2*2^(1/2))^2-8)^(1/2))/2", "2^(1/2)")
+expect("right or flagged", "(2^(1/2))^400", "2^200")
+expect("wrong or flagged", "0", "(4*10^-120)^(1/2)")
+expect("flagged", "5", "1/(a^2-2)", root_two)
+expect("right", "8^(1/2)", "2*2^(1/2)")
+
+if failures:
+    sys.exit("\n".join(failures))
