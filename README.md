@@ -82,6 +82,11 @@ A **checker** is started for each question, and reads it as one line on standard
 
 The checker prints `right` or `wrong` and exits with 0. Anything else is flagged. It runs with the worker's rights, and `answer` and `value` are a student's text, so it must never run them as code.
 
+The **sample checker**, examples/checker.py, knows `+ - * / ^` and brackets, and the method `within X`. Its arithmetic is exact, except that a root that doesn't come out exactly is taken to 200 digits, and it keeps track of how far out that could leave each value.
+- It says `wrong` only if the values are sure to differ, by more than any `within`.
+- **It takes two values as equal if it can't tell them apart, and they're sure to be within 10^-100 of each other,** beyond any `within`. If either is known to be nonzero and is smaller than 1, the limit is 10^-100 times its size. So `8^(1/2)` is right for `2*2^(1/2)`, but so is `2^(1/2)+10^-210` for `2^(1/2)`.
+- It flags the rest. That includes dividing by something that it can't tell from zero, or taking its root, as in `(a^2-2)^(1/2)` with a = `2^(1/2)`.
+
 ## What's proved
 The numbers are those of the rules in NOTES.md. The proofs are about calls that return, and about records as they were read from the folder. Three jobs that all the rules rely on are only tested:
 - **Saving and reading back:** that `publish` saves the key as it was written, and that a journal keeps its lines, gives back what was written and warns of damage.
@@ -118,7 +123,7 @@ Besides the jobs named above, that's the command line and running real checkers.
 - src/marking.tests carries mistakes and rounding through generated problems by arithmetic, with any steps skipped, to see that a slip costs only its own part, and that the key's own rounding costs nothing.
 - src/worker.tests compares generated evenings' marks with marks worked out by arithmetic.
 - src/main.tests runs the whole program on a simulated machine, with races, kills, power failures and a failing disk, to see that work with a receipt is kept and marked. It also opens folders that are written out by hand in the earlier format (rule 7).
-- test/sample_checker.py tries the sample checker on roots, near misses and skipped parts.
+- test/sample_checker.py tries the sample checker on near misses, skipped parts, and drawn values of many sizes that are rewritten with roots, to see that each gets its true verdict or a flag.
 
 A key's rules and a journal's checksums are checked at run time, as they're read.
 

@@ -100,6 +100,13 @@ for n in (2, 3, 7, 10):
 expect("right", "(10^800)^(1/2)", "10^400")
 expect("right", "0^(2^(1/2))", "0")
 
+# README.md gives the limit of what's taken as equal.
+expect("wrong", "2^(1/2)+10^-190", "2^(1/2)")
+expect("right", "2^(1/2)+10^-210", "2^(1/2)")
+expect("flagged", "10^110*2^(1/2)+10^-95", "10^110*2^(1/2)")
+expect("flagged", "2^(1/2)-2^(1/2)", "10^-210")
+expect("flagged", "2^(-10^7-1/2)", "0")
+
 with ThreadPoolExecutor(4) as pool:
     faults = [fault for fault in pool.map(fault_in, cases) if fault]
 if faults:
