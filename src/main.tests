@@ -856,6 +856,62 @@ test "results, flags and grades warn of any journal whose last line is bad but c
   })
 }
 
+fn cut_off(name: Str, size: Size) {
+  saved = read_file("marking/{name}") else panic("the journal has been written")
+  write_file("marking/{name}", saved[..saved.size - size])
+}
+
+fn expect_warning(arguments: Str, about: Str, stdout: Str) {
+  outcome = run_command(arguments)
+  expect outcome.exit_code == 0 and outcome.stdout == stdout and outcome.stderr.contains(about)
+}
+
+// A key that has just the part 1(a), as it's saved.
+fn saved_key(answer: Str) -> Text {
+  `{"published":"2026-09-01T09:00:00.000Z","key":{"assignment":"hw",`
+    + `"due":"2026-09-11T00:00:00.000Z","problems":[{"name":"1",`
+    + `"parts":[{"name":"a","marks":2,"answer":"`
+    + answer
+    + `"}]}]}}`
+}
+
+test "an upload that has lost its line break is warned of" {
+  uploads = ["ann", "bo"].map(student => saved_upload(student, `"a":"12"`))
+  with_saved_folder(uploads, [saved_check("12", "12", "right")], () => {
+    write_journal("keys.log", [saved_key("12")])
+    write_file("class.txt", "ann\nbo\n")
+    cut_off("submissions.log", 1)
+    expect_warning(
+      "grades hw --roster class.txt",
+      "submissions.log",
+      """
+        student,grade,out_of,status,penalty
+        ann,2.00,2,on time,0
+        bo,,2,missing,
+
+        """,
+    )
+  })
+}
+
+test "a correction that's cut short is warned of" {
+  wrong = saved_check("13", "12", "wrong").replace(`,"method":"within 0.01"`, "")
+  checks = [saved_check("12", "12", "right"), wrong]
+  with_saved_folder([saved_upload("ann", `"a":"12"`)], checks, () => {
+    write_journal("keys.log", [saved_key("13"), saved_key("12")])
+    cut_off("keys.log", 5)
+    expect_warning("results hw", "keys.log", "ann, on time: 0/2\n  1(a)  0/2  wrong\n")
+  })
+}
+
+test "a flag that's cut short is warned of" {
+  check = saved_check("12", "1/0", "?").replace(`"?"`, `{"undecided":"the checker timed out"}`)
+  with_saved_folder([saved_upload("ann", `"a":"1/0"`)], [check], () => {
+    cut_off("verdicts.log", 3)
+    expect_warning("flags", "verdicts.log", "nothing is flagged\n")
+  })
+}
+
 test "each file of dropped lines is named for as long as it exists, even without its journal" {
   with_department(() => {
     command = each("results hw", "flags", "grades hw")
