@@ -161,6 +161,26 @@ fn spoil(start: Size, mishap: Mishap) -> List<u8> {
   copy Fs.files["log"][start..]
 }
 
+// A line that has gone without a trace looks like one that was never written.
+test "whatever is left of the last record, it's either read or warned of" (
+  earlier: Few,
+  mishap: Mishap,
+) {
+  for index in 0..earlier { open().append("earlier{index}") }
+  start = Fs.files.get("log")?.size else 0
+  open().append("last")
+  left = spoil(start, mishap)
+
+  var reader = open()
+  records = reader.read_new() catch e {
+    expect left[..left.size - 1].has('\n') and "{e}".contains("is damaged")  // It's now two lines.
+    return
+  }
+
+  reader.warn_of_damage()
+  expect Log.lines.is_empty() == (records.has("last") or left.is_empty())
+}
+
 // The lines of the journal and of the file beside it.
 fn surviving_lines() -> List<List<u8>> {
   ["log", "log.dropped"].flat_map(

@@ -912,6 +912,29 @@ test "a flag that's cut short is warned of" {
   })
 }
 
+test "a line that's still being written isn't warned of" {
+  with_saved_folder([saved_upload("ann", `"a":"14"`)], [saved_check("12", "14", "wrong")], () => {
+    _ = output_of("extend ann hw 2026-09-12T00:00:00Z")
+    command = each("results hw", "flags", "grades hw")
+    printed = output_of(command)
+    name = each("keys.log", "submissions.log", "extensions.log", "verdicts.log")
+    line = read_file("marking/{name}") else panic("every journal has a line")
+
+    var writer = some(io.open_appender("marking/{name}"))
+    if edit writer is some(log) { log.add(line[..20]) }
+    (_, outcome) = tasks.all(
+      () => {
+        wait(1s)  // After a long wait, a reader says that it's waiting for the lock.
+        if edit writer is some(log) { log.add(line[20..]) }
+        _ = writer.take()
+      },
+      () => run_command(command),
+    )
+
+    expect outcome == CommandResult { stdout: printed }
+  })
+}
+
 test "each file of dropped lines is named for as long as it exists, even without its journal" {
   with_department(() => {
     command = each("results hw", "flags", "grades hw")
