@@ -16,6 +16,7 @@ None.
 10. An extension changes only that student's deadline for that assignment, and the work that then counts gets marked.
 11. An answer that matches the key earns full marks, even after a mistake, and whatever the part's `partial_credit` lists.
 12. No part earns more than it's worth.
+13. If a journal's last line is passed over, the teacher who reads the grades is told.
 
 ## Other rules
 - Anyone who can write the files in the department's folder may do everything. Students are expected to hand in through an upload page or a script that knows who they are.
@@ -55,6 +56,6 @@ None.
 - Remarking gets the checkers that new work leaves free. While new work waits, it gets a turn only if it has no checker and three others have gone since its last.
 - A checker that prints more than 1 MiB, or leaves a process running when it exits, is flagged. One that can't be started stops the worker, and flags nothing.
 - Stopping the worker flags nothing by itself, and the checks that were under way are made again by the next run. A checker that's killed from outside while the worker is stopping may be flagged, which `retry` clears.
-- A journal's last line is passed over if it's incomplete or fails its checksum, as after a crash. If it ends in a line break, `results`, `flags` and `grades` warn on standard error and name the journal, for as long as the line is there. Any other bad line stops the commands that read that journal, and they name the line.
+- A journal's last line is passed over if it's incomplete or fails its checksum, as after a crash. `results`, `flags` and `grades` then warn on standard error and name the journal, for as long as the line is there. They wait for a write that's under way, and don't warn of it. Lines that have gone whole, leaving nothing behind, aren't noticed. Any other bad line stops the commands that read that journal, and they name the line.
 - Before the next writer cuts off a bad last line, it adds it to a file beside the journal, such as submissions.log.dropped. If it can't, it fails and leaves the journal as it is. A crash may leave a line in that file twice. `results`, `flags` and `grades` name the file on standard error until a teacher removes it, even if it only has a line that a crash cut short.
 - If a journal is restored or replaced so that the last line that a running worker read is no longer in its place, the worker stops and names the file. The next run reads it afresh.

@@ -42,7 +42,7 @@ Bo's `9^9^9` was too much for the checker, so a teacher decides. Either way it i
 
 They can all run at once, but a folder has only one worker. Records go in ./marking, or in `--folder FOLDER`. A file named `-` is standard input. The exit code is 1 for a failure, and 2 for a wrong command line.
 
-If `results`, `flags` or `grades` warns that a journal's last line is damaged, an upload, a correction, an extension or a verdict is missing from what it shows. The next command that writes to that journal moves the line to a file beside it, such as marking/submissions.log.dropped. They then warn of that file for as long as it exists, so read it to see what has to be done again, and remove it. Work that's handed in again gets a new time, and may be late.
+If `results`, `flags` or `grades` warns that a journal's last line is damaged or incomplete, an upload, a correction, an extension or a verdict is missing from what it shows, unless a crash cut the line short before it was confirmed. The next command that writes to that journal moves the line to a file beside it, such as marking/submissions.log.dropped. They then warn of that file for as long as it exists, so read it to see what has to be done again, and remove it. Work that's handed in again gets a new time, and may be late.
 
 ## Grades
     student,grade,out_of,status,penalty
@@ -106,7 +106,7 @@ The numbers are those of the rules in NOTES.md. The proofs are about calls that 
 5. **Turns.** New work and remarking each have a line. In each, nobody has two places or two checkers, and handing in gets nobody ahead of a student who is waiting. A checker gets a question from the first student in that line who needs one. No more questions are out than the pool's size, none is out twice, and more are handed out until the pool is full or nobody is in line. How the two lines share the pool is only tested, and so is that work brought back by an extension or a changed penalty is remarking.
 6. **Results.** The results are of all the counted work of the students asked for, and no other. A sheet is marked by the key that was saved last, and has each of its parts once, in order, with the marks earned. The total is the sum of those, and parts that have no mark yet are counted apart.
 
-Rule 7, that old folders still open, is only tested. The next three are about grades, and the last two about partial credit:
+Rule 7, that old folders still open, is only tested, and so is rule 13, that a last line is never passed over in silence. The next three are about grades, and the last two about partial credit:
 
 8. **A grade is final.** A student's grade is their best counted upload's marks so far, less its penalty, and is the earliest's on a tie. It's withheld exactly when a counted upload would beat it with full marks for its undecided parts. One that's given would be the same number however the undecided checks had come out, though its status and penalty may become those of an earlier upload that ties. That `grades` uses the current key, and gives a row to the right students, is only tested.
 9. **Late work.** Handing in late never lowers a grade that had been earned on time or at a smaller penalty. The row may be `waiting` until that upload is marked.

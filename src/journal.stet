@@ -18,7 +18,7 @@ pub type Journal<T> {
   end: Size = 0,
   lines_read: Size = 0,
   last_read: Landmark? = none,
-  ends_in_damage: Bool = false,  // The last read passed over a line that has its line break.
+  ends_in_damage: Bool = false,  // The last read passed over a bad last line.
 }
 
 pub fn Journal.new<T>(folder: Path, name: Str) -> Journal<T> {
@@ -94,12 +94,13 @@ pub fn Journal.read_new<T: Json + Owned>(edit self) -> List<T> {
   records
 }
 
-// A bad line that was written to its end may have been confirmed, unlike one that a crash cut
-// short. Call this after reading, so that a line that's moved meanwhile is seen in one place or the
-// other.
+// Any bad line may have been confirmed, since damage can cut one short just as a crash does. Call
+// this after reading, so that a line that's moved meanwhile is seen in one place or the other.
 pub fn Journal.warn_of_damage<T>(self) {
   if @ends_in_damage {
-    Log.line("warning: {@path.display()}: the last line is damaged, and has been passed over")
+    Log.line(
+      "warning: {@path.display()}: the last line is damaged or incomplete, and has been passed over"
+    )
   }
 
   if io.exists(@dropped_path) {
@@ -107,15 +108,14 @@ pub fn Journal.warn_of_damage<T>(self) {
   }
 }
 
-// Returns where the whole lines end, and whether a bad one follows that ends in a line break. The
-// lock keeps out a line whose writer may yet take it back. Those before it never change.
+// Returns where the whole lines end, and whether a bad one follows. The lock keeps out a line
+// that's still being written, or whose writer may yet take it back. Those before it never change.
 fn settled_end(file: io.File) -> (Size, Bool) {
   file.lock(shared: true)
   size = file.size()
   end = end_of_whole_lines(file, size)
-  ends_in_damage = end < size and start_of_line(file, size) == size
   file.unlock()
-  (end, ends_in_damage)
+  (end, end < size)
 }
 
 fn checksum(text: [u8]) -> Text { Int(crc.crc32(0, text)).hex(checksum_size) }

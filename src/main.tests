@@ -834,24 +834,23 @@ test "a damaged last upload is warned of, and is kept when the next one cuts it 
   })
 }
 
-test "results, flags and grades warn of any journal whose last line is bad but complete" {
+test "results, flags and grades warn of any journal whose last line is bad, complete or not" {
   with_saved_folder([saved_upload("ann", `"a":"14"`)], [saved_check("12", "14", "wrong")], () => {
     _ = output_of("extend ann hw 2026-09-12T00:00:00Z")
     command = each("results hw", "flags", "grades hw")
     printed = output_of(command)
     path = "marking/{each("keys.log", "submissions.log", "extensions.log", "verdicts.log")}"
     saved = read_file(path) else panic("every journal has a line")
-    bad_line = each(saved.replace("2", "3").trim_end(), "")
-
-    write_file(path, saved + bad_line)  // This is how a crash leaves it.
     expect run_command(command) == CommandResult { stdout: printed }
 
-    write_file(path, "{saved}{bad_line}\n")
+    garbled = saved.replace("2", "3")
+    bad_line: Str = each(garbled[..], garbled.trim_end(), saved.trim_end(), "\n")
+    write_file(path, saved + bad_line)
     outcome = run_command(command)
     expect outcome.exit_code == 0 and outcome.stdout == printed
     expect outcome.stderr.contains(path) and outcome.stderr.lines().size == 1
 
-    write_file(path, "{bad_line}\n")  // It may be the only line.
+    write_file(path, bad_line)  // It may be the only line.
     expect run_command(command).stderr.contains(path)
   })
 }
