@@ -1208,6 +1208,32 @@ test "two extensions at the same time are both saved, as if one came after the o
   })
 }
 
+test "a damaged extension stops other commands, but not handing in" {
+  with_department(() => {
+    for student in ["ann", "cy"] { _ = output_of("extend {student} hw 2027-03-02T00:00:00Z") }
+    saved = read_file("marking/extensions.log") else panic("there are two extensions")
+    write_file("marking/extensions.log", saved.replace(`"ann"`, `"anx"`))
+    complaint = `"marking/extensions.log": line 1 is damaged`
+
+    expect refusal("submit bo hw -", `{"1": {"z": "12"}}`) == "marker: problem 1 has no part z\n"
+    expect read_file("marking/submissions.log") is none
+
+    outcome = run_command("submit bo hw -", input: answers("12  "))
+    expect outcome.exit_code == 0 and outcome.stderr.contains(complaint)
+    expect outcome.stdout.starts_with("received hw from bo at 2027-03-01T09:")
+    expect outcome.stdout.ends_with("Z\n")
+
+    for command in ["results hw", "grades hw", "flags", "retry", "work --checker quick"] {
+      expect refusal(command).contains(complaint)
+    }
+
+    wait(2h)  // The line is only mended after the deadline.
+    write_file("marking/extensions.log", saved)
+    work()
+    expect totals() == ["bo, on time: 2/6"]
+  })
+}
+
 // b is 3a. Each list is the part's `partial_credit`, as it's written in the key.
 fn key_with_lists(for_a: Str?, for_b: Str? = none) -> Text {
   [a, b] = [for_a, for_b].map(list => list.map(text => `,"partial_credit":` + text) else "")
