@@ -89,6 +89,10 @@ pub fn submit(folder: Path, student: Name, assignment: Name, text: [u8]) -> Text
       and identical(saved.answers, kept)
   }
 
+  // Nothing that's amiss with the extensions can stop the work from being saved, or its receipt.
+  claim before Journal<Extension>.read_new(_) { Journal<Submission>.append returned _ }
+  claim if Journal<Submission>.append returned _ { succeeds }
+
   // No time that's spent waiting for the folder can make work late.
   claim before Clock.now() { Department.open never called }
 
