@@ -1,7 +1,7 @@
 # Notes
 
 ## Open questions
-None.
+- **What if the damaged extension is the journal's last line?** The ticket's example has it first. A bad last line stops no command, but rule 14 says that it mustn't make anyone late. So a receipt that would say "late" ends after the time, with a warning, while extensions.log has a bad last line or extensions.log.dropped exists. One that would say "on time" still does. `results` and `grades` do show the work as late, with their warning, until the extension is given again, since the ticket keeps their output the same.
 
 ## Rules that always hold
 1. If I carry on correctly from my own mistake or my own accepted rounding, I get the follow-through marks, even if I skipped a step or my rounding is the key's. Partial credit may give me more, but never less.
@@ -17,6 +17,7 @@ None.
 11. An answer that matches the key earns full marks, even after a mistake, and whatever the part's `partial_credit` lists.
 12. No part earns more than it's worth.
 13. If a journal's last line is passed over, the teacher who reads the grades is told.
+14. Damage to someone's extension never stops me handing in, or makes me late.
 
 ## Other rules
 - Anyone who can write the files in the department's folder may do everything. Students are expected to hand in through an upload page or a script that knows who they are.
@@ -57,5 +58,6 @@ None.
 - A checker that prints more than 1 MiB, or leaves a process running when it exits, is flagged. One that can't be started stops the worker, and flags nothing.
 - Stopping the worker flags nothing by itself, and the checks that were under way are made again by the next run. A checker that's killed from outside while the worker is stopping may be flagged, which `retry` clears.
 - A journal's last line is passed over if it's incomplete or fails its checksum, as after a crash. `results`, `flags` and `grades` then warn on standard error and name the journal, for as long as the line is there. They wait for a write that's under way, and don't warn of it. Lines that have gone whole, leaving nothing behind, aren't noticed. Any other bad line stops the commands that read that journal, and they name the line.
+- If extensions.log has such a line, or can't be read at all, `submit` still saves work that fits the key, with the time that it arrived, and exits with 0. It names the line or the failure on standard error, and its receipt ends after the time.
 - Before the next writer cuts off a bad last line, it adds it to a file beside the journal, such as submissions.log.dropped. If it can't, it fails and leaves the journal as it is. A crash may leave a line in that file twice. `results`, `flags` and `grades` name the file on standard error until a teacher removes it, even if it only has a line that a crash cut short.
 - If a journal is restored or replaced so that the last line that a running worker read is no longer in its place, the worker stops and names the file. The next run reads it afresh.

@@ -44,6 +44,8 @@ They can all run at once, but a folder has only one worker. Records go in ./mark
 
 If `results`, `flags` or `grades` warns that a journal's last line is damaged or incomplete, an upload, a correction, an extension or a verdict is missing from what it shows, unless a crash cut the line short before it was confirmed. The next command that writes to that journal moves the line to a file beside it, such as marking/submissions.log.dropped. They then warn of that file for as long as it exists, so read it to see what has to be done again, and remove it. Work that's handed in again gets a new time, and may be late.
 
+A damaged line that isn't the last stops the commands that read its journal, until it's mended or removed. But no damage to extensions.log stops `submit`. It saves the work with the time that it arrived, and names the line on standard error. Its receipt then says neither "on time" nor "late". Nor does a receipt say "late" while there's a warning about extensions.log's last line or its dropped lines.
+
 ## Grades
     student,grade,out_of,status,penalty
     ann,6.30,7,late,10
@@ -114,6 +116,8 @@ Rule 7, that old folders still open, is only tested, and so is rule 13, that a l
 11. **A list costs nothing.** An answer that was found to match the key earns the part's full marks, whatever is listed. A part that would have a mark without its list has one with it, and no lower. It gets the listed marks as partial credit exactly when its very text is listed, it was found to differ from the key, and either it would otherwise be wrong or following through is worth no more.
 12. **No part earns more than it's worth.** That rests on the key's rules, which are checked as it's read.
 
+For rule 14, `submit` saves the work before it reads the extensions, and can't then fail to make a receipt. What that receipt says is only tested.
+
 Without `--drop-parts`, `publish` only saves a key that has every part of the assignment's current key. That no other key is saved between that comparison and the save is only tested. `submit` never takes an upload of more than 1,048,576 bytes. That it takes one of just that size is only tested.
 
 ## What's only tested
@@ -121,6 +125,7 @@ Besides the jobs named above, that's the command line and running real checkers.
 - src/department.tests plays generated terms through the commands' code and their journals, and compares the results, grades and flags with a plain model after each step. They have two assignments, extensions, rulings, retries, restarts, a worker that lags, and corrections to answers, formulas, methods, marks, partial credit, deadlines, penalties and the list of parts.
 - src/gradebook.tests generates uploads, extensions and corrections, to see which work is brought back for remarking.
 - src/marking.tests carries mistakes and rounding through generated problems by arithmetic, with any steps skipped, to see that a slip costs only its own part, and that the key's own rounding costs nothing.
+- src/intake.tests damages the extensions in generated ways, to see that work is still saved, and that no receipt wrongly calls it late.
 - src/worker.tests compares generated evenings' marks with marks worked out by arithmetic.
 - src/main.tests runs the whole program on a simulated machine, with races, kills, power failures and a failing disk, to see that work with a receipt is kept and marked. It also opens folders that are written out by hand in the earlier format (rule 7).
 - test/sample_checker.py tries the sample checker on near misses, skipped parts, and drawn values of many sizes that are rewritten with roots, to see that each gets its true verdict or a flag.

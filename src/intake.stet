@@ -107,15 +107,31 @@ pub fn submit(folder: Path, student: Name, assignment: Name, text: [u8]) -> Text
   key = current_key(publications, assignment)
     else fail error.other("there's no assignment {assignment}")
 
-  extensions = department.extensions.read_new()
-  extension =
-    extensions.last_where(each => each.student == student and each.assignment == assignment)
-  terms = deadlines.terms_under(key, extension?.due)
-
   submission = Submission { student, assignment, arrived, answers: tidy(written, key) }
   department.submissions.append(submission)
-  timing = records.describe_lateness(records.lateness(submission, terms.due))
-  "received {assignment} from {student} at {arrived}, {timing}"
+
+  timing = describe_timing(edit department.extensions, submission, key) catch e {
+    Log.line("warning: {e}")
+    none
+  }
+
+  receipt = "received {assignment} from {student} at {arrived}"
+  if timing is some(words) { "{receipt}, {words}" } else { receipt }
+}
+
+// Work that seems late gets a warning and none, if the student's extension may have been lost.
+fn describe_timing(edit journal: Journal<Extension>, work: Submission, key: AnswerKey) -> Text? {
+  extensions = journal.read_new()
+  extension = extensions.last_where(
+    each => each.student == work.student and each.assignment == work.assignment
+  )
+  delay = records.lateness(work, deadlines.terms_under(key, extension?.due).due)
+  if delay is not none and journal.may_lack_records() {
+    journal.warn_of_damage()
+    return none
+  }
+
+  records.describe_lateness(delay)
 }
 
 // A json.Error's own text hides a map's keys, which here say what part is at fault.

@@ -94,6 +94,8 @@ pub fn Journal.read_new<T: Json + Owned>(edit self) -> List<T> {
   records
 }
 
+pub fn Journal.may_lack_records<T>(self) -> Bool { @ends_in_damage or io.exists(@dropped_path) }
+
 // Any bad line may have been confirmed, since damage can cut one short just as a crash does. Call
 // this after reading, so that a line that's moved meanwhile is seen in one place or the other.
 pub fn Journal.warn_of_damage<T>(self) {

@@ -1234,6 +1234,24 @@ test "a damaged extension stops other commands, but not handing in" {
   })
 }
 
+test "while an extension may have been lost, a receipt can say on time but not late" {
+  with_department(() => {
+    _ = output_of("extend ann hw 2027-03-02T00:00:00Z")
+    cut_off("extensions.log", 1)
+    expect submit("ann", "12  ").ends_with(", on time\n")
+
+    wait(2h)
+    outcome = run_command("submit ann hw -", input: answers("12  "))
+    expect outcome.exit_code == 0 and outcome.stdout.ends_with("Z\n")
+    expect outcome.stderr.contains("marking/extensions.log: the last line is damaged")
+
+    _ = output_of("extend ann hw 2027-03-02T00:00:00Z")
+    expect submit("ann", "12  ").ends_with(", on time\n") and submit("bo", "12  ").ends_with("Z\n")
+    io.remove("marking/extensions.log.dropped")
+    expect submit("bo", "12  ").contains(", late by 1h")
+  })
+}
+
 // b is 3a. Each list is the part's `partial_credit`, as it's written in the key.
 fn key_with_lists(for_a: Str?, for_b: Str? = none) -> Text {
   [a, b] = [for_a, for_b].map(list => list.map(text => `,"partial_credit":` + text) else "")
