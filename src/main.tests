@@ -3,6 +3,8 @@ import crc
 import exec
 import io
 import json
+import shlex
+import system
 import tasks
 import server/scenarios {
   CommandResult, check_all_or_nothing, check_concurrent, power_loss, read_file, run_command,
@@ -1101,6 +1103,34 @@ test "a roster that can't be read gives no CSV" {
     expect refusal("grades hw --roster absent.txt").contains("absent.txt")
     expect refusal("grades hw --roster marking").contains("marking")
   })
+}
+
+// An argument that has just these bytes.
+fn typed(name: [u8]) -> Text { shlex.join([system.decode_file_name(name)]) }
+
+fn expect_not_utf8(arguments: Str) {
+  outcome = run_command(arguments, input: "\{}")
+  expect outcome.exit_code == 2 and outcome.stdout == "" and outcome.stderr.contains("isn't UTF-8")
+  expect read_file("marking/submissions.log") is none
+    and read_file("marking/extensions.log") is none
+}
+
+test "a name in Latin-1 is refused, and nothing is saved" {
+  with_department(() => {
+    name = typed([0x5a, 0x6f, 0xeb])
+    expect_not_utf8(each("submit {name} hw -", "extend {name} hw 2027-03-02T00:00:00Z"))
+  })
+}
+
+test "a folder that already has a name in Latin-1 still opens" {
+  with_saved_folder(
+    [saved_upload("Zo\u{10feeb}", `"a":"12"`)],
+    [saved_check("12", "12", "right")],
+    () => {
+      expect output_of("grades hw").lines()[1] == "Zo\u{10feeb},2.00,7,on time,0"
+      expect results(typed([0x5a, 0x6f, 0xeb])).contains("on time: 2/7")
+    },
+  )
 }
 
 test "results and grades go by an extension, as if it had always been the deadline" {
