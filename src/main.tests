@@ -1122,6 +1122,47 @@ test "a name in Latin-1 is refused, and nothing is saved" {
   })
 }
 
+// `private` is one of the characters that stand for bad bytes in an argument, but typed as itself.
+type NamePiece = letter(Char) | high_byte(u8) | private(u8)
+
+fn NamePiece.bytes(self) -> List<u8> {
+  match self {
+    :letter(letter) => concat(["{if letter < ' ' { ' ' } else { letter }}"])
+    :high_byte(byte) => [byte | 0x80]
+    :private(byte) => concat([system.decode_file_name([byte | 0x80])])
+  }
+}
+
+test "any name is either graded exactly as it was typed, or refused as not UTF-8" (
+  pieces: [NamePiece?; 3],
+) {
+  name = concat(["a", pieces.flat_map(piece => piece?.bytes() else []), "z"])
+  submission = "submit {typed(name)} hw -"
+  extension = "extend {typed(name)} hw 2027-03-02T00:00:00Z"
+  with_department(() => {
+    text = name.utf8() else {
+      for command in [submission, extension] { expect_not_utf8(command) }
+      return
+    }
+
+    wait(2h)
+    expect run_command(submission, input: "\{}").exit_code == 0
+    _ = output_of(extension)
+    expect results(typed(name)).contains("on time: 0/6")
+
+    // A name that differed from the roster's would have a row of its own.
+    rows = run_command("grades hw --roster -", input: text).stdout.lines()[1..].map(row => copy row)
+    expect rows.size == 1 and rows[0].ends_with(",0.00,6,on time,0")
+  })
+}
+
+test "an assignment's name has to be UTF-8 too" {
+  with_department(() => {
+    name = typed([0x68, 0xe9])
+    expect_not_utf8(each("submit ann {name} -", "extend ann {name} 2027-03-02T00:00:00Z"))
+  })
+}
+
 test "a folder that already has a name in Latin-1 still opens" {
   with_saved_folder(
     [saved_upload("Zo\u{10feeb}", `"a":"12"`)],
