@@ -35,6 +35,7 @@
 - An upload of more than 1,048,576 bytes is refused, and the earlier one stands. Larger ones that are already saved still count.
 - A resubmission replaces the whole of the earlier one, so a part that it leaves out is blank.
 - Names are compared exactly, so Ann and ann are two students.
+- `submit` and `extend` refuse a student's or an assignment's name that isn't UTF-8, as a wrong command line, and save nothing. One that an earlier version saved is still listed, with a private-use character for each bad byte, and `results` finds it as it was typed.
 - Work that answers a problem or part that the key doesn't have is refused whole.
 - A correction that lacks any part of the assignment's current key is refused, whether or not anyone has answered that part. With `--drop-parts` it's published, and answers to the old names are ignored until those names are published again.
 - Follow-through is worth the part's full marks, unless the key gives it fewer.

@@ -40,7 +40,7 @@ Bo's `9^9^9` was too much for the checker, so a teacher decides. Either way it i
 | `rule FLAG right` or `rule FLAG wrong` | Says whether the flag's answer equals what it expected |
 | `retry [FLAG...]` | Sends those flags back to the checkers, or else all of them |
 
-They can all run at once, but a folder has only one worker. Records go in ./marking, or in `--folder FOLDER`. A file named `-` is standard input. The exit code is 1 for a failure, and 2 for a wrong command line.
+They can all run at once, but a folder has only one worker. Records go in ./marking, or in `--folder FOLDER`. A file named `-` is standard input. Names have to be UTF-8. The exit code is 1 for a failure, and 2 for a wrong command line.
 
 If `results`, `flags` or `grades` warns that a journal's last line is damaged or incomplete, an upload, a correction, an extension or a verdict is missing from what it shows, unless a crash cut the line short before it was confirmed. The next command that writes to that journal moves the line to a file beside it, such as marking/submissions.log.dropped. They then warn of that file for as long as it exists, so read it to see what has to be done again, and remove it. Work that's handed in again gets a new time, and may be late.
 

@@ -26,8 +26,8 @@ data Marker {
 
 type Command =
   | publish(key: cli.FileOrDash, Publish)  // publish an assignment's key, or correct it
-  | submit(student: Name, assignment: Name, answers: cli.FileOrDash)  // hand in work, or redo it
-  | extend(student: Name, assignment: Name, due: Moment)  // give one student a later deadline
+  | submit(student: Utf8, assignment: Utf8, answers: cli.FileOrDash)  // hand in work, or redo it
+  | extend(student: Utf8, assignment: Utf8, due: Moment)  // give one student a later deadline
   | work(Work)  // mark work as it arrives
   | results(assignment: Name, student: Name?)  // list the marks for every part
   | grades(assignment: Name, Grades)  // print each student's grade, as CSV
@@ -51,6 +51,7 @@ data Grades {
 }
 
 type Timeout = Duration where it > 0s, "has to be more than 0s"
+type Utf8 = Name where system.raw_name_bytes(it).utf8() is not none, "isn't UTF-8"
 
 Work is cli.Cli {
   checker as "--checker PROGRAM", timeout as "--timeout DURATION"
@@ -58,6 +59,10 @@ Work is cli.Cli {
 
 Grades is cli.Cli { roster as "--roster FILE" }
 Marker is cli.Cli { folder as "--folder FOLDER", command as "COMMAND" }
+
+// An argument has private-use characters in place of bytes that aren't UTF-8, and in place of those
+// very characters. A name that isn't UTF-8 keeps that form, which is how older folders have it.
+fn as_typed(argument: Name) -> Name { system.raw_name_bytes(argument).into_text() else argument }
 
 fn read_key(file: cli.FileOrDash) -> List<u8> { io.reader_or_stdin(file.path()).read_all() }
 
@@ -98,18 +103,21 @@ fn run(folder: Path, command: Command) {
   match command {
     :publish(key, options) =>
       print_line(intake.publish(folder, read_key(key), may_drop_parts: options.drop_parts))
-    :submit(student, assignment, answers) =>
-      print_line(intake.submit(folder, student, assignment, read_upload(answers)))
-    :extend(student, assignment, due) => print_line(intake.extend(folder, student, assignment, due))
+    :submit(student, assignment, answers) => {
+      upload = read_upload(answers)
+      print_line(intake.submit(folder, as_typed(student), as_typed(assignment), upload))
+    }
+    :extend(student, assignment, due) =>
+      print_line(intake.extend(folder, as_typed(student), as_typed(assignment), due))
     :work(work) => run_worker(folder, work)
     :results(assignment, student) => {
       book = department.read_gradebook(folder, warns_of_damage: true)
-      io.write_stdout(reports.results(book, assignment, student))
+      io.write_stdout(reports.results(book, as_typed(assignment), student.map(as_typed)))
     }
     :grades(assignment, options) => {
       roster = if options.roster is some(file) { read_roster(file) } else { "" }
       book = department.read_gradebook(folder, warns_of_damage: true)
-      io.write_stdout(grades.list(book, assignment, roster))
+      io.write_stdout(grades.list(book, as_typed(assignment), roster))
     }
     :flags => io.write_stdout(flags.list(folder))
     :rule(number, ruling) => print_line(flags.rule(folder, number, ruling))

@@ -41,6 +41,8 @@ chmod +x checker
 
 "$PROGRAM" publish key.json
 submit ann 10 30 | grep 'on time'
+submit "$(printf 'Zo\353')" 10 30 2>&1 | grep "isn't UTF-8"
+test "$(wc -l < marking/submissions.log)" -eq 1
 if "$PROGRAM" work --checker ./absent; then echo "it ran without a checker"; exit 1; fi
 
 "$PROGRAM" work --checker ./checker --timeout 3s &
