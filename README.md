@@ -44,7 +44,7 @@ They can all run at once, but a folder has only one worker. Records go in ./mark
 
 If `results`, `flags` or `grades` warns that a journal's last line is damaged or incomplete, an upload, a correction, an extension or a verdict is missing from what it shows, unless a crash cut the line short before it was confirmed. The next command that writes to that journal moves the line to a file beside it, such as marking/submissions.log.dropped. They then warn of that file for as long as it exists, so read it to see what has to be done again, and remove it. Work that's handed in again gets a new time, and may be late.
 
-A damaged line that isn't the last stops the commands that read its journal, until it's mended or removed. But no damage to extensions.log stops `submit`. It saves the work with the time that it arrived, and names the line on standard error. Its receipt then says neither "on time" nor "late". Nor does a receipt say "late" while there's a warning about extensions.log's last line or its dropped lines.
+A damaged line that isn't the last stops the commands that read its journal, until it's mended. The exception is `submit`, with such a line in extensions.log. It saves the work with the time that it arrived, and names the line on standard error. Its receipt then says neither "on time" nor "late". Nor does a receipt say "late" while there's a warning about extensions.log's last line or its dropped lines.
 
 ## Grades
     student,grade,out_of,status,penalty
@@ -101,7 +101,7 @@ The numbers are those of the rules in NOTES.md. The proofs are about calls that 
    - A second check found it right with the student's own values. That check is given just the parts that it needs, in the key's order, with the formula for each skipped one.
    - It isn't listed for partial credit at that many marks or more.
 
-   A later part's mark is the same whether an answer of that last kind was accepted or refused. A part waits for a checker exactly when one of its checks is still to be made, and only waits for a part that it builds on and that's undecided. Once nothing in a problem is with a checker or a teacher, every part has a mark.
+   A later part's mark is the same whether such an answer was accepted or refused. A part waits for a checker exactly when one of its checks is still to be made, and only waits for a part that it builds on and that's undecided. Once nothing in a problem is with a checker or a teacher, every part has a mark.
 2. **Timeouts.** A check counts as "right" or "wrong" only if the checker printed that and exited with 0, and a timeout that's read back never turns into "wrong". A part whose check is undecided has no mark, and is flagged with that very question. A mark that's given would be the same however the undecided checks had come out. No two flags share a number. A teacher's last ruling stands, whatever checks and retries follow, and a retry clears only the undecided questions that it names. That a flag keeps its number from one command to the next is only tested, as are the commands `flags`, `rule` and `retry`.
 3. **Lateness.** `submit` reads the clock before it opens the folder, and saves that time. On a mark sheet or in a grade, work is late exactly when that time is after the student's deadline, which is the later of the key's and their last extension. The uploads that count are the last to arrive on time and the last to arrive at each penalty, in whatever order they were saved. That the clock is read as soon as the input ends is only tested.
 4. **Nothing is lost.** There's no receipt until the work has been added to its journal and synced, with each answer that isn't blank under its own part. Each upload that's read back is filed under its student and assignment. A student whose counted work needs a checker is always in line or being served, so an idle worker has checked all the counted work that it has read. Nothing is cut off a journal until those very bytes have been saved. That they go in the file beside it is only tested.
@@ -116,7 +116,7 @@ Rule 7, that old folders still open, is only tested, and so is rule 13, that a l
 11. **A list costs nothing.** An answer that was found to match the key earns the part's full marks, whatever is listed. A part that would have a mark without its list has one with it, and no lower. It gets the listed marks as partial credit exactly when its very text is listed, it was found to differ from the key, and either it would otherwise be wrong or following through is worth no more.
 12. **No part earns more than it's worth.** That rests on the key's rules, which are checked as it's read.
 
-For rule 14, `submit` saves the work before it reads the extensions, and can't then fail to make a receipt. What that receipt says is only tested.
+For rule 14, `submit` saves the work before it reads the extensions, and can't then fail to make a receipt. What that receipt says is only tested. An extension that's passed over isn't in force, so `results` and `grades` may show that student as late, with their warning, until it's given again.
 
 Without `--drop-parts`, `publish` only saves a key that has every part of the assignment's current key. That no other key is saved between that comparison and the save is only tested. `submit` never takes an upload of more than 1,048,576 bytes. That it takes one of just that size is only tested.
 
