@@ -1,7 +1,7 @@
 # Notes
 
 ## Open questions
-- **What if the damaged extension is the journal's last line?** The ticket's example has it first. A bad last line stops no command, but rule 14 says that it mustn't make anyone late. So a receipt that would say "late" ends after the time, with a warning, while extensions.log has a bad last line or extensions.log.dropped exists. One that would say "on time" still does. `results` and `grades` do show the work as late, with their warning, until the extension is given again, since the ticket keeps their output the same.
+None.
 
 ## Rules that always hold
 1. If I carry on correctly from my own mistake or my own accepted rounding, I get the follow-through marks, even if I skipped a step or my rounding is the key's. Partial credit may give me more, but never less.
@@ -17,7 +17,7 @@
 11. An answer that matches the key earns full marks, even after a mistake, and whatever the part's `partial_credit` lists.
 12. No part earns more than it's worth.
 13. If a journal's last line is passed over, the teacher who reads the grades is told.
-14. Damage to someone's extension never stops me handing in, or makes me late.
+14. Damage to the extensions never stops me handing in, and while an extension may have been lost, no receipt says "late". `results` and `grades` go by the extensions that they can read, with their warning, until it's given again.
 
 ## Other rules
 - Anyone who can write the files in the department's folder may do everything. Students are expected to hand in through an upload page or a script that knows who they are.
