@@ -1,5 +1,4 @@
 // These tests run the real main on a simulated machine, whose clock starts just after 09:00.
-import crc
 import exec
 import io
 import json
@@ -12,6 +11,9 @@ import server/scenarios {
 }
 import ./arithmetic { number_in }
 import ./marking { Question }
+import ./scenes/handwritten {
+  Folder, Follow, Key, Part, flagged, question, right, ruled_right, skipped, upload, value, wrong,
+}
 
 with scenarios
 
@@ -43,14 +45,14 @@ fn CheckerLog.peak(self) -> Int { @most_running }
 
 // Takes a second, except that "slow" takes an hour over an answer that ends in a question mark.
 fn play_checker(program: Str) -> u8 {
-  question = json.decode<Question>(io.read_stdin()) catch _ { return 2 }
-  Checkers.begin(question.answer)
-  _ = tasks.sleep(if program == "slow" and question.answer.ends_with("?") { 1h } else { 1s })
+  asked = json.decode<Question>(io.read_stdin()) catch _ { return 2 }
+  Checkers.begin(asked.answer)
+  _ = tasks.sleep(if program == "slow" and asked.answer.ends_with("?") { 1h } else { 1s })
   Checkers.end()
 
-  expected = arithmetic.expected_value(question)
-  tolerance = number_in(question.method?.trim_prefix("within ") else "0")
-  is_right = (number_in(question.answer) - expected).abs() <= tolerance
+  expected = arithmetic.expected_value(asked)
+  tolerance = number_in(asked.method?.trim_prefix("within ") else "0")
+  is_right = (number_in(asked.answer) - expected).abs() <= tolerance
   Console.print(if is_right { "right" } else { "wrong" })
   0
 }
@@ -509,65 +511,62 @@ test "a problem that's left out is blank, and a deadline may be far away" {
   })
 }
 
-// b is a/7 and c is 100b, both to within 0.01.
-const sevenths_key = `{"assignment":"hw","due":"2026-09-11T00:00:00.000Z","problems":[{"name":"1",`
-  + `"parts":[{"name":"a","marks":2,"answer":"12"},`
-  + `{"name":"b","marks":2,"answer":"12/7","method":"within 0.01",`
-  + `"follow_through":{"uses":["a"],"formula":"a/7","marks":1}},`
-  + `{"name":"c","marks":3,"answer":"1200/7","method":"within 0.01",`
-  + `"follow_through":{"uses":["b"],"formula":"100*b","marks":2}}]}]}`
+const part_a = Part { name: "a", marks: 2, answer: "12" }
 
-// The journals are written out by hand, so these tests also show that older folders still open.
-fn write_journal(name: Str, lines: [Text]) {
-  summed = lines.map(line => "{Int(crc.crc32(0, line)).hex(8)} {line}\n")
-  write_file("marking/{name}", summed.join(""))
+const part_b = Part {
+  name: "b",
+  marks: 3,
+  answer: "36",
+  follow_through: Follow { uses: "a", formula: "3*a", marks: 2 },
 }
 
-fn write_key(text: Str) {
-  write_journal("keys.log", [`{"published":"2026-09-01T09:00:00.000Z","key":` + text + "}"])
+const close = "within 0.01"
+
+const sevenths_key = Key {
+  parts: [
+    part_a,
+    Part {
+      name: "b",
+      marks: 2,
+      answer: "12/7",
+      method: close,
+      follow_through: Follow { uses: "a", formula: "a/7", marks: 1 },
+    },
+    Part {
+      name: "c",
+      marks: 3,
+      answer: "1200/7",
+      method: close,
+      follow_through: Follow { uses: "b", formula: "100*b", marks: 2 },
+    },
+  ],
 }
 
-fn saved_upload(student: Str, parts: Str, arrived: Str = "10T20:00:00") -> Text {
-  `{"student":"`
-    + student
-    + `","assignment":"hw","arrived":"2026-09-`
-    + arrived
-    + `.000Z","answers":{"1":{`
-    + parts
-    + "}}}"
-}
-
-fn saved_check(expected: Str, answer: Str, verdict: Str, given: Str = "") -> Text {
-  method = if expected == "12" { "" } else { `,"method":"within 0.01"` }
-  question = """
-    \{"expected":"{expected}","given":[{given}],"answer":"{answer}"{method}}
-    """
-  `{"checked":[{"question":` + question + `,"verdict":"` + verdict + `"}]}`
-}
-
-fn with_saved_folder(uploads: [Text], checks: [Text], scene: fn()) {
+// Runs a scene in a folder that was written by hand. Any checker exits with 1.
+fn with_saved_folder(folder: Folder, scene: fn()) {
   scenarios.run(main, autostart: false, other_programs: _ => 1, () => {
-    write_key(sevenths_key)
-    write_journal("submissions.log", uploads)
-    write_journal("verdicts.log", checks)
+    folder.write()
     scene()
   })
 }
 
 test "a second look with no skipped part keeps its verdict, its ruling and its flag's number" {
-  undecided = `{"undecided":"timed out"}`
-  ruled = saved_check("100*b", "300", "right", given: `{"part":"b","value":"3"}`)
-  checks: List<Text> = [
-    saved_check("12", "14", "wrong"),
-    saved_check("12/7", "3", "wrong"),
-    saved_check("1200/7", "300", "wrong"),
-    ruled.replace(`"right"`, undecided),
-    saved_check("a/7", "3", "wrong", given: `{"part":"a","value":"14"}`)
-      .replace(`"wrong"`, undecided),
-    ruled.replace(`"checked":[`, `"ruled":`).replace("}]}", "}}"),
-  ]
+  b_from_a = question("a/7", "3", close, given: [value("a", "14")])
+  c_from_b = question("100*b", "300", close, given: [value("b", "3")])
+  folder = Folder {
+    keys: [sevenths_key],
+    uploads: [upload("ann", "14 3 300")],
+    verdicts: [
+      wrong(question("12", "14")),
+      wrong(question("12/7", "3", close)),
+      wrong(question("1200/7", "300", close)),
+      flagged(c_from_b, "timed out"),
+      flagged(b_from_a, "timed out"),
+      ruled_right(c_from_b),
+    ],
+  }
 
-  with_saved_folder([saved_upload("ann", `"a":"14","b":"3","c":"300"`)], checks, () => {
+  with_saved_folder(folder, () => {
     expect results() == """
       ann, on time: 2/7 so far, with 2 still to be decided
         1(a)  0/2  wrong
@@ -579,13 +578,17 @@ test "a second look with no skipped part keeps its verdict, its ruling and its f
 }
 
 test "a mistake is followed through a step that was skipped" {
-  checks: List<Text> = [
-    saved_check("12", "14", "wrong"),
-    saved_check("1200/7", "200", "wrong"),
-    saved_check("100*b", "200", "wrong", given: `{"part":"b","value":"12/7"}`),
-  ]
+  folder = Folder {
+    keys: [sevenths_key],
+    uploads: [upload("ann", "14 - 200")],
+    verdicts: [
+      wrong(question("12", "14")),
+      wrong(question("1200/7", "200", close)),
+      wrong(question("100*b", "200", close, given: [value("b", "12/7")])),
+    ],
+  }
 
-  with_saved_folder([saved_upload("ann", `"a":"14","c":"200"`)], checks, () => {
+  with_saved_folder(folder, () => {
     expect run_command("work --checker broken --until-idle").stderr.contains("flagged")
     expect output_of("flags") == """
       flag 1: the checker exited with 1
@@ -609,27 +612,29 @@ test "a mistake is followed through a step that was skipped" {
 }
 
 test "rounding that was accepted is followed, and a blank that builds on the key isn't" {
-  uploads: List<Text> = [
-    saved_upload("bo", `"a":"12","b":"1.71","c":"171"`),
-    saved_upload("cy", `"a":"12","b":"1.71","c":"175"`),
-    saved_upload("di", `"a":"12","b":"12/7","c":"171"`),
-    saved_upload("ed", `"a":"12","b":"1.72","c":"172"`),
-    saved_upload("fay", `"a":"12","c":"171"`),
-  ]
+  folder = Folder {
+    keys: [sevenths_key],
+    uploads: [
+      upload("bo", "12 1.71 171"),
+      upload("cy", "12 1.71 175"),
+      upload("di", "12 12/7 171"),
+      upload("ed", "12 1.72 172"),
+      upload("fay", "12 - 171"),
+    ],
+    verdicts: [
+      right(question("12", "12")),
+      right(question("12/7", "1.71", close)),
+      right(question("12/7", "1.72", close)),
+      right(question("12/7", "12/7", close)),
+      wrong(question("1200/7", "171", close)),
+      wrong(question("1200/7", "172", close)),
+      wrong(question("1200/7", "175", close)),
+      right(question("100*b", "171", close, given: [value("b", "1.71")])),
+      wrong(question("100*b", "175", close, given: [value("b", "1.71")])),
+    ],
+  }
 
-  checks: List<Text> = [
-    saved_check("12", "12", "right"),
-    saved_check("12/7", "1.71", "right"),
-    saved_check("12/7", "1.72", "right"),
-    saved_check("12/7", "12/7", "right"),
-    saved_check("1200/7", "171", "wrong"),
-    saved_check("1200/7", "172", "wrong"),
-    saved_check("1200/7", "175", "wrong"),
-    saved_check("100*b", "171", "right", given: `{"part":"b","value":"1.71"}`),
-    saved_check("100*b", "175", "wrong", given: `{"part":"b","value":"1.71"}`),
-  ]
-
-  with_saved_folder(uploads, checks, () => {
+  with_saved_folder(folder, () => {
     expect results() == """
       bo, on time: 6/7
         1(a)  2/2  correct
@@ -664,37 +669,52 @@ test "rounding that was accepted is followed, and a blank that builds on the key
   })
 }
 
-// The key's own answers are rounded. b is 100a and c is 2b, all to within 0.01.
-const rounded_key = `{"assignment":"hw","due":"2026-09-11T00:00:00.000Z","problems":[{"name":"1",`
-  + `"parts":[{"name":"a","marks":2,"answer":"1.71","method":"within 0.01"},`
-  + `{"name":"b","marks":3,"answer":"171.43","method":"within 0.01",`
-  + `"follow_through":{"uses":["a"],"formula":"100*a","marks":2}},`
-  + `{"name":"c","marks":3,"answer":"342.86","method":"within 0.01",`
-  + `"follow_through":{"uses":["b"],"formula":"2*b","marks":2}}]}]}`
+// The key's own answers are rounded. `method_for_a` is how 1(a) is compared.
+fn rounded_key(method_for_a: Text?) -> Key {
+  Key {
+    parts: [
+      Part { name: "a", marks: 2, answer: "1.71", method: method_for_a },
+      Part {
+        name: "b",
+        marks: 3,
+        answer: "171.43",
+        method: close,
+        follow_through: Follow { uses: "a", formula: "100*a", marks: 2 },
+      },
+      Part {
+        name: "c",
+        marks: 3,
+        answer: "342.86",
+        method: close,
+        follow_through: Follow { uses: "b", formula: "2*b", marks: 2 },
+      },
+    ],
+  }
+}
 
 test "the key's own rounding is followed, across a skipped step too" {
-  uploads: List<Text> = [
-    saved_upload("ann", `"a":"1.71","b":"171"`),
-    saved_upload("cy", `"a":"1.71","b":"175"`),
-    saved_upload("di", `"a":"1.71","c":"342"`),
-    saved_upload("ed", `"a":"1.71","b":"172"`),
-    saved_upload("fay", `"b":"171"`),
-  ]
+  folder = Folder {
+    keys: [rounded_key(method_for_a: close)],
+    uploads: [
+      upload("ann", "1.71 171 -"),
+      upload("cy", "1.71 175 -"),
+      upload("di", "1.71 - 342"),
+      upload("ed", "1.71 172 -"),
+      upload("fay", "- 171 -"),
+    ],
+    verdicts: [
+      right(question("1.71", "1.71", close)),
+      wrong(question("171.43", "171", close)),
+      wrong(question("171.43", "172", close)),
+      wrong(question("171.43", "175", close)),
+      wrong(question("342.86", "342", close)),
+      right(question("100*a", "171", close, given: [value("a", "1.71")])),
+      wrong(question("100*a", "175", close, given: [value("a", "1.71")])),
+      right(question("2*b", "342", close, given: [value("a", "1.71"), skipped("b", "100*a")])),
+    ],
+  }
 
-  a = `{"part":"a","value":"1.71"}`
-  checks: List<Text> = [
-    saved_check("1.71", "1.71", "right"),
-    saved_check("171.43", "171", "wrong"),
-    saved_check("171.43", "172", "wrong"),
-    saved_check("171.43", "175", "wrong"),
-    saved_check("342.86", "342", "wrong"),
-    saved_check("100*a", "171", "right", given: a),
-    saved_check("100*a", "175", "wrong", given: a),
-    saved_check("2*b", "342", "right", given: a + `,{"part":"b","formula":"100*a"}`),
-  ]
-
-  with_saved_folder(uploads, checks, () => {
-    write_key(rounded_key)
+  with_saved_folder(folder, () => {
     expect results() == """
       ann, on time: 4/8
         1(a)  2/2  correct
@@ -736,13 +756,13 @@ test "the key's own rounding is followed, across a skipped step too" {
 }
 
 test "the key's own text isn't followed in a part that has no method" {
-  checks: List<Text> = [
-    saved_check("1.71", "1.71", "right").replace(`,"method":"within 0.01"`, ""),
-    saved_check("171.43", "171", "wrong"),
-  ]
+  folder = Folder {
+    keys: [rounded_key(method_for_a: none)],
+    uploads: [upload("ann", "1.71 171 -")],
+    verdicts: [right(question("1.71", "1.71")), wrong(question("171.43", "171", close))],
+  }
 
-  with_saved_folder([saved_upload("ann", `"a":"1.71","b":"171"`)], checks, () => {
-    write_key(rounded_key.replace(`"1.71","method":"within 0.01"`, `"1.71"`))
+  with_saved_folder(folder, () => {
     expect results() == """
       ann, on time: 2/8
         1(a)  2/2  correct
@@ -811,8 +831,13 @@ test "a correction is compared with one that drops parts at the same time" {
 }
 
 test "a damaged last upload is warned of, and is kept when the next one cuts it off" {
-  uploads: List<Text> = [saved_upload("ann", `"a":"14"`), saved_upload("ann", `"a":"12"`)]
-  with_saved_folder(uploads, [saved_check("12", "14", "wrong")], () => {
+  folder = Folder {
+    keys: [sevenths_key],
+    uploads: [upload("ann", "14 - -"), upload("ann", "12 - -")],
+    verdicts: [wrong(question("12", "14"))],
+  }
+
+  with_saved_folder(folder, () => {
     expect run_command("results hw").stderr == ""
     saved = read_file("marking/submissions.log") else panic("ann has handed in")
     damaged = saved.replace(`"a":"12"`, `"a":"13"`)
@@ -836,8 +861,14 @@ test "a damaged last upload is warned of, and is kept when the next one cuts it 
   })
 }
 
+const one_mistake = Folder {
+  keys: [sevenths_key],
+  uploads: [upload("ann", "14 - -")],
+  verdicts: [wrong(question("12", "14"))],
+}
+
 test "results, flags and grades warn of any journal whose last line is bad, complete or not" {
-  with_saved_folder([saved_upload("ann", `"a":"14"`)], [saved_check("12", "14", "wrong")], () => {
+  with_saved_folder(one_mistake, () => {
     _ = output_of("extend ann hw 2026-09-12T00:00:00Z")
     command = each("results hw", "flags", "grades hw")
     printed = output_of(command)
@@ -867,19 +898,14 @@ fn expect_warning(arguments: Str, about: Str, stdout: Str) {
   expect outcome.exit_code == 0 and outcome.stdout == stdout and outcome.stderr.contains(about)
 }
 
-// A key that has just the part 1(a), as it's saved.
-fn saved_key(answer: Str) -> Text {
-  `{"published":"2026-09-01T09:00:00.000Z","key":{"assignment":"hw",`
-    + `"due":"2026-09-11T00:00:00.000Z","problems":[{"name":"1",`
-    + `"parts":[{"name":"a","marks":2,"answer":"`
-    + answer
-    + `"}]}]}}`
-}
-
 test "an upload that has lost its line break is warned of" {
-  uploads = ["ann", "bo"].map(student => saved_upload(student, `"a":"12"`))
-  with_saved_folder(uploads, [saved_check("12", "12", "right")], () => {
-    write_journal("keys.log", [saved_key("12")])
+  folder = Folder {
+    keys: [Key { parts: [part_a] }],
+    uploads: [upload("ann", "12"), upload("bo", "12")],
+    verdicts: [right(question("12", "12"))],
+  }
+
+  with_saved_folder(folder, () => {
     write_file("class.txt", "ann\nbo\n")
     cut_off("submissions.log", 1)
     expect_warning(
@@ -896,25 +922,33 @@ test "an upload that has lost its line break is warned of" {
 }
 
 test "a correction that's cut short is warned of" {
-  wrong = saved_check("13", "12", "wrong").replace(`,"method":"within 0.01"`, "")
-  checks = [saved_check("12", "12", "right"), wrong]
-  with_saved_folder([saved_upload("ann", `"a":"12"`)], checks, () => {
-    write_journal("keys.log", [saved_key("13"), saved_key("12")])
+  folder = Folder {
+    keys: [Key { parts: [Part { ..part_a, answer: "13" }] }, Key { parts: [part_a] }],
+    uploads: [upload("ann", "12")],
+    verdicts: [right(question("12", "12")), wrong(question("13", "12"))],
+  }
+
+  with_saved_folder(folder, () => {
     cut_off("keys.log", 5)
     expect_warning("results hw", "keys.log", "ann, on time: 0/2\n  1(a)  0/2  wrong\n")
   })
 }
 
 test "a flag that's cut short is warned of" {
-  check = saved_check("12", "1/0", "?").replace(`"?"`, `{"undecided":"the checker timed out"}`)
-  with_saved_folder([saved_upload("ann", `"a":"1/0"`)], [check], () => {
+  folder = Folder {
+    keys: [sevenths_key],
+    uploads: [upload("ann", "1/0 - -")],
+    verdicts: [flagged(question("12", "1/0"), "the checker timed out")],
+  }
+
+  with_saved_folder(folder, () => {
     cut_off("verdicts.log", 3)
     expect_warning("flags", "verdicts.log", "nothing is flagged\n")
   })
 }
 
 test "a line that's still being written isn't warned of" {
-  with_saved_folder([saved_upload("ann", `"a":"14"`)], [saved_check("12", "14", "wrong")], () => {
+  with_saved_folder(one_mistake, () => {
     _ = output_of("extend ann hw 2026-09-12T00:00:00Z")
     command = each("results hw", "flags", "grades hw")
     printed = output_of(command)
@@ -972,17 +1006,17 @@ test "an upload of more than 1,048,576 bytes is refused, and the earlier one sta
 
 test "the limit is on bytes, whatever they are and wherever they come from" {
   with_department(() => {
-    upload = each(
+    too_large = each(
       upload_of_size(1_048_577).replace("77", "é"),
       answers("12 36 37") + " ".repeat(1_048_576),
     )
 
-    write_file("answers.json", upload)
+    write_file("answers.json", too_large)
     expect refusal("submit ann hw answers.json").contains("1,048,576")
 
     // It doesn't wait for the end of an upload that may have none.
     process = start_command("submit ann hw -")
-    process.type_text(upload)
+    process.type_text(too_large)
     expect process.wait_for_exit(1m) == 1 and process.stderr().contains("1,048,576")
     expect results() == "nothing has been handed in\n"
   })
@@ -990,64 +1024,64 @@ test "the limit is on bytes, whatever they are and wherever they come from" {
 
 test "the limit doesn't apply to keys, or to uploads that are already saved" {
   huge = "7".repeat(1_048_577)
-  with_saved_folder(
-    [saved_upload("ann", `"a":"` + huge + `"`)],
-    [saved_check("12", huge, "right")],
-    () => {
-      publish(sevenths_key + " ".repeat(1_048_577))
-      expect totals() == ["ann, on time: 2/7"]
-    },
-  )
-}
+  folder = Folder {
+    keys: [sevenths_key],
+    uploads: [upload("ann", huge)],
+    verdicts: [right(question("12", huge))],
+  }
 
-// b is 3a and c is 2b.
-const doubles_key = `{"assignment":"hw","due":"2026-09-11T00:00:00.000Z","problems":[{"name":"1",`
-  + `"parts":[{"name":"a","marks":2,"answer":"12"},{"name":"b","marks":3,"answer":"36",`
-  + `"follow_through":{"uses":["a"],"formula":"3*a","marks":2}},`
-  + `{"name":"c","marks":2,"answer":"72","follow_through":{"uses":["b"],"formula":"2*b"}}]}]}`
-
-// Runs a scene in a folder from before there were penalties, where some of the class were late.
-fn with_late_class(scene: fn()) {
-  (right, partial) = (`"a":"12","b":"36","c":"72"`, `"a":"12","b":"36"`)
-  (slipped, doubtful) = (`"a":"14","b":"42","c":"84"`, `"a":"x=12","b":"36","c":"72"`)
-  uploads: List<Text> = [
-    saved_upload("ann", slipped),
-    saved_upload("bo", partial),
-    saved_upload("di", doubtful),
-    saved_upload("ed", right),
-    saved_upload("Lee, Jo", `"a":"12"`, arrived: "11T00:00:00"),
-    saved_upload("ed", doubtful, arrived: "11T08:00:00"),
-    saved_upload("cy", right, arrived: "11T10:00:00"),
-    saved_upload("cy", partial, arrived: "11T20:00:00"),
-    saved_upload("ann", right, arrived: "12T00:00:00"),
-    saved_upload("bo", right, arrived: "13T00:00:01"),
-    saved_upload("cy", slipped, arrived: "23T00:00:00"),
-  ]
-
-  checks = [
-    saved_check("12", "12", "right"),
-    saved_check("36", "36", "right"),
-    saved_check("72", "72", "right"),
-    saved_check("12", "14", "wrong"),
-    saved_check("36", "42", "wrong"),
-    saved_check("72", "84", "wrong"),
-    saved_check("3*a", "42", "right", given: `{"part":"a","value":"14"}`),
-    saved_check("2*b", "84", "right", given: `{"part":"b","value":"42"}`),
-    saved_check("12", "x=12", "?").replace(`"?"`, `{"undecided":"the checker exited with 1"}`),
-  ].map(check => check.replace(`,"method":"within 0.01"`, ""))
-
-  with_saved_folder(uploads, checks, () => {
-    write_key(doubles_key)
-    scene()
+  with_saved_folder(folder, () => {
+    publish(sevenths_key.json() + " ".repeat(1_048_577))
+    expect totals() == ["ann, on time: 2/7"]
   })
 }
 
-fn publish_penalty() {
-  publish(doubles_key.replace(`"problems"`, `"late_penalty":10,"problems"`))
+const doubles_key = Key {
+  parts: [
+    part_a,
+    part_b,
+    Part {
+      name: "c",
+      marks: 2,
+      answer: "72",
+      follow_through: Follow { uses: "b", formula: "2*b" },
+    },
+  ],
 }
 
+// This folder is from before there were penalties, and some of the class were late.
+const late_class = Folder {
+  keys: [doubles_key],
+  uploads: [
+    upload("ann", "14 42 84"),
+    upload("bo", "12 36 -"),
+    upload("di", "x=12 36 72"),
+    upload("ed", "12 36 72"),
+    upload("Lee, Jo", "12 - -", arrived: "2026-09-11T00:00:00.000Z"),
+    upload("ed", "x=12 36 72", arrived: "2026-09-11T08:00:00.000Z"),
+    upload("cy", "12 36 72", arrived: "2026-09-11T10:00:00.000Z"),
+    upload("cy", "12 36 -", arrived: "2026-09-11T20:00:00.000Z"),
+    upload("ann", "12 36 72", arrived: "2026-09-12T00:00:00.000Z"),
+    upload("bo", "12 36 72", arrived: "2026-09-13T00:00:01.000Z"),
+    upload("cy", "14 42 84", arrived: "2026-09-23T00:00:00.000Z"),
+  ],
+  verdicts: [
+    right(question("12", "12")),
+    right(question("36", "36")),
+    right(question("72", "72")),
+    wrong(question("12", "14")),
+    wrong(question("36", "42")),
+    wrong(question("72", "84")),
+    right(question("3*a", "42", given: [value("a", "14")])),
+    right(question("2*b", "84", given: [value("b", "42")])),
+    flagged(question("12", "x=12"), "the checker exited with 1"),
+  ],
+}
+
+fn publish_penalty() { publish(Key { ..doubles_key, late_penalty: "10" }.json()) }
+
 test "each student gets one grade, by the current key's penalty" {
-  with_late_class(() => {
+  with_saved_folder(late_class, () => {
     expect output_of("grades hw") == """
       student,grade,out_of,status,penalty
       "Lee, Jo",2.00,7,on time,0
@@ -1075,7 +1109,7 @@ test "each student gets one grade, by the current key's penalty" {
 }
 
 test "a roster adds a row for each student who has handed in nothing" {
-  with_late_class(() => {
+  with_saved_folder(late_class, () => {
     publish_penalty()
     roster = "fay\nann\n\n  dan \nfay\nbo\n"
     write_file("class.txt", roster)
@@ -1164,18 +1198,20 @@ test "an assignment's name has to be UTF-8 too" {
 }
 
 test "a folder that already has a name in Latin-1 still opens" {
-  with_saved_folder(
-    [saved_upload("Zo\u{10feeb}", `"a":"12"`)],
-    [saved_check("12", "12", "right")],
-    () => {
-      expect output_of("grades hw").lines()[1] == "Zo\u{10feeb},2.00,7,on time,0"
-      expect results(typed([0x5a, 0x6f, 0xeb])).contains("on time: 2/7")
-    },
-  )
+  folder = Folder {
+    keys: [sevenths_key],
+    uploads: [upload("Zo\u{10feeb}", "12 - -")],
+    verdicts: [right(question("12", "12"))],
+  }
+
+  with_saved_folder(folder, () => {
+    expect output_of("grades hw").lines()[1] == "Zo\u{10feeb},2.00,7,on time,0"
+    expect results(typed([0x5a, 0x6f, 0xeb])).contains("on time: 2/7")
+  })
 }
 
 test "results and grades go by an extension, as if it had always been the deadline" {
-  with_late_class(() => {
+  with_saved_folder(late_class, () => {
     publish_penalty()
     expect output_of("extend cy hw 2026-09-11T05:00:00-05:00")
       == "hw is due 2026-09-11T10:00:00.000Z for cy\n"
@@ -1272,7 +1308,7 @@ test "a running worker marks the work that extensions bring back, while more is 
 
 test "two extensions at the same time are both saved, as if one came after the other" {
   set_time_limit(120s)
-  with_late_class(() => {
+  with_saved_folder(late_class, () => {
     publish_penalty()
     other = "extend {each("ann", "bo")} hw 2026-09-11T12:00:00Z"
     check_concurrent("extend bo hw 2026-09-14T00:00:00Z", other, reads: ["results hw"])
@@ -1323,48 +1359,45 @@ test "while an extension may have been lost, a receipt can say on time but not l
   })
 }
 
-// b is 3a. Each list is the part's `partial_credit`, as it's written in the key.
-fn key_with_lists(for_a: Str?, for_b: Str? = none) -> Text {
-  [a, b] = [for_a, for_b].map(list => list.map(text => `,"partial_credit":` + text) else "")
-    else panic("there are two parts")
-  `{"assignment":"hw","due":"2026-09-11T00:00:00.000Z","late_penalty":10,"problems":[{"name":"1",`
-    + `"parts":[{"name":"a","marks":2,"answer":"12"`
-    + a
-    + `},{"name":"b","marks":3,"answer":"36","follow_through":{"uses":["a"],"formula":"3*a"}`
-    + b
-    + "}]}]}"
+// Each list is the part's `partial_credit`, as it's written in the key.
+fn key_with_lists(for_a: Text?, for_b: Text? = none) -> Key {
+  for_full_marks = Follow { uses: "a", formula: "3*a" }
+  Key {
+    late_penalty: "10",
+    parts: [
+      Part { ..part_a, partial_credit: for_a },
+      Part { ..part_b, follow_through: for_full_marks, partial_credit: for_b },
+    ],
+  }
 }
 
-// Runs a scene in a folder from before there was partial credit, where most of the class slipped.
-fn with_slipping_class(scene: fn()) {
-  uploads: List<Text> = [
-    saved_upload("ann", `"a":"-12","b":"36"`),
-    saved_upload("bo", `"a":"12","b":"15"`),
-    saved_upload("cy", `"a":"-12.0"`),
-    saved_upload("di", `"a":"x=-12","b":"36"`),
-    saved_upload("fay", `"a":"12.0","b":"36"`),
-    saved_upload("ed", `"a":"-12","b":"36"`, arrived: "11T05:00:00"),
-  ]
-
-  checks = [
-    saved_check("12", "-12", "wrong"),
-    saved_check("36", "36", "right"),
-    saved_check("12", "12", "right"),
-    saved_check("36", "15", "wrong"),
-    saved_check("12", "-12.0", "wrong"),
-    saved_check("12", "x=-12", "?").replace(`"?"`, `{"undecided":"the checker exited with 1"}`),
-    saved_check("12", "12.0", "right"),
-  ].map(check => check.replace(`,"method":"within 0.01"`, ""))
-
-  with_saved_folder(uploads, checks, () => {
-    write_key(key_with_lists(none))
-    scene()
-  })
+// This folder is from before there was partial credit, and most of the class slipped.
+const slipping_class = Folder {
+  keys: [key_with_lists(none)],
+  uploads: [
+    upload("ann", "-12 36"),
+    upload("bo", "12 15"),
+    upload("cy", "-12.0 -"),
+    upload("di", "x=-12 36"),
+    upload("fay", "12.0 36"),
+    upload("ed", "-12 36", arrived: "2026-09-11T05:00:00.000Z"),
+  ],
+  verdicts: [
+    wrong(question("12", "-12")),
+    right(question("36", "36")),
+    right(question("12", "12")),
+    wrong(question("36", "15")),
+    wrong(question("12", "-12.0")),
+    flagged(question("12", "x=-12"), "the checker exited with 1"),
+    right(question("12", "12.0")),
+  ],
 }
 
 test "listed marks are from 1 to the part's, and a listed answer has no space around it" {
-  with_slipping_class(() => {
-    for list in ["\{}", `{"-12": 1}`, `{"x = -12": 2, "12": 1}`] { publish(key_with_lists(list)) }
+  with_saved_folder(slipping_class, () => {
+    for list in ["\{}", `{"-12": 1}`, `{"x = -12": 2, "12": 1}`] {
+      publish(key_with_lists(list).json())
+    }
 
     saved = read_file("marking/keys.log")
     var entries: List<Text> = [`"-12": 1, "-12": 2`, `"-12": 1, "21": 3`]
@@ -1377,15 +1410,15 @@ test "listed marks are from 1 to the part's, and a listed answer has no space ar
     }
 
     for list in entries.map(entry => "\{{entry}}") + ["null", "1", `["-12"]`] {
-      expect refusal("publish -", key_with_lists(list)).contains("partial_credit")
+      expect refusal("publish -", key_with_lists(list).json()).contains("partial_credit")
       expect read_file("marking/keys.log") == saved
     }
   })
 }
 
 test "a listed slip earns its marks in work that's already handed in, by the current list" {
-  with_slipping_class(() => {
-    listed = key_with_lists(`{"-12": 1, "x=-12": 1, "12.0": 1}`, `{"15": 2}`)
+  with_saved_folder(slipping_class, () => {
+    listed = key_with_lists(`{"-12": 1, "x=-12": 1, "12.0": 1}`, `{"15": 2}`).json()
     expect run_command("publish -", input: listed)
       == CommandResult { stdout: "published hw, due 2026-09-11T00:00:00.000Z\n" }
     expect results() == """
@@ -1417,7 +1450,7 @@ test "a listed slip earns its marks in work that's already handed in, by the cur
 
     expect output_of("rule 1 wrong") == "flag 1: x=-12 is wrong for 12\n"
     for list in [`{"-12": 3}`, `{" -12": 1}`] {
-      expect refusal("publish -", key_with_lists(list)).contains("partial_credit")
+      expect refusal("publish -", key_with_lists(list).json()).contains("partial_credit")
     }
 
     expect output_of("grades hw") == """
@@ -1431,7 +1464,7 @@ test "a listed slip earns its marks in work that's already handed in, by the cur
 
       """
 
-    publish(key_with_lists(`{"-12.0": 2}`, "\{}"))
+    publish(key_with_lists(`{"-12.0": 2}`, "\{}").json())
     expect output_of("grades hw") == """
       student,grade,out_of,status,penalty
       ann,3.00,5,on time,0
@@ -1456,7 +1489,7 @@ test "a list closes a flag that can't change the mark, and a correction opens th
     work()
     _ = output_of("rule 1 wrong")
     work()
-    (flagged, asked) = (output_of("flags"), Checkers.answers())
+    (shown, asked) = (output_of("flags"), Checkers.answers())
 
     publish(key_listing_b(2))
     expect results().contains("1(b)  2/3  partial credit")
@@ -1465,7 +1498,7 @@ test "a list closes a flag that can't change the mark, and a correction opens th
     publish(key_listing_b(1))
     work()
     expect results().contains("1(b)  ?/3  waiting for a teacher (flag 2)")
-    expect output_of("flags") == flagged and Checkers.answers() == asked
+    expect output_of("flags") == shown and Checkers.answers() == asked
     _ = output_of("rule 2 right")
     expect results().contains("1(b)  2/3  follow-through")
     _ = output_of("rule 2 wrong")
