@@ -17,15 +17,25 @@ import ./scenes/handwritten {
 
 with scenarios
 
-// a is 12, b is 3a, and c is b + 1.
-const key = """
-  \{"assignment": "hw", "due": "2027-03-01T10:00:00Z", "problems": [\{"name": "1", "parts": [
-    \{"name": "a", "marks": 2, "answer": "12"},
-    \{"name": "b", "marks": 3, "answer": "36",
-      "follow_through": \{"uses": ["a"], "formula": "3*a", "marks": 2}},
-    \{"name": "c", "marks": 1, "answer": "37", "follow_through": \{"uses": ["b"], "formula": "b+1"}}
-  ]}]}
-  """
+const part_a = Part { name: "a", marks: 2, answer: "12" }
+
+const part_b = Part {
+  name: "b",
+  marks: 3,
+  answer: "36",
+  follow_through: Follow { uses: "a", formula: "3*a", marks: 2 },
+}
+
+const part_c = Part {
+  name: "c",
+  marks: 1,
+  answer: "37",
+  follow_through: Follow { uses: "b", formula: "b+1" },
+}
+
+// It's due an hour after a scene starts.
+const sample_key = Key { due: "2027-03-01T10:00:00Z", parts: [part_a, part_b, part_c] }
+const corrected_key = Key { ..sample_key, parts: [part_a, part_b, Part { ..part_c, answer: "31" }] }
 
 // What the checkers have been asked, and how many have run at once.
 type CheckerLog { asked: List<Text> = [], running: Int = 0, most_running: Int = 0 }
@@ -57,19 +67,22 @@ fn play_checker(program: Str) -> u8 {
   0
 }
 
-// Runs a scene in a department that has published the key.
+// Runs a scene in a department that has published the sample key.
 fn with_department(scene: fn()) {
   scenarios.run(main, autostart: false, other_programs: play_checker, () => {
-    publish(key)
+    publish(sample_key)
     scene()
   })
 }
 
-fn publish(text: Str) { expect run_command("publish -", input: text).exit_code == 0 }
+fn publish(key: Key) {
+  expect run_command("publish -", input: key.json()).exit_code == 0
+}
 
-// `written` is the answers to a, b and c, as in "12 36 37".
+// `written` is the answers to a, b and c, as in "12 - 37", where a dash is an empty answer.
 fn answers(written: Str) -> Text {
-  [a, b, c] = written.split(' ').list() else panic("there are three parts")
+  [a, b, c] = written.words().map(word => if word == "-" { "" } else { word })
+    else panic("there are three parts")
   "\{\"1\": \{\"a\": \"{a}\", \"b\": \"{b}\", \"c\": \"{c}\"}}"
 }
 
@@ -84,6 +97,8 @@ fn refusal(arguments: Str, input: Str = "") -> Text {
   expect outcome.exit_code == 1 and outcome.stdout == ""
   outcome.stderr
 }
+
+fn refusal_of(key: Key) -> Text { refusal("publish -", key.json()) }
 
 test "a receipt says whether the work was on time" {
   with_department(() => {
@@ -118,10 +133,16 @@ test "starting to hand in before the deadline doesn't buy more time" {
   })
 }
 
-test "bad keys and bad work are refused, with the reason" {
+test "a bad key is refused, with the reason" {
   with_department(() => {
-    expect refusal("publish -", key.replace("follow_through", "follow")).contains("key is invalid")
+    misspelled = sample_key.json().replace("follow_through", "follow")
+    expect refusal("publish -", misspelled).contains("key is invalid")
     expect refusal("publish missing.json").contains("no such file")
+  })
+}
+
+test "bad work is refused, with the reason" {
+  with_department(() => {
     expect refusal("submit ann other -", "\{}") == "marker: there's no assignment other\n"
     expect refusal("submit ann hw -", `{"2": {}}`) == "marker: the assignment has no problem 2\n"
     expect refusal("submit ann hw -", `{"1": {"z": "1"}}`) == "marker: problem 1 has no part z\n"
@@ -132,15 +153,11 @@ test "bad keys and bad work are refused, with the reason" {
   })
 }
 
-fn key_with_penalty(penalty: Str) -> Text {
-  key.replace(`"problems"`, `"late_penalty": ` + penalty + `, "problems"`)
-}
-
 test "a late penalty is a whole number from 0 to 100" {
   with_department(() => {
-    for penalty in ["0", "100"] { publish(key_with_penalty(penalty)) }
+    for penalty in ["0", "100"] { publish(Key { ..sample_key, late_penalty: penalty }) }
     for penalty in ["101", "-1", "2.5", `"10"`, "null", "true", "[]", "1e400", "9".repeat(30)[..]] {
-      expect refusal("publish -", key_with_penalty(penalty)).contains("late_penalty")
+      expect refusal_of(Key { ..sample_key, late_penalty: penalty }).contains("late_penalty")
     }
   })
 }
@@ -162,7 +179,7 @@ test "results list every part, and don't count unchecked ones as lost" {
   with_department(() => {
     expect results() == "nothing has been handed in\n"
     _ = submit("bo", "12 36 37")
-    _ = submit("ann", "12 36 ")
+    _ = submit("ann", "12 36 -")
     expect results("ann") == """
       ann, on time: 0/6 so far, with 5 still to be decided
         1(a)  ?/2  waiting for a checker
@@ -178,15 +195,15 @@ test "results list every part, and don't count unchecked ones as lost" {
 test "a resubmission replaces earlier work, but a late one doesn't replace what was on time" {
   with_department(() => {
     _ = submit("ann", "12 36 37")
-    _ = submit("ann", "12  ")
+    _ = submit("ann", "12 - -")
     wait(2h)
     _ = submit("ann", "12 36 37")
-    _ = submit("ann", " 36 ")
+    _ = submit("ann", "- 36 -")
     [on_time, late] = totals() else panic("there should be two mark sheets")
     expect on_time == "ann, on time: 0/6 so far, with 2 still to be decided"
     expect late.starts_with("ann, late by 1h") and late.contains("with 3 still")
 
-    publish(key.replace("T10:", "T12:"))  // An extension makes the last one count.
+    publish(Key { ..sample_key, due: "2027-03-01T12:00:00Z" })  // Now only the last one counts.
     expect totals() == ["ann, on time: 0/6 so far, with 3 still to be decided"]
   })
 }
@@ -200,10 +217,10 @@ test "of two uploads that wait for the journal, the one that arrived last counts
           wait(20s)
           _ = lock.take()
         },
-        () => submit("ann", "12  "),
+        () => submit("ann", "12 - -"),
         () => {
           wait(10s)
-          submit("ann", " 36 ")
+          submit("ann", "- 36 -")
         },
       )
     })
@@ -238,7 +255,7 @@ test "a mistake that's carried through costs only itself" {
 
 test "a mistake is followed through a part that it leaves close enough to the key" {
   with_department(() => {
-    publish(key.replace(`"answer": "36",`, `"answer": "36", "method": "within 3",`))
+    publish(Key { ..sample_key, parts: [part_a, Part { ..part_b, method: "within 3" }, part_c] })
     _ = submit("ann", "13 39 40")
     work()
     expect results() == """
@@ -271,7 +288,7 @@ test "a corrected key remarks old work, and only the parts that it changes" {
     _ = submit("bo", "12 36 37")
     work()
     before = Checkers.answers()
-    publish(key.replace(`"37"`, `"31"`))
+    publish(corrected_key)
     expect results("bo").contains("1(c)  ?/1  waiting for a checker")
     work("--pool 1")
     expect Checkers.answers() == "{before} 31 37"
@@ -356,7 +373,7 @@ test "a timeout is flagged and not scored, and a ruling releases the parts behin
 
 test "a flag on a second look shows the student's own values" {
   with_department(() => {
-    _ = submit("ann", "10 30? ")
+    _ = submit("ann", "10 30? -")
     work()
     _ = output_of("rule 1 wrong")
     work()
@@ -425,8 +442,8 @@ test "whatever fails, work that got a receipt is kept and marked" {
 test "whatever fails while marking, no mark is wrong, and a retry finishes the work" {
   set_time_limit(120s)
   with_department(() => {
-    _ = submit("ann", "10 30 ")
-    _ = submit("bo", "12  ")
+    _ = submit("ann", "10 30 -")
+    _ = submit("bo", "12 - -")
     _ = simulate(() => run_command("work --checker quick --until-idle --pool 2"))
     expect not results("bo").contains("wrong") and not results("ann").contains("0/3")
     _ = output_of("retry")
@@ -441,7 +458,7 @@ test "whatever fails, a correction, an extension or a ruling happens in full or 
     wait(2h)
     _ = submit("ann", "12? 36 37")
     work()
-    write_file("corrected.json", key.replace(`"37"`, `"31"`))
+    write_file("corrected.json", corrected_key.json())
     command = each("publish corrected.json", "extend ann hw 2027-03-02T00:00:00Z", "rule 1 right")
     check_all_or_nothing(command, reads: ["results hw"], ignored_files: [
       "marking/keys.log", "marking/extensions.log", "marking/verdicts.log",
@@ -457,7 +474,7 @@ test "handing in, correcting, marking and reading can all happen at once" {
       _ = tasks.all(
         () => submit("ann", "10 30 31"),
         () => submit("bo", "12 36 37"),
-        () => publish(key.replace(`"37"`, `"31"`)),
+        () => publish(corrected_key),
         () => results(),
       )
     })
@@ -470,7 +487,7 @@ test "handing in, correcting, marking and reading can all happen at once" {
 test "a ruling stands when it races with a retry and the worker" {
   set_time_limit(120s)
   with_department(() => {
-    _ = submit("ann", "10? 30 ")
+    _ = submit("ann", "10? 30 -")
     work()
     worker = start_command("work --checker quick")
     simulate(only: [], () => {
@@ -491,7 +508,7 @@ test "a running worker marks an assignment that's published and handed in at the
       _ = tasks.all(
         () => submit("ann", "12 36 37"),
         () => {
-          publish(key.replace(`"hw"`, `"quiz"`))
+          publish(Key { ..sample_key, assignment: "quiz" })
           expect run_command("submit ann quiz -", input: answers("10 30 31")).exit_code == 0
         },
       )
@@ -505,19 +522,10 @@ test "a running worker marks an assignment that's published and handed in at the
 
 test "a problem that's left out is blank, and a deadline may be far away" {
   with_department(() => {
-    publish(key.replace("2027-03-01T10:00:00Z", "9999-12-31T23:59:59-05:00"))
+    publish(Key { ..sample_key, due: "9999-12-31T23:59:59-05:00" })
     expect run_command("submit ann hw -", input: "\{}").stdout.ends_with(", on time\n")
     expect totals() == ["ann, on time: 0/6"] and results().count("blank") == 3
   })
-}
-
-const part_a = Part { name: "a", marks: 2, answer: "12" }
-
-const part_b = Part {
-  name: "b",
-  marks: 3,
-  answer: "36",
-  follow_through: Follow { uses: "a", formula: "3*a", marks: 2 },
 }
 
 const close = "within 0.01"
@@ -775,19 +783,20 @@ test "the key's own text isn't followed in a part that has no method" {
 
 test "a correction that loses parts is refused, unless it's meant to" {
   with_department(() => {
-    _ = submit("ann", "12 36 ")
+    _ = submit("ann", "12 36 -")
     work()
     saved = read_file("marking/keys.log")
-    renamed = key.replace(`"name": "1"`, `"name": "Q1"`)
-    complaint = refusal("publish -", renamed)
+    renamed = Key { ..sample_key, problem: "Q1" }
+    complaint = refusal_of(renamed)
     expect complaint.contains("1(a), 1(b), 1(c)") and complaint.contains("--drop-parts")
 
     // Nobody has answered 1(c).
-    complaint_about_c = refusal("publish -", key.replace(`"name": "c"`, `"name": "d"`))
+    without_c = Key { ..sample_key, parts: [part_a, part_b, Part { ..part_c, name: "d" }] }
+    complaint_about_c = refusal_of(without_c)
     expect complaint_about_c.contains("1(c)") and not complaint_about_c.contains("1(b)")
     expect read_file("marking/keys.log") == saved and totals() == ["ann, on time: 5/6"]
 
-    write_file("renamed.json", renamed)
+    write_file("renamed.json", renamed.json())
     expect output_of("publish renamed.json --drop-parts")
       == "published hw, due 2027-03-01T10:00:00.000Z\n"
     expect totals() == ["ann, on time: 0/6"]
@@ -795,25 +804,22 @@ test "a correction that loses parts is refused, unless it's meant to" {
   })
 }
 
-fn key_with_parts(names: Str) -> Text {
-  parts = names.words().map(name => "\{\"name\": \"{name}\", \"marks\": 1, \"answer\": \"1\"}")
-  `{"assignment": "hw", "due": "2027-03-01T10:00:00Z", "problems": [{"name": "1", "parts": [`
-    + parts.join(",")
-    + "]}]}"
+fn key_with_parts(names: Str) -> Key {
+  Key { ..sample_key, parts: names.words().map(name => Part { name, marks: 1, answer: "1" }) }
 }
 
 test "adding or reordering parts needs no option, and nor does another assignment" {
   with_department(() => {
     publish(key_with_parts("c d a b"))
-    publish(key_with_parts("z").replace(`"hw"`, `"quiz"`))
+    publish(Key { ..key_with_parts("z"), assignment: "quiz" })
   })
 }
 
 test "of two corrections that each add a part at the same time, one is refused" {
   set_time_limit(120s)
   with_department(() => {
-    write_file("d.json", key_with_parts("a b c d"))
-    write_file("e.json", key_with_parts("a b c e"))
+    write_file("d.json", key_with_parts("a b c d").json())
+    write_file("e.json", key_with_parts("a b c e").json())
     outcomes =
       simulate(only: [], () => tasks.map(["d", "e"], name => run_command("publish {name}.json")))
     expect outcomes.map(outcome => outcome.exit_code).sorted() == [0, 1]
@@ -824,8 +830,8 @@ test "a correction is compared with one that drops parts at the same time" {
   set_time_limit(120s)
   with_department(() => {
     _ = submit("ann", "12 36 37")
-    write_file("d.json", key_with_parts("a b c d"))
-    write_file("e.json", key_with_parts("a e"))
+    write_file("d.json", key_with_parts("a b c d").json())
+    write_file("e.json", key_with_parts("a e").json())
     check_concurrent("publish d.json", "publish e.json --drop-parts", reads: ["results hw"])
   })
 }
@@ -853,7 +859,7 @@ test "a damaged last upload is warned of, and is kept when the next one cuts it 
 
       """
 
-    _ = submit("bo", "12  ")
+    _ = submit("bo", "12 - -")
     expect read_file("marking/submissions.log.dropped") == "{damaged.lines()[1]}\n"
     expect run_command("results hw").stderr.contains("marking/submissions.log.dropped")
     io.remove("marking/submissions.log.dropped")
@@ -1031,7 +1037,8 @@ test "the limit doesn't apply to keys, or to uploads that are already saved" {
   }
 
   with_saved_folder(folder, () => {
-    publish(sevenths_key.json() + " ".repeat(1_048_577))
+    expect run_command("publish -", input: sevenths_key.json() + " ".repeat(1_048_577)).exit_code
+      == 0
     expect totals() == ["ann, on time: 2/7"]
   })
 }
@@ -1078,7 +1085,7 @@ const late_class = Folder {
   ],
 }
 
-fn publish_penalty() { publish(Key { ..doubles_key, late_penalty: "10" }.json()) }
+fn publish_penalty() { publish(Key { ..doubles_key, late_penalty: "10" }) }
 
 test "each student gets one grade, by the current key's penalty" {
   with_saved_folder(late_class, () => {
@@ -1255,10 +1262,10 @@ test "an extension can come first, outlasts a correction, and can be taken back"
   with_department(() => {
     _ = output_of("extend ann hw 2027-03-01T12:00:00Z")
     expect output_of("grades hw") == "student,grade,out_of,status,penalty\n"
-    publish(key_with_penalty("10"))
+    publish(Key { ..sample_key, late_penalty: "10" })
     wait(2h)
-    expect submit("ann", "  ").ends_with(", on time\n")
-      and submit("bo", "  ").contains("late by 1h")
+    expect submit("ann", "- - -").ends_with(", on time\n")
+      and submit("bo", "- - -").contains("late by 1h")
     expect totals()[0] == "ann, on time: 0/6"
     _ = output_of("extend ann hw 2000-01-01T00:00:00Z")
     expect totals()[0].starts_with("ann, late by 1h")
@@ -1271,12 +1278,12 @@ test "an extension needs an assignment, and takes just the times that a key does
       == "marker: there's no assignment other\n"
     for due in ["tomorrow", "2027-03-02", "2027-03-02T00:00:00", "2027-02-30T00:00:00Z", "86400"] {
       expect run_command("extend ann hw {due}").exit_code == 2
-      _ = refusal("publish -", key.replace("2027-03-01T10:00:00Z", due))
+      _ = refusal_of(Key { ..sample_key, due })
     }
 
     expect read_file("marking/extensions.log") is none
     for due in ["0000-01-01T00:00:00+05:00", "9999-12-31T23:59:59-05:00"] {
-      publish(key.replace("2027-03-01T10:00:00Z", due))
+      publish(Key { ..sample_key, due })
       _ = output_of("extend ann hw {due}")
       expect results() == "nothing has been handed in\n"  // It can be read back.
     }
@@ -1289,14 +1296,14 @@ test "a running worker marks the work that extensions bring back, while more is 
     wait(90m)
     for student in ["ann", "bo"] { _ = submit(student, "10 30 31") }
     wait(1h)
-    for student in ["ann", "bo"] { _ = submit(student, "  ") }
+    for student in ["ann", "bo"] { _ = submit(student, "- - -") }
     _worker = start_command("work --checker quick")
     wait(5s)
     simulate(only: [], () => {
       _ = tasks.all(
         () => output_of("extend ann hw 2027-03-01T11:00:00Z"),
         () => output_of("extend bo hw 2027-03-01T11:00:00Z"),
-        () => submit("ann", "12  "),
+        () => submit("ann", "12 - -"),
         () => output_of("grades hw"),
       )
     })
@@ -1325,7 +1332,7 @@ test "a damaged extension stops other commands, but not handing in" {
     expect refusal("submit bo hw -", `{"1": {"z": "12"}}`) == "marker: problem 1 has no part z\n"
     expect read_file("marking/submissions.log") is none
 
-    outcome = run_command("submit bo hw -", input: answers("12  "))
+    outcome = run_command("submit bo hw -", input: answers("12 - -"))
     expect outcome.exit_code == 0 and outcome.stderr.contains(complaint)
     expect outcome.stdout.starts_with("received hw from bo at 2027-03-01T09:")
     expect outcome.stdout.ends_with("Z\n")
@@ -1345,17 +1352,18 @@ test "while an extension may have been lost, a receipt can say on time but not l
   with_department(() => {
     _ = output_of("extend ann hw 2027-03-02T00:00:00Z")
     cut_off("extensions.log", 1)
-    expect submit("ann", "12  ").ends_with(", on time\n")
+    expect submit("ann", "12 - -").ends_with(", on time\n")
 
     wait(2h)
-    outcome = run_command("submit ann hw -", input: answers("12  "))
+    outcome = run_command("submit ann hw -", input: answers("12 - -"))
     expect outcome.exit_code == 0 and outcome.stdout.ends_with("Z\n")
     expect outcome.stderr.contains("marking/extensions.log: the last line is damaged")
 
     _ = output_of("extend ann hw 2027-03-02T00:00:00Z")
-    expect submit("ann", "12  ").ends_with(", on time\n") and submit("bo", "12  ").ends_with("Z\n")
+    expect submit("ann", "12 - -").ends_with(", on time\n")
+      and submit("bo", "12 - -").ends_with("Z\n")
     io.remove("marking/extensions.log.dropped")
-    expect submit("bo", "12  ").contains(", late by 1h")
+    expect submit("bo", "12 - -").contains(", late by 1h")
   })
 }
 
@@ -1395,9 +1403,7 @@ const slipping_class = Folder {
 
 test "listed marks are from 1 to the part's, and a listed answer has no space around it" {
   with_saved_folder(slipping_class, () => {
-    for list in ["\{}", `{"-12": 1}`, `{"x = -12": 2, "12": 1}`] {
-      publish(key_with_lists(list).json())
-    }
+    for list in ["\{}", `{"-12": 1}`, `{"x = -12": 2, "12": 1}`] { publish(key_with_lists(list)) }
 
     saved = read_file("marking/keys.log")
     var entries: List<Text> = [`"-12": 1, "-12": 2`, `"-12": 1, "21": 3`]
@@ -1410,7 +1416,7 @@ test "listed marks are from 1 to the part's, and a listed answer has no space ar
     }
 
     for list in entries.map(entry => "\{{entry}}") + ["null", "1", `["-12"]`] {
-      expect refusal("publish -", key_with_lists(list).json()).contains("partial_credit")
+      expect refusal_of(key_with_lists(list)).contains("partial_credit")
       expect read_file("marking/keys.log") == saved
     }
   })
@@ -1450,7 +1456,7 @@ test "a listed slip earns its marks in work that's already handed in, by the cur
 
     expect output_of("rule 1 wrong") == "flag 1: x=-12 is wrong for 12\n"
     for list in [`{"-12": 3}`, `{" -12": 1}`] {
-      expect refusal("publish -", key_with_lists(list).json()).contains("partial_credit")
+      expect refusal_of(key_with_lists(list)).contains("partial_credit")
     }
 
     expect output_of("grades hw") == """
@@ -1464,7 +1470,7 @@ test "a listed slip earns its marks in work that's already handed in, by the cur
 
       """
 
-    publish(key_with_lists(`{"-12.0": 2}`, "\{}").json())
+    publish(key_with_lists(`{"-12.0": 2}`, "\{}"))
     expect output_of("grades hw") == """
       student,grade,out_of,status,penalty
       ann,3.00,5,on time,0
@@ -1478,14 +1484,15 @@ test "a listed slip earns its marks in work that's already handed in, by the cur
   })
 }
 
-// The first key, with the answer 30? listed for b, whose follow-through is worth 2.
-fn key_listing_b(marks: Int) -> Text {
-  key.replace(`"answer": "36",`, `"answer": "36", "partial_credit": {"30?": ` + "{marks}},")
+// The sample key, with the answer 30? listed for b, whose follow-through is worth 2.
+fn key_listing_b(marks: Int) -> Key {
+  listed_b = Part { ..part_b, partial_credit: "\{\"30?\": {marks}}" }
+  Key { ..sample_key, parts: [part_a, listed_b, part_c] }
 }
 
 test "a list closes a flag that can't change the mark, and a correction opens the same one" {
   with_department(() => {
-    _ = submit("ann", "10 30? ")
+    _ = submit("ann", "10 30? -")
     work()
     _ = output_of("rule 1 wrong")
     work()
@@ -1509,11 +1516,11 @@ test "a list closes a flag that can't change the mark, and a correction opens th
 test "a running worker makes the second look that a list had saved it, once the list is removed" {
   with_department(() => {
     publish(key_listing_b(2))
-    _ = submit("ann", "10 30? ")
+    _ = submit("ann", "10 30? -")
     _worker = start_command("work --checker quick")
     wait(1m)
     expect results().contains("1(b)  2/3  partial credit") and Checkers.answers() == "10 30?"
-    publish(key)
+    publish(sample_key)
     wait(1m)
     expect results().contains("1(b)  2/3  follow-through") and Checkers.answers() == "10 30? 30?"
   })
