@@ -1,4 +1,5 @@
-// These tests run the real main on a simulated machine, whose clock starts just after 09:00.
+// What the tests in scenes/ share. Each scene runs the real main on a simulated machine, whose
+// clock starts just after 09:00 on 2027-03-01.
 import exec
 import io
 import json
@@ -17,16 +18,16 @@ import ./scenes/handwritten {
 
 with scenarios
 
-const part_a = Part { name: "a", marks: 2, answer: "12" }
+pub const part_a = Part { name: "a", marks: 2, answer: "12" }
 
-const part_b = Part {
+pub const part_b = Part {
   name: "b",
   marks: 3,
   answer: "36",
   follow_through: Follow { uses: "a", formula: "3*a", marks: 2 },
 }
 
-const part_c = Part {
+pub const part_c = Part {
   name: "c",
   marks: 1,
   answer: "37",
@@ -34,13 +35,39 @@ const part_c = Part {
 }
 
 // It's due an hour after a scene starts.
-const sample_key = Key { due: "2027-03-01T10:00:00Z", parts: [part_a, part_b, part_c] }
-const corrected_key = Key { ..sample_key, parts: [part_a, part_b, Part { ..part_c, answer: "31" }] }
+pub const sample_key = Key { due: "2027-03-01T10:00:00Z", parts: [part_a, part_b, part_c] }
+
+pub const corrected_key = Key {
+  ..sample_key,
+  parts: [part_a, part_b, Part { ..part_c, answer: "31" }],
+}
+
+pub const close = "within 0.01"
+
+pub const sevenths_key = Key {
+  parts: [
+    part_a,
+    Part {
+      name: "b",
+      marks: 2,
+      answer: "12/7",
+      method: close,
+      follow_through: Follow { uses: "a", formula: "a/7", marks: 1 },
+    },
+    Part {
+      name: "c",
+      marks: 3,
+      answer: "1200/7",
+      method: close,
+      follow_through: Follow { uses: "b", formula: "100*b", marks: 2 },
+    },
+  ],
+}
 
 // What the checkers have been asked, and how many have run at once.
-type CheckerLog { asked: List<Text> = [], running: Int = 0, most_running: Int = 0 }
+pub data CheckerLog { asked: List<Text> = [], running: Int = 0, most_running: Int = 0 }
 
-shared port Checkers = CheckerLog { begin, end, answers, peak }
+pub shared port Checkers = CheckerLog { begin, end, answers, peak }
 with Checkers = CheckerLog {}
 
 fn CheckerLog.begin(edit self, answer: Str) {
@@ -68,110 +95,60 @@ fn play_checker(program: Str) -> u8 {
 }
 
 // Runs a scene in a department that has published the sample key.
-fn with_department(scene: fn()) {
+pub fn with_department(scene: fn()) {
   scenarios.run(main, autostart: false, other_programs: play_checker, () => {
     publish(sample_key)
     scene()
   })
 }
 
-fn publish(key: Key) {
-  expect run_command("publish -", input: key.json()).exit_code == 0
-}
-
-// `written` is the answers to a, b and c, as in "12 - 37", where a dash is an empty answer.
-fn answers(written: Str) -> Text {
-  [a, b, c] = written.words().map(word => if word == "-" { "" } else { word })
-    else panic("there are three parts")
-  "\{\"1\": \{\"a\": \"{a}\", \"b\": \"{b}\", \"c\": \"{c}\"}}"
-}
-
-fn submit(student: Str, written: Str) -> Text {
-  receipt = run_command("submit {student} hw -", input: answers(written))
-  expect receipt.exit_code == 0
-  receipt.stdout
-}
-
-fn refusal(arguments: Str, input: Str = "") -> Text {
-  outcome = run_command(arguments, input: input)
-  expect outcome.exit_code == 1 and outcome.stdout == ""
-  outcome.stderr
-}
-
-fn refusal_of(key: Key) -> Text { refusal("publish -", key.json()) }
-
-test "a receipt says whether the work was on time" {
-  with_department(() => {
-    expect submit("ann", "12 36 37").ends_with(", on time\n")
-    wait(90m)
-    expect submit("bo", "12 36 37").contains(", late by 30m")
+// Runs a scene in a folder that was written by hand. Any checker exits with 1.
+pub fn with_saved_folder(folder: Folder, scene: fn()) {
+  scenarios.run(main, autostart: false, other_programs: _ => 1, () => {
+    folder.write()
+    scene()
   })
 }
 
-test "work that waits for the journal until after the deadline is still on time" {
-  with_department(() => {
-    wait(59m)
-    var lock = some(io.lock("marking/submissions.log"))
-    (_, receipt) = tasks.all(
-      () => {
-        wait(2m)
-        _ = lock.take()
-      },
-      () => submit("ann", "12 36 37"),
-    )
-    expect receipt.ends_with(", on time\n")
-  })
-}
-
-test "starting to hand in before the deadline doesn't buy more time" {
-  with_department(() => {
-    process = start_command("submit ann hw -")
-    wait(2h)
-    process.type_text(answers("12 36 37"))
-    process.close_input()
-    expect process.wait_for_exit(1m) == 0 and process.stdout().contains("late by")
-  })
-}
-
-test "a bad key is refused, with the reason" {
-  with_department(() => {
-    misspelled = sample_key.json().replace("follow_through", "follow")
-    expect refusal("publish -", misspelled).contains("key is invalid")
-    expect refusal("publish missing.json").contains("no such file")
-  })
-}
-
-test "bad work is refused, with the reason" {
-  with_department(() => {
-    expect refusal("submit ann other -", "\{}") == "marker: there's no assignment other\n"
-    expect refusal("submit ann hw -", `{"2": {}}`) == "marker: the assignment has no problem 2\n"
-    expect refusal("submit ann hw -", `{"1": {"z": "1"}}`) == "marker: problem 1 has no part z\n"
-    expect refusal("submit ann hw -", `{"1": {"a": "1", "a": "2"}}`).contains("are invalid")
-    expect refusal("submit ann hw -", `{"1": {"a": 12}}`).contains("1.a")
-    expect refusal("--folder typo submit ann hw -", "\{}").contains("publish a key first")
-    expect run_command("submit '' hw -").exit_code == 2
-  })
-}
-
-test "a late penalty is a whole number from 0 to 100" {
-  with_department(() => {
-    for penalty in ["0", "100"] { publish(Key { ..sample_key, late_penalty: penalty }) }
-    for penalty in ["101", "-1", "2.5", `"10"`, "null", "true", "[]", "1e400", "9".repeat(30)[..]] {
-      expect refusal_of(Key { ..sample_key, late_penalty: penalty }).contains("late_penalty")
-    }
-  })
-}
-
-fn output_of(arguments: Str) -> Text {
+pub fn output_of(arguments: Str) -> Text {
   outcome = run_command(arguments)
   expect outcome.exit_code == 0
   outcome.stdout
 }
 
-fn results(student: Str = "") -> Text { output_of("results hw {student}") }
+pub fn refusal(arguments: Str, input: Str = "") -> Text {
+  outcome = run_command(arguments, input: input)
+  expect outcome.exit_code == 1 and outcome.stdout == ""
+  outcome.stderr
+}
+
+pub fn refusal_of(key: Key) -> Text { refusal("publish -", key.json()) }
+
+pub fn publish(key: Key) {
+  expect run_command("publish -", input: key.json()).exit_code == 0
+}
+
+// `written` is the answers to a, b and c, as in "12 - 37", where a dash is an empty answer.
+pub fn answers(written: Str) -> Text {
+  [a, b, c] = written.words().map(word => if word == "-" { "" } else { word })
+    else panic("there are three parts")
+  "\{\"1\": \{\"a\": \"{a}\", \"b\": \"{b}\", \"c\": \"{c}\"}}"
+}
+
+pub fn submit(student: Str, written: Str) -> Text {
+  receipt = run_command("submit {student} hw -", input: answers(written))
+  expect receipt.exit_code == 0
+  receipt.stdout
+}
+
+pub fn work(options: Str = "") {
+  expect run_command("work --checker slow --until-idle {options}").exit_code == 0
+}
+
+pub fn results(student: Str = "") -> Text { output_of("results hw {student}") }
 
 // The first line of each mark sheet.
-fn totals() -> List<Text> {
+pub fn totals() -> List<Text> {
   results().lines().filter(line => line != "" and not line.starts_with(" ")).map(line => copy line)
 }
 
@@ -190,47 +167,6 @@ test "results list every part, and don't count unchecked ones as lost" {
     expect results() == results("ann") + "\n" + results("bo")
     expect refusal("results other") == "marker: there's no assignment other\n"
   })
-}
-
-test "a resubmission replaces earlier work, but a late one doesn't replace what was on time" {
-  with_department(() => {
-    _ = submit("ann", "12 36 37")
-    _ = submit("ann", "12 - -")
-    wait(2h)
-    _ = submit("ann", "12 36 37")
-    _ = submit("ann", "- 36 -")
-    [on_time, late] = totals() else panic("there should be two mark sheets")
-    expect on_time == "ann, on time: 0/6 so far, with 2 still to be decided"
-    expect late.starts_with("ann, late by 1h") and late.contains("with 3 still")
-
-    publish(Key { ..sample_key, due: "2027-03-01T12:00:00Z" })  // Now only the last one counts.
-    expect totals() == ["ann, on time: 0/6 so far, with 3 still to be decided"]
-  })
-}
-
-test "of two uploads that wait for the journal, the one that arrived last counts" {
-  with_department(() => {
-    var lock = some(io.lock("marking/submissions.log"))
-    simulate(only: [], () => {
-      _ = tasks.all(
-        () => {
-          wait(20s)
-          _ = lock.take()
-        },
-        () => submit("ann", "12 - -"),
-        () => {
-          wait(10s)
-          submit("ann", "- 36 -")
-        },
-      )
-    })
-
-    expect totals() == ["ann, on time: 0/6 so far, with 3 still to be decided"]
-  })
-}
-
-fn work(options: Str = "") {
-  expect run_command("work --checker slow --until-idle {options}").exit_code == 0
 }
 
 test "a mistake that's carried through costs only itself" {
@@ -520,44 +456,6 @@ test "a running worker marks an assignment that's published and handed in at the
   })
 }
 
-test "a problem that's left out is blank, and a deadline may be far away" {
-  with_department(() => {
-    publish(Key { ..sample_key, due: "9999-12-31T23:59:59-05:00" })
-    expect run_command("submit ann hw -", input: "\{}").stdout.ends_with(", on time\n")
-    expect totals() == ["ann, on time: 0/6"] and results().count("blank") == 3
-  })
-}
-
-const close = "within 0.01"
-
-const sevenths_key = Key {
-  parts: [
-    part_a,
-    Part {
-      name: "b",
-      marks: 2,
-      answer: "12/7",
-      method: close,
-      follow_through: Follow { uses: "a", formula: "a/7", marks: 1 },
-    },
-    Part {
-      name: "c",
-      marks: 3,
-      answer: "1200/7",
-      method: close,
-      follow_through: Follow { uses: "b", formula: "100*b", marks: 2 },
-    },
-  ],
-}
-
-// Runs a scene in a folder that was written by hand. Any checker exits with 1.
-fn with_saved_folder(folder: Folder, scene: fn()) {
-  scenarios.run(main, autostart: false, other_programs: _ => 1, () => {
-    folder.write()
-    scene()
-  })
-}
-
 test "a second look with no skipped part keeps its verdict, its ruling and its flag's number" {
   b_from_a = question("a/7", "3", close, given: [value("a", "14")])
   c_from_b = question("100*b", "300", close, given: [value("b", "3")])
@@ -781,61 +679,6 @@ test "the key's own text isn't followed in a part that has no method" {
   })
 }
 
-test "a correction that loses parts is refused, unless it's meant to" {
-  with_department(() => {
-    _ = submit("ann", "12 36 -")
-    work()
-    saved = read_file("marking/keys.log")
-    renamed = Key { ..sample_key, problem: "Q1" }
-    complaint = refusal_of(renamed)
-    expect complaint.contains("1(a), 1(b), 1(c)") and complaint.contains("--drop-parts")
-
-    // Nobody has answered 1(c).
-    without_c = Key { ..sample_key, parts: [part_a, part_b, Part { ..part_c, name: "d" }] }
-    complaint_about_c = refusal_of(without_c)
-    expect complaint_about_c.contains("1(c)") and not complaint_about_c.contains("1(b)")
-    expect read_file("marking/keys.log") == saved and totals() == ["ann, on time: 5/6"]
-
-    write_file("renamed.json", renamed.json())
-    expect output_of("publish renamed.json --drop-parts")
-      == "published hw, due 2027-03-01T10:00:00.000Z\n"
-    expect totals() == ["ann, on time: 0/6"]
-    publish(renamed)  // It's only compared with the current key.
-  })
-}
-
-fn key_with_parts(names: Str) -> Key {
-  Key { ..sample_key, parts: names.words().map(name => Part { name, marks: 1, answer: "1" }) }
-}
-
-test "adding or reordering parts needs no option, and nor does another assignment" {
-  with_department(() => {
-    publish(key_with_parts("c d a b"))
-    publish(Key { ..key_with_parts("z"), assignment: "quiz" })
-  })
-}
-
-test "of two corrections that each add a part at the same time, one is refused" {
-  set_time_limit(120s)
-  with_department(() => {
-    write_file("d.json", key_with_parts("a b c d").json())
-    write_file("e.json", key_with_parts("a b c e").json())
-    outcomes =
-      simulate(only: [], () => tasks.map(["d", "e"], name => run_command("publish {name}.json")))
-    expect outcomes.map(outcome => outcome.exit_code).sorted() == [0, 1]
-  })
-}
-
-test "a correction is compared with one that drops parts at the same time" {
-  set_time_limit(120s)
-  with_department(() => {
-    _ = submit("ann", "12 36 37")
-    write_file("d.json", key_with_parts("a b c d").json())
-    write_file("e.json", key_with_parts("a e").json())
-    check_concurrent("publish d.json", "publish e.json --drop-parts", reads: ["results hw"])
-  })
-}
-
 test "a damaged last upload is warned of, and is kept when the next one cuts it off" {
   folder = Folder {
     keys: [sevenths_key],
@@ -990,56 +833,6 @@ test "each file of dropped lines is named for as long as it exists, even without
     }
 
     expect run_command(command) == CommandResult { stdout: printed }
-  })
-}
-
-// Only 1(a) is answered.
-fn upload_of_size(size: Size) -> Text {
-  (start, end) = (`{"1": {"a": "`, `"}}`)
-  start + "7".repeat(size - start.size - end.size) + end
-}
-
-test "an upload of more than 1,048,576 bytes is refused, and the earlier one stands" {
-  with_department(() => {
-    _ = submit("ann", "12 36 37")
-    saved = read_file("marking/submissions.log")
-    expect refusal("submit ann hw -", upload_of_size(1_048_577)).contains("1,048,576")
-    expect read_file("marking/submissions.log") == saved
-    expect run_command("submit ann hw -", input: upload_of_size(1_048_576)).exit_code == 0
-    expect totals() == ["ann, on time: 0/6 so far, with 2 still to be decided"]
-  })
-}
-
-test "the limit is on bytes, whatever they are and wherever they come from" {
-  with_department(() => {
-    too_large = each(
-      upload_of_size(1_048_577).replace("77", "é"),
-      answers("12 36 37") + " ".repeat(1_048_576),
-    )
-
-    write_file("answers.json", too_large)
-    expect refusal("submit ann hw answers.json").contains("1,048,576")
-
-    // It doesn't wait for the end of an upload that may have none.
-    process = start_command("submit ann hw -")
-    process.type_text(too_large)
-    expect process.wait_for_exit(1m) == 1 and process.stderr().contains("1,048,576")
-    expect results() == "nothing has been handed in\n"
-  })
-}
-
-test "the limit doesn't apply to keys, or to uploads that are already saved" {
-  huge = "7".repeat(1_048_577)
-  folder = Folder {
-    keys: [sevenths_key],
-    uploads: [upload("ann", huge)],
-    verdicts: [right(question("12", huge))],
-  }
-
-  with_saved_folder(folder, () => {
-    expect run_command("publish -", input: sevenths_key.json() + " ".repeat(1_048_577)).exit_code
-      == 0
-    expect totals() == ["ann, on time: 2/7"]
   })
 }
 
