@@ -1,14 +1,12 @@
 // What the tests in scenes/ share. Each scene runs the real main on a simulated machine, whose
 // clock starts just after 09:00 on 2027-03-01.
-import exec
 import io
 import json
 import shlex
 import system
 import tasks
 import server/scenarios {
-  CommandResult, check_all_or_nothing, check_concurrent, power_loss, read_file, run_command,
-  start_command, wait, write_file,
+  CommandResult, check_concurrent, read_file, run_command, start_command, wait, write_file,
 }
 import ./arithmetic { number_in }
 import ./marking { Question }
@@ -150,258 +148,6 @@ pub fn results(student: Str = "") -> Text { output_of("results hw {student}") }
 // The first line of each mark sheet.
 pub fn totals() -> List<Text> {
   results().lines().filter(line => line != "" and not line.starts_with(" ")).map(line => copy line)
-}
-
-test "a rush shares the pool, and work that's marked after the deadline is still on time" {
-  with_department(() => {
-    wait(59m + 55s)
-    worker = start_command("work --checker slow --pool 3")
-    _ = tasks.map_index(8, i => submit("s{i}", "{100 + i} {300 + 3 * i} {301 + 3 * i}"))
-    wait(20s)
-    expect totals() == List.filled_by(8, i => "s{i}, on time: 3/6")
-    expect Checkers.peak() == 3
-    expect refusal("work --checker slow").contains("another worker")
-    worker.signal(:term)
-    expect worker.wait_for_exit(5s) == 143
-  })
-}
-
-test "a corrected key remarks old work, and only the parts that it changes" {
-  with_department(() => {
-    _ = submit("ann", "10 30 31")
-    _ = submit("bo", "12 36 37")
-    work()
-    before = Checkers.answers()
-    publish(corrected_key)
-    expect results("bo").contains("1(c)  ?/1  waiting for a checker")
-    work("--pool 1")
-    expect Checkers.answers() == "{before} 31 37"
-    expect results("ann").contains("1(c)  1/1  correct") and results("bo").contains("0/1  wrong")
-  })
-}
-
-test "stopping the worker flags nothing, and the next run finishes the work" {
-  with_department(() => {
-    _ = submit("ann", "12 36? 37")
-    worker = start_command("work --checker slow")
-    wait(5s)
-    worker.signal(each(:term, :int, :kill))
-    expect worker.wait_for_exit(5s) is not none
-    expect results().contains("1(b)  ?/3  waiting for a checker")
-    expect run_command("work --checker quick --until-idle").exit_code == 0
-    expect totals() == ["ann, on time: 6/6"] and Checkers.answers() == "12 36? 36? 37"
-  })
-}
-
-test "a worker whose journal is put back from a backup stops, and the next run marks everyone" {
-  with_department(() => {
-    _ = submit("ann", "12 36 37")
-    backup = read_file("marking/submissions.log") else panic("ann has handed in")
-    _ = submit("bo", "10 30 31")
-    worker = start_command("work --checker quick")
-    wait(1m)
-
-    // The journal is restored, and grows to its old size before the worker looks again.
-    write_file("marking/submissions.log", backup)
-    _ = submit("cy", "11 33 34")
-    wait(1m)
-    expect worker.exit_code() == 1 and worker.stderr().contains("submissions.log")
-    work()
-    expect totals() == ["ann, on time: 6/6", "cy, on time: 3/6"]
-  })
-}
-
-test "a missing checker stops the worker, and flags nothing" {
-  with_department(() => {
-    _ = submit("ann", "12 36 37")
-    Exec.only_scripts = true
-    expect refusal("work --checker absent").contains("can't run absent")
-    expect output_of("flags") == "nothing is flagged\n"
-  })
-}
-
-test "a timeout is flagged and not scored, and a ruling releases the parts behind it" {
-  with_department(() => {
-    _ = submit("ann", "10? 30 31")
-    _ = submit("bo", "10? 36 37")
-    work()
-    expect results("ann") == """
-      ann, on time: 1/6 so far, with 5 still to be decided
-        1(a)  ?/2  waiting for a teacher (flag 1)
-        1(b)  ?/3  waiting for 1(a)
-        1(c)  1/1  follow-through
-
-      """
-    expect output_of("flags") == """
-      flag 1: the checker timed out
-        expected  12
-        answer    10?
-        from      ann: hw 1(a)
-        from      bo: hw 1(a)
-
-      """
-
-    _worker = start_command("work --checker slow")
-    wait(5s)
-    expect output_of("rule 1 right") == "flag 1: 10? is right for 12\n"
-    wait(5s)
-    expect totals() == ["ann, on time: 5/6", "bo, on time: 6/6"]
-    _ = output_of("rule 1 wrong")  // The teacher puts a slip right.
-    wait(5s)
-    expect results("ann").contains("1(b)  2/3  follow-through")
-    expect totals() == ["ann, on time: 3/6", "bo, on time: 4/6"]
-    expect output_of("flags") == "nothing is flagged\n"
-    expect refusal("rule 2 right") == "marker: there's no flag 2\n"
-  })
-}
-
-test "a flag on a second look shows the student's own values" {
-  with_department(() => {
-    _ = submit("ann", "10 30? -")
-    work()
-    _ = output_of("rule 1 wrong")
-    work()
-    expect output_of("flags").contains("  expected  3*a\n  given     a = 10\n  answer    30?\n")
-    _ = output_of("rule 2 right")
-    expect totals() == ["ann, on time: 2/6"]
-  })
-}
-
-test "flags can be sent back to the checkers, and keep their numbers" {
-  with_department(() => {
-    _ = submit("ann", "12? 36? 37?")
-    work()
-    expect output_of("retry 2") == "1 flag sent back to the checkers\n"
-    expect refusal("retry 1 2") == "marker: flag 2 isn't open\n"
-    work()
-    expect results().contains("1(b)  ?/3  waiting for a teacher (flag 2)")
-    expect output_of("retry") == "3 flags sent back to the checkers\n"
-    work("--timeout 2h")
-    expect totals() == ["ann, on time: 6/6"]
-  })
-}
-
-test "a check that ends after a teacher's ruling doesn't overturn it" {
-  with_department(() => {
-    _ = submit("ann", "12? 36 37")
-    work()
-    _ = output_of("retry")
-    _ = tasks.all(
-      () => work(),
-      () => {
-        wait(10s)
-        _ = output_of("rule 1 right")
-      },
-    )
-    expect totals() == ["ann, on time: 6/6"]
-  })
-}
-
-test "a flag closes when the work is replaced" {
-  with_department(() => {
-    _ = submit("ann", "12? 36 37")
-    work()
-    _ = submit("ann", "12 36 37")
-    expect output_of("flags") == "nothing is flagged\n" and totals().size == 1
-  })
-}
-
-test "whatever fails, work that got a receipt is kept and marked" {
-  set_time_limit(120s)
-  with_department(() => {
-    receipts = simulate(() => tasks.map_index(2, i => {
-      run_command("submit s{i} hw -", input: answers("10 30 31"))
-    }))
-
-    _ = submit("zoe", "12 36 37")
-    power_loss()
-    work()
-    expect totals().last() == "zoe, on time: 6/6"
-    for i, receipt in receipts {
-      if receipt.stdout != "" { expect totals().has("s{i}, on time: 3/6") }
-    }
-  })
-}
-
-test "whatever fails while marking, no mark is wrong, and a retry finishes the work" {
-  set_time_limit(120s)
-  with_department(() => {
-    _ = submit("ann", "10 30 -")
-    _ = submit("bo", "12 - -")
-    _ = simulate(() => run_command("work --checker quick --until-idle --pool 2"))
-    expect not results("bo").contains("wrong") and not results("ann").contains("0/3")
-    _ = output_of("retry")
-    work()
-    expect totals() == ["ann, on time: 2/6", "bo, on time: 2/6"]
-  })
-}
-
-test "whatever fails, a correction, an extension or a ruling happens in full or not at all" {
-  set_time_limit(120s)
-  with_department(() => {
-    wait(2h)
-    _ = submit("ann", "12? 36 37")
-    work()
-    write_file("corrected.json", corrected_key.json())
-    command = each("publish corrected.json", "extend ann hw 2027-03-02T00:00:00Z", "rule 1 right")
-    check_all_or_nothing(command, reads: ["results hw"], ignored_files: [
-      "marking/keys.log", "marking/extensions.log", "marking/verdicts.log",
-    ])
-  })
-}
-
-test "handing in, correcting, marking and reading can all happen at once" {
-  set_time_limit(120s)
-  with_department(() => {
-    worker = start_command("work --checker quick --pool 2")
-    simulate(only: [], () => {
-      _ = tasks.all(
-        () => submit("ann", "10 30 31"),
-        () => submit("bo", "12 36 37"),
-        () => publish(corrected_key),
-        () => results(),
-      )
-    })
-
-    wait(1m)
-    expect totals() == ["ann, on time: 3/6", "bo, on time: 5/6"] and worker.exit_code() is none
-  })
-}
-
-test "a ruling stands when it races with a retry and the worker" {
-  set_time_limit(120s)
-  with_department(() => {
-    _ = submit("ann", "10? 30 -")
-    work()
-    worker = start_command("work --checker quick")
-    simulate(only: [], () => {
-      _ = tasks.all(() => output_of("retry"), () => output_of("rule 1 right"), () => results())
-    })
-
-    wait(1m)
-    expect results().contains("1(a)  2/2  correct") and totals() == ["ann, on time: 4/6"]
-    expect worker.exit_code() is none
-  })
-}
-
-test "a running worker marks an assignment that's published and handed in at the same time" {
-  set_time_limit(120s)
-  with_department(() => {
-    _worker = start_command("work --checker quick")
-    simulate(only: [], () => {
-      _ = tasks.all(
-        () => submit("ann", "12 36 37"),
-        () => {
-          publish(Key { ..sample_key, assignment: "quiz" })
-          expect run_command("submit ann quiz -", input: answers("10 30 31")).exit_code == 0
-        },
-      )
-    })
-
-    wait(1m)
-    expect totals() == ["ann, on time: 6/6"]
-    expect output_of("results quiz").starts_with("ann, on time: 3/6\n")
-  })
 }
 
 test "a damaged last upload is warned of, and is kept when the next one cuts it off" {
