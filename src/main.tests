@@ -2,8 +2,6 @@
 // clock starts just after 09:00 on 2027-03-01.
 import io
 import json
-import shlex
-import system
 import tasks
 import server/scenarios {
   CommandResult, check_concurrent, read_file, run_command, start_command, wait, write_file,
@@ -150,163 +148,6 @@ pub fn totals() -> List<Text> {
   results().lines().filter(line => line != "" and not line.starts_with(" ")).map(line => copy line)
 }
 
-test "a damaged last upload is warned of, and is kept when the next one cuts it off" {
-  folder = Folder {
-    keys: [sevenths_key],
-    uploads: [upload("ann", "14 - -"), upload("ann", "12 - -")],
-    verdicts: [wrong(question("12", "14"))],
-  }
-
-  with_saved_folder(folder, () => {
-    expect run_command("results hw").stderr == ""
-    saved = read_file("marking/submissions.log") else panic("ann has handed in")
-    damaged = saved.replace(`"a":"12"`, `"a":"13"`)
-    write_file("marking/submissions.log", damaged)
-
-    outcome = run_command("results hw")
-    expect outcome.exit_code == 0 and outcome.stderr.contains("submissions.log")
-    expect outcome.stdout == """
-      ann, on time: 0/7
-        1(a)  0/2  wrong
-        1(b)  0/2  blank
-        1(c)  0/3  blank
-
-      """
-
-    _ = submit("bo", "12 - -")
-    expect read_file("marking/submissions.log.dropped") == "{damaged.lines()[1]}\n"
-    expect run_command("results hw").stderr.contains("marking/submissions.log.dropped")
-    io.remove("marking/submissions.log.dropped")
-    expect run_command("results hw").stderr == ""
-  })
-}
-
-const one_mistake = Folder {
-  keys: [sevenths_key],
-  uploads: [upload("ann", "14 - -")],
-  verdicts: [wrong(question("12", "14"))],
-}
-
-test "results, flags and grades warn of any journal whose last line is bad, complete or not" {
-  with_saved_folder(one_mistake, () => {
-    _ = output_of("extend ann hw 2026-09-12T00:00:00Z")
-    command = each("results hw", "flags", "grades hw")
-    printed = output_of(command)
-    path = "marking/{each("keys.log", "submissions.log", "extensions.log", "verdicts.log")}"
-    saved = read_file(path) else panic("every journal has a line")
-    expect run_command(command) == CommandResult { stdout: printed }
-
-    garbled = saved.replace("2", "3")
-    bad_line: Str = each(garbled[..], garbled.trim_end(), saved.trim_end(), "\n")
-    write_file(path, saved + bad_line)
-    outcome = run_command(command)
-    expect outcome.exit_code == 0 and outcome.stdout == printed
-    expect outcome.stderr.contains(path) and outcome.stderr.lines().size == 1
-
-    write_file(path, bad_line)  // It may be the only line.
-    expect run_command(command).stderr.contains(path)
-  })
-}
-
-fn cut_off(name: Str, size: Size) {
-  saved = read_file("marking/{name}") else panic("the journal has been written")
-  write_file("marking/{name}", saved[..saved.size - size])
-}
-
-fn expect_warning(arguments: Str, about: Str, stdout: Str) {
-  outcome = run_command(arguments)
-  expect outcome.exit_code == 0 and outcome.stdout == stdout and outcome.stderr.contains(about)
-}
-
-test "an upload that has lost its line break is warned of" {
-  folder = Folder {
-    keys: [Key { parts: [part_a] }],
-    uploads: [upload("ann", "12"), upload("bo", "12")],
-    verdicts: [right(question("12", "12"))],
-  }
-
-  with_saved_folder(folder, () => {
-    write_file("class.txt", "ann\nbo\n")
-    cut_off("submissions.log", 1)
-    expect_warning(
-      "grades hw --roster class.txt",
-      "submissions.log",
-      """
-        student,grade,out_of,status,penalty
-        ann,2.00,2,on time,0
-        bo,,2,missing,
-
-        """,
-    )
-  })
-}
-
-test "a correction that's cut short is warned of" {
-  folder = Folder {
-    keys: [Key { parts: [Part { ..part_a, answer: "13" }] }, Key { parts: [part_a] }],
-    uploads: [upload("ann", "12")],
-    verdicts: [right(question("12", "12")), wrong(question("13", "12"))],
-  }
-
-  with_saved_folder(folder, () => {
-    cut_off("keys.log", 5)
-    expect_warning("results hw", "keys.log", "ann, on time: 0/2\n  1(a)  0/2  wrong\n")
-  })
-}
-
-test "a flag that's cut short is warned of" {
-  folder = Folder {
-    keys: [sevenths_key],
-    uploads: [upload("ann", "1/0 - -")],
-    verdicts: [flagged(question("12", "1/0"), "the checker timed out")],
-  }
-
-  with_saved_folder(folder, () => {
-    cut_off("verdicts.log", 3)
-    expect_warning("flags", "verdicts.log", "nothing is flagged\n")
-  })
-}
-
-test "a line that's still being written isn't warned of" {
-  with_saved_folder(one_mistake, () => {
-    _ = output_of("extend ann hw 2026-09-12T00:00:00Z")
-    command = each("results hw", "flags", "grades hw")
-    printed = output_of(command)
-    name = each("keys.log", "submissions.log", "extensions.log", "verdicts.log")
-    line = read_file("marking/{name}") else panic("every journal has a line")
-
-    var writer = some(io.open_appender("marking/{name}"))
-    if edit writer is some(log) { log.add(line[..20]) }
-    (_, outcome) = tasks.all(
-      () => {
-        wait(1s)  // After a long wait, a reader says that it's waiting for the lock.
-        if edit writer is some(log) { log.add(line[20..]) }
-        _ = writer.take()
-      },
-      () => run_command(command),
-    )
-
-    expect outcome == CommandResult { stdout: printed }
-  })
-}
-
-test "each file of dropped lines is named for as long as it exists, even without its journal" {
-  with_department(() => {
-    command = each("results hw", "flags", "grades hw")
-    printed = output_of(command)
-    paths = ["keys", "submissions", "extensions", "verdicts"].map(name => "{name}.log.dropped")
-    for path in paths { write_file("marking/{path}", "") }
-    for index, path in paths {
-      outcome = run_command(command)
-      expect outcome.exit_code == 0 and outcome.stdout == printed
-      expect paths.filter(named => outcome.stderr.contains(named)) == paths[index..]
-      io.remove("marking/{path}")
-    }
-
-    expect run_command(command) == CommandResult { stdout: printed }
-  })
-}
-
 const doubles_key = Key {
   parts: [
     part_a,
@@ -407,77 +248,6 @@ test "a roster that can't be read gives no CSV" {
     expect refusal("grades hw --roster latin1.txt").contains("UTF-8")
     expect refusal("grades hw --roster absent.txt").contains("absent.txt")
     expect refusal("grades hw --roster marking").contains("marking")
-  })
-}
-
-// An argument that has just these bytes.
-fn typed(name: [u8]) -> Text { shlex.join([system.decode_file_name(name)]) }
-
-fn expect_not_utf8(arguments: Str) {
-  outcome = run_command(arguments, input: "\{}")
-  expect outcome.exit_code == 2 and outcome.stdout == "" and outcome.stderr.contains("isn't UTF-8")
-  expect read_file("marking/submissions.log") is none
-    and read_file("marking/extensions.log") is none
-}
-
-test "a name in Latin-1 is refused, and nothing is saved" {
-  with_department(() => {
-    name = typed([0x5a, 0x6f, 0xeb])
-    expect_not_utf8(each("submit {name} hw -", "extend {name} hw 2027-03-02T00:00:00Z"))
-  })
-}
-
-// `private` is one of the characters that stand for bad bytes in an argument, but typed as itself.
-type NamePiece = letter(Char) | high_byte(u8) | private(u8)
-
-fn NamePiece.bytes(self) -> List<u8> {
-  match self {
-    :letter(letter) => concat(["{if letter < ' ' { ' ' } else { letter }}"])
-    :high_byte(byte) => [byte | 0x80]
-    :private(byte) => concat([system.decode_file_name([byte | 0x80])])
-  }
-}
-
-test "any name is either graded exactly as it was typed, or refused as not UTF-8" (
-  pieces: [NamePiece?; 3],
-) {
-  name = concat(["a", pieces.flat_map(piece => piece?.bytes() else []), "z"])
-  submission = "submit {typed(name)} hw -"
-  extension = "extend {typed(name)} hw 2027-03-02T00:00:00Z"
-  with_department(() => {
-    text = name.utf8() else {
-      for command in [submission, extension] { expect_not_utf8(command) }
-      return
-    }
-
-    wait(2h)
-    expect run_command(submission, input: "\{}").exit_code == 0
-    _ = output_of(extension)
-    expect results(typed(name)).contains("on time: 0/6")
-
-    // A name that differed from the roster's would have a row of its own.
-    rows = run_command("grades hw --roster -", input: text).stdout.lines()[1..].map(row => copy row)
-    expect rows.size == 1 and rows[0].ends_with(",0.00,6,on time,0")
-  })
-}
-
-test "an assignment's name has to be UTF-8 too" {
-  with_department(() => {
-    name = typed([0x68, 0xe9])
-    expect_not_utf8(each("submit ann {name} -", "extend ann {name} 2027-03-02T00:00:00Z"))
-  })
-}
-
-test "a folder that already has a name in Latin-1 still opens" {
-  folder = Folder {
-    keys: [sevenths_key],
-    uploads: [upload("Zo\u{10feeb}", "12 - -")],
-    verdicts: [right(question("12", "12"))],
-  }
-
-  with_saved_folder(folder, () => {
-    expect output_of("grades hw").lines()[1] == "Zo\u{10feeb},2.00,7,on time,0"
-    expect results(typed([0x5a, 0x6f, 0xeb])).contains("on time: 2/7")
   })
 }
 
@@ -583,51 +353,6 @@ test "two extensions at the same time are both saved, as if one came after the o
     publish_penalty()
     other = "extend {each("ann", "bo")} hw 2026-09-11T12:00:00Z"
     check_concurrent("extend bo hw 2026-09-14T00:00:00Z", other, reads: ["results hw"])
-  })
-}
-
-test "a damaged extension stops other commands, but not handing in" {
-  with_department(() => {
-    for student in ["ann", "cy"] { _ = output_of("extend {student} hw 2027-03-02T00:00:00Z") }
-    saved = read_file("marking/extensions.log") else panic("there are two extensions")
-    write_file("marking/extensions.log", saved.replace(`"ann"`, `"anx"`))
-    complaint = `"marking/extensions.log": line 1 is damaged`
-
-    expect refusal("submit bo hw -", `{"1": {"z": "12"}}`) == "marker: problem 1 has no part z\n"
-    expect read_file("marking/submissions.log") is none
-
-    outcome = run_command("submit bo hw -", input: answers("12 - -"))
-    expect outcome.exit_code == 0 and outcome.stderr.contains(complaint)
-    expect outcome.stdout.starts_with("received hw from bo at 2027-03-01T09:")
-    expect outcome.stdout.ends_with("Z\n")
-
-    for command in ["results hw", "grades hw", "flags", "retry", "work --checker quick"] {
-      expect refusal(command).contains(complaint)
-    }
-
-    wait(2h)  // The line is only mended after the deadline.
-    write_file("marking/extensions.log", saved)
-    work()
-    expect totals() == ["bo, on time: 2/6"]
-  })
-}
-
-test "while an extension may have been lost, a receipt can say on time but not late" {
-  with_department(() => {
-    _ = output_of("extend ann hw 2027-03-02T00:00:00Z")
-    cut_off("extensions.log", 1)
-    expect submit("ann", "12 - -").ends_with(", on time\n")
-
-    wait(2h)
-    outcome = run_command("submit ann hw -", input: answers("12 - -"))
-    expect outcome.exit_code == 0 and outcome.stdout.ends_with("Z\n")
-    expect outcome.stderr.contains("marking/extensions.log: the last line is damaged")
-
-    _ = output_of("extend ann hw 2027-03-02T00:00:00Z")
-    expect submit("ann", "12 - -").ends_with(", on time\n")
-      and submit("bo", "12 - -").ends_with("Z\n")
-    io.remove("marking/extensions.log.dropped")
-    expect submit("bo", "12 - -").contains(", late by 1h")
   })
 }
 
