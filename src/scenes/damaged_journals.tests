@@ -3,10 +3,10 @@ import io
 import tasks
 import server/scenarios { CommandResult, read_file, run_command, wait, write_file }
 import ../main {
-  CheckerLog, Checkers, answers, output_of, part_a, refusal, sevenths_key, submit, totals,
+  CheckerLog, Checkers, answers, output_of, part_a, part_b, refusal, sevenths_key, submit, totals,
   with_department, with_saved_folder, work,
 }
-import ./handwritten { Folder, Key, Part, flagged, question, right, upload, wrong }
+import ./handwritten { Folder, Key, Part, extension, flagged, question, right, upload, wrong }
 
 with scenarios
 with Checkers = CheckerLog {}
@@ -210,5 +210,49 @@ test "while an extension may have been lost, a receipt can say on time but not l
       and submit("bo", "12 - -").ends_with("Z\n")
     io.remove("marking/extensions.log.dropped")
     expect submit("bo", "12 - -").contains(", late by 1h")
+  })
+}
+
+test "grades go by the extensions that can be read, and by a later due date even if it lowers one" {
+  key = Key { late_penalty: "10", parts: [part_a, part_b] }
+  (late, extended) = ("2026-09-11T05:00:00.000Z", "2026-09-11T12:00:00.000Z")
+  folder = Folder {
+    keys: [key],
+    uploads: [
+      upload("ann", "12 36", arrived: "2026-09-10T21:00:00.000Z"),
+      upload("ann", "12 -"),
+      upload("bo", "12 36"),
+      upload("bo", "12 -", arrived: late),
+      upload("cy", "12 36", arrived: late),
+      upload("di", "12 36", arrived: late),
+    ],
+    extensions: [extension("di", extended), extension("cy", extended)],
+    verdicts: [right(question("12", "12")), right(question("36", "36"))],
+  }
+
+  with_saved_folder(folder, () => {
+    saved = read_file("marking/extensions.log") else panic("there are two extensions")
+    write_file("marking/extensions.log", saved.replace(`"cy"`, `"cx"`))
+    with_lost_extension = """
+      student,grade,out_of,status,penalty
+      ann,5.00,5,on time,0
+      bo,5.00,5,on time,0
+      cy,4.50,5,late,10
+      di,5.00,5,on time,0
+
+      """
+    expect_warning("grades hw", "extensions.log", with_lost_extension)
+
+    write_file("later.json", Key { ..key, due: "2026-09-12T00:00:00Z" }.json())
+    expect output_of("publish later.json") == "published hw, due 2026-09-12T00:00:00.000Z\n"
+    with_later_due = """
+      student,grade,out_of,status,penalty
+      ann,5.00,5,on time,0
+      bo,2.00,5,on time,0
+      cy,5.00,5,on time,0
+      di,5.00,5,on time,0
+
+      """
+    expect_warning("grades hw", "extensions.log", with_later_due)
   })
 }

@@ -2,8 +2,10 @@
 import tasks
 import server/scenarios { start_command, wait }
 import ../main {
-  CheckerLog, Checkers, output_of, refusal, results, submit, totals, with_department, work,
+  CheckerLog, Checkers, output_of, part_a, part_b, refusal, results, submit, totals,
+  with_department, with_saved_folder, work,
 }
+import ./handwritten { Folder, Key, flagged, question, right, upload, wrong }
 
 with scenarios
 with Checkers = CheckerLog {}
@@ -107,5 +109,51 @@ test "a ruling stands when it races with a retry and the worker" {
     wait(1m)
     expect results().contains("1(a)  2/2  correct") and totals() == ["ann, on time: 4/6"]
     expect worker.exit_code() is none
+  })
+}
+
+test "flags are listed by number with their students by name, and a retry takes all or none" {
+  folder = Folder {
+    keys: [Key { late_penalty: "10", parts: [part_a, part_b] }],
+    uploads: [upload("bo", "x=14 36"), upload("ann", "x=14 42"), upload("cy", "12 6^2")],
+    verdicts: [
+      flagged(question("12", "x=14"), "the checker exited with 1"),
+      wrong(question("36", "42")),
+      right(question("36", "36")),
+      right(question("12", "12")),
+      flagged(question("36", "6^2"), "the checker timed out"),
+    ],
+  }
+
+  with_saved_folder(folder, () => {
+    expect output_of("flags") == """
+      flag 1: the checker exited with 1
+        expected  12
+        answer    x=14
+        from      ann: hw 1(a)
+        from      bo: hw 1(a)
+
+      flag 2: the checker timed out
+        expected  36
+        answer    6^2
+        from      cy: hw 1(b)
+
+      """
+    expect output_of("retry 1") == "1 flag sent back to the checkers\n"
+    expect refusal("retry 2 1").contains("flag 1 isn't open")
+    expect results() == """
+      ann, on time: 0/5 so far, with 5 still to be decided
+        1(a)  ?/2  waiting for a checker
+        1(b)  ?/3  waiting for 1(a)
+
+      bo, on time: 3/5 so far, with 2 still to be decided
+        1(a)  ?/2  waiting for a checker
+        1(b)  3/3  correct
+
+      cy, on time: 2/5 so far, with 3 still to be decided
+        1(a)  2/2  correct
+        1(b)  ?/3  waiting for a teacher (flag 2)
+
+      """
   })
 }

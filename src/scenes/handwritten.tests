@@ -3,8 +3,13 @@
 import crc
 import server/scenarios { write_file }
 
-// Each journal has a line for each item, in order. An upload or a verdict is its line's JSON.
-pub data Folder { keys: List<Key>, uploads: List<Text>, verdicts: List<Text> }
+// Each journal has a line for each item, in order. Any item but a key is its line's JSON.
+pub data Folder {
+  keys: List<Key>,
+  uploads: List<Text>,
+  extensions: List<Text> = [],  // With none, there's no such journal, as in an older folder.
+  verdicts: List<Text>,
+}
 
 // A key that has one problem. `late_penalty` and `partial_credit` are JSON, so that a test can give
 // a bad one.
@@ -30,6 +35,7 @@ pub data Follow { uses: Text, formula: Text, marks: Int? = none }
 pub fn Folder.write(self) {
   write_journal("keys.log", @keys.map(publication))
   write_journal("submissions.log", @uploads)
+  if not @extensions.is_empty() { write_journal("extensions.log", @extensions) }
   write_journal("verdicts.log", @verdicts)
 }
 
@@ -85,6 +91,15 @@ pub fn upload(student: Str, written: Str, arrived: Str = "2026-09-10T20:00:00.00
     ("assignment", quoted("hw")),
     ("arrived", quoted(arrived)),
     ("answers", object([("1", object(answers))])),
+  ])
+}
+
+pub fn extension(student: Str, due: Str) -> Text {
+  object([
+    ("student", quoted(student)),
+    ("assignment", quoted("hw")),
+    ("granted", quoted("2026-09-09T09:00:00.000Z")),
+    ("due", quoted(due)),
   ])
 }
 

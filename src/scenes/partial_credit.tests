@@ -5,7 +5,7 @@ import ../main {
   CheckerLog, Checkers, output_of, part_a, part_b, part_c, publish, refusal_of, results, sample_key,
   submit, with_department, with_saved_folder, work,
 }
-import ./handwritten { Folder, Follow, Key, Part, flagged, question, right, upload, wrong }
+import ./handwritten { Folder, Follow, Key, Part, flagged, question, right, upload, value, wrong }
 
 with scenarios
 with Checkers = CheckerLog {}
@@ -122,6 +122,51 @@ test "a listed slip earns its marks in work that's already handed in, by the cur
       di,3.00,5,on time,0
       ed,2.70,5,late,10
       fay,5.00,5,on time,0
+
+      """
+  })
+}
+
+test "a listed answer that may follow from a mistake earns the larger mark, and waits if it must" {
+  listed_b = Part { ..part_b, partial_credit: `{"42":1,"45":3,"48":1}` }
+  folder = Folder {
+    keys: [Key { late_penalty: "10", parts: [part_a, listed_b] }],
+    uploads: [
+      upload("ann", "14 42"),
+      upload("bo", "15 45"),
+      upload("cy", "16 48"),
+      upload("di", "13 42"),
+    ],
+    verdicts: [
+      wrong(question("12", "13")),
+      wrong(question("12", "14")),
+      wrong(question("12", "15")),
+      wrong(question("12", "16")),
+      wrong(question("36", "42")),
+      wrong(question("36", "45")),
+      wrong(question("36", "48")),
+      right(question("3*a", "42", given: [value("a", "14")])),
+      wrong(question("3*a", "42", given: [value("a", "13")])),
+    ],
+  }
+
+  with_saved_folder(folder, () => {
+    expect results() == """
+      ann, on time: 2/5
+        1(a)  0/2  wrong
+        1(b)  2/3  follow-through
+
+      bo, on time: 3/5
+        1(a)  0/2  wrong
+        1(b)  3/3  partial credit
+
+      cy, on time: 0/5 so far, with 3 still to be decided
+        1(a)  0/2  wrong
+        1(b)  ?/3  waiting for a checker
+
+      di, on time: 1/5
+        1(a)  0/2  wrong
+        1(b)  1/3  partial credit
 
       """
   })
