@@ -4,8 +4,8 @@ import io
 import json
 import tasks
 import server/scenarios { run_command }
-import ./arithmetic { number_in }
 import ./marking { Question }
+import ./pretend_checker
 import ./scenes/handwritten { Folder, Follow, Key, Part }
 
 with scenarios
@@ -72,17 +72,15 @@ fn CheckerLog.end(edit self) { @running -= 1 }
 fn CheckerLog.answers(self) -> Text { @asked.join(" ") }
 fn CheckerLog.peak(self) -> Int { @most_running }
 
-// Takes a second, except that "slow" takes an hour over an answer that ends in a question mark.
+// Runs the pretend checker as a program. It takes a second, except that the program "slow" takes an
+// hour over an answer that ends in a question mark.
 fn play_checker(program: Str) -> u8 {
-  asked = json.decode<Question>(io.read_stdin()) catch _ { return 2 }
-  Checkers.begin(asked.answer)
-  _ = tasks.sleep(if program == "slow" and asked.answer.ends_with("?") { 1h } else { 1s })
+  question = json.decode<Question>(io.read_stdin()) catch _ { return 2 }
+  Checkers.begin(question.answer)
+  _ = tasks.sleep(if program == "slow" and question.answer.ends_with("?") { 1h } else { 1s })
   Checkers.end()
 
-  expected = arithmetic.expected_value(asked)
-  tolerance = number_in(asked.method?.trim_prefix("within ") else "0")
-  is_right = (number_in(asked.answer) - expected).abs() <= tolerance
-  Console.print(if is_right { "right" } else { "wrong" })
+  Console.print(if pretend_checker.verdict_on(question) is :right { "right" } else { "wrong" })
   0
 }
 

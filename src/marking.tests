@@ -1,6 +1,6 @@
 import json
-import ./arithmetic { number_in }
 import ./keys { ListedAnswer }
+import ./pretend_checker
 
 // a is 12, b is 3a, c is b + 1, and d is a + b.
 fn sample_problem() -> Problem {
@@ -17,27 +17,39 @@ fn sample_problem() -> Problem {
   json.decode_strict<Problem>(text) catch e { panic("{e}") }
 }
 
-// Plays a checker that times out on the questions that expect one of `too_hard`.
-fn check(question: Question, too_hard: [Str]) -> Verdict {
-  if too_hard.has(question.expected) { return :undecided("timed out") }
-  if number_in(question.answer) == arithmetic.expected_value(question) { :right } else { :wrong }
-}
-
-// Marks answers such as "12 36 - 48", where a dash is a blank part, until no check is left to do.
-fn mark(written: Str, too_hard: [Str] = [], problem: Problem = sample_problem()) -> Text {
-  var answers = Answers(), verdicts = Verdicts()
+// Reads answers such as "12 36 - 48", where a dash is a blank part.
+fn answers_to(problem: Problem, written: Str) -> Answers {
+  var answers = Answers()
   for index, word in written.words().list() {
     if word != "-" { answers[problem.parts[index].name] = word }
   }
 
+  answers
+}
+
+// Returns each part and its outcome, once no check is left to do. The checker times out on the
+// questions that expect one of `too_hard`.
+fn outcomes(problem: Problem, answers: Answers, too_hard: [Str] = []) -> List<(Part, Outcome)> {
+  var verdicts = Verdicts()
   for part in problem.parts {
     while Attempt { problem, answers, verdicts }.outcome(part) is :unchecked(question) {
-      verdicts[question] = check(question, too_hard)
+      expect question.method == part.method
+      verdicts[question] = if too_hard.has(question.expected) {
+        :undecided("timed out")
+      } else {
+        pretend_checker.verdict_on(question)
+      }
     }
   }
 
   attempt = Attempt { problem, answers, verdicts }
-  problem.parts.map(part => describe(part, attempt.outcome(part))).join(" ")
+  problem.parts.map(part => (part, attempt.outcome(part)))
+}
+
+fn mark(written: Str, too_hard: [Str] = [], problem: Problem = sample_problem()) -> Text {
+  outcomes(problem, answers_to(problem, written), too_hard)
+    .map(((part, outcome)) => describe(part, outcome))
+    .join(" ")
 }
 
 fn describe(part: Part, outcome: Outcome) -> Text {
@@ -88,11 +100,7 @@ fn given_for(written: Str, method: Text? = none) -> Text {
   uses = [[false; 4], [true; 4], [false, true, false, false], [false; 4], [true, false, true, true]]
   parts = problem_of(uses.map(used => Sum { uses: used, tolerance: 0 })).parts
   problem = Problem { name: "1", parts: parts.map(part => Part { ..part, method }) }
-  var answers = Answers()
-  for index, word in written.words().list() {
-    if word != "-" { answers[sum_names[index]] = word }
-  }
-
+  answers = answers_to(problem, written)
   follow = problem.parts[4].follow_through else panic("e builds on other parts")
   json.encode(Attempt { problem, answers, verdicts: Verdicts() }.own_values(follow))
 }
@@ -185,13 +193,13 @@ fn Sum.used(self, position: Int) -> List<Int> {
   [0, 1, 2, 3].filter(earlier => earlier < position and @uses[earlier])
 }
 
-// Works through the parts, and adds each one's slip to it.
-fn work_out(sums: [Sum], slips: [Int]) -> List<Int> {
+// Works through the parts, and adds each one's error to it.
+fn work_out(sums: [Sum], errors: [Int]) -> List<Int> {
   var values = List<Int>()
   for position, sum in sums {
     used = sum.used(position)
     value = if used.is_empty() { 10 } else { used.sum(earlier => values[earlier]) }
-    values.push(value + slips[position])
+    values.push(value + errors[position])
   }
 
   values
@@ -206,7 +214,7 @@ fn problem_of(sums: [Sum], rounding: [Int] = [0; 5]) -> Problem {
       name: sum_names[position],
       marks: 1,
       answer: "{value + rounding[position]}",
-      method: "{sums[position].tolerance}",
+      method: "within {sums[position].tolerance}",
       follow_through: if used.is_empty() {
         none
       } else {
@@ -218,69 +226,56 @@ fn problem_of(sums: [Sum], rounding: [Int] = [0; 5]) -> Problem {
   Problem { name: "1", parts }
 }
 
-fn check_sum(question: Question) -> Verdict {
-  expected = arithmetic.expected_value(question)
-  tolerance = number_in(question.method else panic("every part has a tolerance"))
-  if (number_in(question.answer) - expected).abs() <= tolerance { :right } else { :wrong }
-}
-
-// Returns each part's marks, for a student who makes these slips and carries on correctly from
+// Returns each part's marks, for a student who makes these errors and carries on correctly from
 // them.
 fn marks_after(
   sums: [Sum],
-  slips: [Int],
+  errors: [Int],
   blanks: [Bool],
   rounding: [Int] = [0; 5],
 ) -> List<Marks?> {
-  problem = problem_of(sums, rounding)
-  var answers = Answers(), verdicts = Verdicts()
-  for position, value in work_out(sums, slips) {
+  var answers = Answers()
+  for position, value in work_out(sums, errors) {
     if not blanks[position] { answers[sum_names[position]] = "{value}" }
   }
 
-  for part in problem.parts {
-    while Attempt { problem, answers, verdicts }.outcome(part) is :unchecked(question) {
-      verdicts[question] = check_sum(question)
-    }
-  }
-
-  problem.parts.map(part => marks_for(part, Attempt { problem, answers, verdicts }.outcome(part)))
+  outcomes(problem_of(sums, rounding), answers).map(((part, outcome)) => marks_for(part, outcome))
 }
 
-fn marks_after_slip(sums: [Sum], slipped: Int, blanks: [Bool]) -> List<Marks?> {
-  var slips = [0; 5], left_out = copy blanks
-  slips[slipped] = sums[slipped].tolerance + 1
-  left_out[slipped] = false
-  marks_after(sums, slips, left_out)
+fn marks_after_mistake(sums: [Sum], mistaken: Int, blanks: [Bool]) -> List<Marks?> {
+  var errors = [0; 5], left_out = copy blanks
+  errors[mistaken] = sums[mistaken].tolerance + 1
+  left_out[mistaken] = false
+  marks_after(sums, errors, left_out)
 }
 
-test "however the parts build on each other, one slip costs only its own part" (sums: [Sum; 5]) {
-  for slipped in 0..5 {
-    for position, marks in marks_after_slip(sums, slipped, blanks: [false; 5]) {
-      expect marks == if position == slipped { 0 } else { 1 }
+test "however the parts build on each other, one mistake costs only its own part" (sums: [Sum; 5]) {
+  for mistaken in 0..5 {
+    for position, marks in marks_after_mistake(sums, mistaken, blanks: [false; 5]) {
+      expect marks == if position == mistaken { 0 } else { 1 }
     }
   }
 }
 
-test "whichever steps are skipped, one slip costs no other part that's answered" (
+test "whichever steps are skipped, one mistake costs no other part that's answered" (
   sums: [Sum; 5],
   blanks: [Bool; 5],
 ) {
-  for slipped in 0..5 {
-    for position, marks in marks_after_slip(sums, slipped, blanks) {
-      expect marks == if position == slipped or blanks[position] { 0 } else { 1 }
+  for mistaken in 0..5 {
+    for position, marks in marks_after_mistake(sums, mistaken, blanks) {
+      expect marks == if position == mistaken or blanks[position] { 0 } else { 1 }
     }
   }
 }
 
-// A slip that's within its part's tolerance is rounding, and none is a skipped step.
+// An error that's within its part's tolerance is rounding, and none is a skipped step.
 test "with any mix of rounding, mistakes and blanks, each step earns its mark on its own merits" (
   sums: [Sum; 5],
-  slips: [Small?; 5],
+  errors: [Small?; 5],
 ) {
-  blanks = slips.map(slip => slip is none)
-  for position, marks in marks_after(sums, slips.map(slip => Int(slip else 0)), blanks) {
-    is_sound = slips[position] is some(slip) and slip <= sums[position].tolerance
+  blanks = errors.map(error => error is none)
+  for position, marks in marks_after(sums, errors.map(error => Int(error else 0)), blanks) {
+    is_sound = errors[position] is some(error) and error <= sums[position].tolerance
     expect marks == if is_sound { 1 } else { 0 }
   }
 }
@@ -291,16 +286,16 @@ test "however the key is rounded, carrying on from the same rounding earns every
   offsets: [Small; 5],
   skips: [Bool; 5],
 ) {
-  var rounding = [0; 5], slips = [0; 5], blanks = skips
+  var rounding = [0; 5], errors = [0; 5], blanks = skips
   for position, sum in sums {
     rounding[position] = min(offsets[position], sum.tolerance)
     if sum.used(position).is_empty() {
-      slips[position] = rounding[position]
+      errors[position] = rounding[position]
       blanks[position] = false
     }
   }
 
-  for position, marks in marks_after(sums, slips, blanks, rounding) {
+  for position, marks in marks_after(sums, errors, blanks, rounding) {
     expect marks == if blanks[position] { 0 } else { 1 }
   }
 }

@@ -1,10 +1,10 @@
 // Plays generated evenings through the gradebook and the dispatcher, with checks that finish in any
 // order, and compares the marks with a plain model of the brief.
-import ./arithmetic
 import ./dispatch { Dispatcher }
 import ./gradebook { Gradebook }
 import ./keys { AnswerKey, FollowThrough, Part, Problem }
 import ./marking { Answers, Verdict }
+import ./pretend_checker
 import ./records { Publication, Submission }
 
 type Student = ann | bo | cy
@@ -43,11 +43,6 @@ fn submission_for(student: Student, written: Written, step: Int) -> Submission {
 
   answers = Map<Text, Answers>.of_pairs([("1", by_part)])
   Submission { student: student.name, assignment: "hw", arrived: time_of(step), answers }
-}
-
-fn check(question: Question) -> Verdict {
-  if question.answer == "{too_hard}" { return :undecided("timed out") }
-  if question.answer == "{arithmetic.expected_value(question)}" { :right } else { :wrong }
 }
 
 // `earlier` has the student's value and the key's, for each part that this one builds on.
@@ -93,7 +88,14 @@ fn Evening.fill_pool(edit self) {
 
 fn Evening.finish(edit self, choice: Int) {
   question = @running.remove(choice % @running.size)
-  @book.record(Finding { question, verdict: check(question) })
+  times_out = question.answer == "{too_hard}"
+  verdict: Verdict = if times_out {
+    :undecided("timed out")
+  } else {
+    pretend_checker.verdict_on(question)
+  }
+
+  @book.record(Finding { question, verdict })
   @dispatcher.finish(@book, question)
 }
 
