@@ -1,5 +1,6 @@
 import io
 import system { FakeDisk, FakeLog }
+import ./damage { Damage }
 
 with Fs, Disk, FileInfo, FileControl = FakeDisk.new(), Log = FakeLog.new()
 
@@ -148,28 +149,21 @@ test "a reader never carries on in a journal that has lost what it read" (
   }
 }
 
-type Mishap = changed(place: u8, to: u8) | cut_short(place: u8)
-
 // Spoils the last line, which starts at `start`, and returns what's left of it.
-fn spoil(start: Size, mishap: Mishap) -> List<u8> {
-  length = Fs.files["log"].size - start
-  match mishap {
-    :changed(place, byte) => Fs.files["log"][start + place % length] = byte
-    :cut_short(place) => Fs.files["log"].truncate(start + place % length)
-  }
-
+fn spoil(start: Size, damage: Damage) -> List<u8> {
+  damage.inflict(edit Fs.files["log"], start)
   copy Fs.files["log"][start..]
 }
 
 // A line that has gone without a trace looks like one that was never written.
 test "whatever is left of the last record, it's either read or warned of" (
   earlier: Few,
-  mishap: Mishap,
+  damage: Damage,
 ) {
   for index in 0..earlier { open().append("earlier{index}") }
   start = Fs.files.get("log")?.size else 0
   open().append("last")
-  left = spoil(start, mishap)
+  left = spoil(start, damage)
 
   var reader = open()
   records = reader.read_new() catch e {
@@ -188,13 +182,13 @@ fn surviving_lines() -> List<List<u8>> {
   )
 }
 
-test "whatever becomes of the last lines, no line is ever erased" (mishaps: [Mishap; 4]) {
+test "whatever becomes of the last lines, no line is ever erased" (damages: [Damage; 4]) {
   var spoiled = List<List<u8>>()
-  for index, mishap in mishaps {
+  for index, damage in damages {
     open().append("before{index}")
     start = Fs.files["log"].size
     open().append("spoiled{index}")
-    spoiled.append(spoil(start, mishap).split('\n').map(line => copy line))
+    spoiled.append(spoil(start, damage).split('\n').map(line => copy line))
     open().append("after{index}")
     expect spoiled.all(line => surviving_lines().has(line))
   }
