@@ -1,7 +1,5 @@
-// Plays generated evenings through the gradebook and the dispatcher, with checks that finish in any
-// order, and compares the marks with a plain model of the brief.
-import ./dispatch { Dispatcher }
-import ./gradebook { Gradebook }
+// Plays generated evenings through the coordinator, with checks that finish in any order, and
+// compares the marks with a plain model of the brief.
 import ./keys { AnswerKey, FollowThrough, Part, Problem }
 import ./marking { Answers, Verdict }
 import ./pretend_checker
@@ -73,12 +71,30 @@ fn model_sheet(written: Written, scheme: Scheme) -> List<Int?> {
   ]
 }
 
-type Evening { book: Gradebook, dispatcher: Dispatcher, running: List<Question> = [] }
-
 const pool_size = 2
+const no_news = News { publications: [], submissions: [], extensions: [], decisions: [] }
+
+// `saved` stands for the journals, and `running` for the checkers.
+type Evening {
+  coordinator: Coordinator = Coordinator.new(pool_size),
+  saved: News = no_news,
+  running: List<Question> = [],
+}
+
+fn Evening.save(edit self, news: News, finished: [Finding] = []) {
+  @saved.publications += news.publications
+  @saved.submissions += news.submissions
+  @saved.decisions += news.decisions
+  @coordinator.catch_up(news, finished)
+}
+
+fn Evening.publish(edit self, scheme: Scheme, step: Int) {
+  publication = Publication { published: time_of(step), key: key_for(scheme) }
+  @save(News { ..no_news, publications: [publication] })
+}
 
 fn Evening.fill_pool(edit self) {
-  while @dispatcher.start_next(@book) is some(question) {
+  while @coordinator.start_next() is some(question) {
     expect not @running.has(question)
     @running.push(question)
   }
@@ -95,35 +111,30 @@ fn Evening.finish(edit self, choice: Int) {
     pretend_checker.verdict_on(question)
   }
 
-  @book.record(Finding { question, verdict })
-  @dispatcher.finish(@book, question)
+  finding = Finding { question, verdict }
+  @save(News { ..no_news, decisions: [:checked([finding])] }, finished: [finding])
 }
 
-fn Evening.enqueue_everyone(edit self) {
-  for student in @book.students() { @dispatcher.enqueue(@book, student) }
+fn Evening.restart(edit self) {
+  self = Evening { saved: @saved }
+  @coordinator.catch_up(@saved, [])
 }
 
 test "whatever the order of events, the marks are the model's" (first: Scheme, steps: List<Step>) {
-  var evening = Evening { book: Gradebook.new(), dispatcher: Dispatcher.new(pool_size) }
-  var scheme = first, handed_in = List<(Student, Written, Int)>()
-  evening.book.publish(Publication { published: time_of(0), key: key_for(scheme) })
+  var evening = Evening {}, scheme = first, handed_in = List<(Student, Written, Int)>()
+  evening.publish(scheme, 0)
   for number, step in steps {
     match step {
       :submit(student, written) => {
         handed_in.push((student, written, number))
-        evening.book.receive(submission_for(student, written, number))
-        evening.dispatcher.enqueue(evening.book, student.name)
+        evening.save(News { ..no_news, submissions: [submission_for(student, written, number)] })
       }
       :publish(corrected) => {
         scheme = corrected
-        evening.book.publish(Publication { published: time_of(number), key: key_for(scheme) })
-        evening.enqueue_everyone()
+        evening.publish(scheme, number)
       }
       :finish(choice) => if not evening.running.is_empty() { evening.finish(choice) }
-      :restart => {
-        evening = Evening { book: evening.book, dispatcher: Dispatcher.new(pool_size) }
-        evening.enqueue_everyone()
-      }
+      :restart => evening.restart()
     }
 
     evening.fill_pool()
@@ -134,8 +145,9 @@ test "whatever the order of events, the marks are the model's" (first: Scheme, s
     evening.fill_pool()
   }
 
-  expect evening.dispatcher.is_idle()
-  key = evening.book.key("hw") else panic("it has been published")
+  expect evening.coordinator.is_idle()
+  book = evening.coordinator.book
+  key = book.key("hw") else panic("it has been published")
   for student in Student.all {
     var expected = List<List<Int?>>()
     for is_late in [false, true] {
@@ -144,8 +156,8 @@ test "whatever the order of events, the marks are the model's" (first: Scheme, s
       if last is some((_, written, _)) { expected.push(model_sheet(written, scheme)) }
     }
 
-    actual = evening.book.counted_work(student.name, key).map(submission => {
-      evening.book.mark(submission, key).map(marked => marked.marks.map(marks => Int(marks)))
+    actual = book.counted_work(student.name, key).map(submission => {
+      book.mark(submission, key).map(marked => marked.marks.map(marks => Int(marks)))
     })
 
     expect actual == expected
