@@ -42,7 +42,7 @@ pub fn Attempt.outcome(self, part: Part) -> Outcome {
   spec listed = listed_marks(self, part)
 
   // It has been found to differ from the key, and no own value explains that.
-  spec is_a_slip = (is_rechecked and second is some(:wrong))
+  spec is_unexplained = (is_rechecked and second is some(:wrong))
     or (first is some(:wrong) and builds_only_on_the_key(self, part))
 
   claim (result is :blank) == not @answers.has(part.name)
@@ -52,10 +52,10 @@ pub fn Attempt.outcome(self, part: Part) -> Outcome {
   // at as many marks or more. Nothing else is.
   claim (result is :followed_through) == (is_rechecked and second is some(:right))
 
-  // A slip is wrong unless it's listed, and then it earns just the listed marks.
-  claim (result is :wrong) == (is_a_slip and listed is none)
+  // An unexplained mistake is wrong unless it's listed, and then it earns just the listed marks.
+  claim (result is :wrong) == (is_unexplained and listed is none)
   claim (result is :partial_credit(_))
-    == ((is_a_slip and listed is not none)
+    == ((is_unexplained and listed is not none)
       or (first is some(:wrong) and is_settled_by_list(self, part)))
   claim if result is :partial_credit(marks) { listed == marks and 1 <= marks <= part.marks }
 
@@ -125,7 +125,7 @@ fn Attempt.second_look(self, part: Part, answer: Str) -> Outcome {
     return :held(doubtful.name)
   }
 
-  question = @against_own_values(part, follow, answer)
+  question = @against_formula(part, follow, answer)
   prove @verdicts.get(question) == second_verdict(self, part)
   match @verdicts.get(question) {
     none => :unchecked(question)
@@ -161,8 +161,8 @@ fn against_key(part: Part, answer: Str) -> Question {
   Question { expected: part.answer, given: [], answer, method: part.method }
 }
 
-fn Attempt.against_own_values(self, part: Part, follow: FollowThrough, answer: Str) -> Question {
-  Question { expected: follow.formula, given: @own_values(follow), answer, method: part.method }
+fn Attempt.against_formula(self, part: Part, follow: FollowThrough, answer: Str) -> Question {
+  Question { expected: follow.formula, given: @givens_for(follow), answer, method: part.method }
 }
 
 // What was found when this part's answer was compared with the key's.

@@ -102,7 +102,7 @@ fn given_for(written: Str, method: Text? = none) -> Text {
   problem = Problem { name: "1", parts: parts.map(part => Part { ..part, method }) }
   answers = answers_to(problem, written)
   follow = problem.parts[4].follow_through else panic("e builds on other parts")
-  json.encode(Attempt { problem, answers, verdicts: Verdicts() }.own_values(follow))
+  json.encode(Attempt { problem, answers, verdicts: Verdicts() }.givens_for(follow))
 }
 
 test "each part that's needed is given once, in the key's order" {

@@ -1,10 +1,10 @@
 // What a checker is given for a second look, so that it can work out the part's formula.
 part of marking
 
-// No verdict has a say in what's given, so a timeout can't change the question. A plain `filter`
-// would copy each part, with all of its list for partial credit.
-fn Attempt.own_values(self, follow: FollowThrough) -> List<Given> {
-  claim result == own_givens(@problem.parts, @answers, follow)
+// Each part that's needed has the student's answer, or its formula if it was skipped, or else the
+// key's answer. No verdict has a say in that, so a timeout can't change the question.
+fn Attempt.givens_for(self, follow: FollowThrough) -> List<Given> {
+  claim result == givens_due(@problem.parts, @answers, follow)
 
   // Most students skip nothing, and looking for skipped steps doubles the cost of a long problem.
   if follow.uses.all(name => @answers.has(name)) {
@@ -17,26 +17,23 @@ fn Attempt.own_values(self, follow: FollowThrough) -> List<Given> {
       if follow.uses.has(part.name) { skipped_step(parts, @answers, part) is none }
     }
 
-    return @problem.parts.filter_map(part => if follow.uses.has(part.name) {
-      @value_of(part)
-    } else {
-      none
-    })
+    return @list_givens(Set(), name => follow.uses.has(name))
   }
 
   carriers = @carriers()
   needed = @needed_for(follow, carriers)
-  @problem.parts.filter_map(part => {
-    if not needed.has(part.name) { return none }
-    match @skipped(part, carriers) {
-      some(step) => Given { part: part.name, formula: step.formula }
-      none => @value_of(part)
-    }
-  })
+  @list_givens(carriers, name => needed.has(name))
 }
 
-fn Attempt.value_of(self, part: Part) -> Given {
-  Given { part: part.name, value: @answers.get(part.name) else part.answer }
+// A plain `filter` would copy each part, with all of its list for partial credit.
+fn Attempt.list_givens(self, carriers: Set<Name>, is_needed: fn(Name) -> Bool) -> List<Given> {
+  @problem.parts.filter_map(part => {
+    if not is_needed(part.name) { return none }
+    match @skipped(part, carriers) {
+      some(step) => Given { part: part.name, formula: step.formula }
+      none => Given { part: part.name, value: @answers.get(part.name) else part.answer }
+    }
+  })
 }
 
 // Returns the names of the parts that have an own value, or build on one.

@@ -49,7 +49,7 @@ spec fn needs(parts: [Part], answers: Answers, end: Int, follow: FollowThrough, 
   }
 }
 
-spec fn own_givens(parts: [Part], answers: Answers, follow: FollowThrough) -> List<Given> {
+spec fn givens_due(parts: [Part], answers: Answers, follow: FollowThrough) -> List<Given> {
   opaque
   parts
     .filter(used => needs(parts, answers, parts.size, follow, used.name))
@@ -63,7 +63,7 @@ spec fn second_verdict(attempt: Attempt, part: Part) -> Verdict? {
   opaque
   answer = attempt.answers.get(part.name) else return none
   follow = part.follow_through else return none
-  given = own_givens(attempt.problem.parts, attempt.answers, follow)
+  given = givens_due(attempt.problem.parts, attempt.answers, follow)
   attempt.verdicts.get(Question { expected: follow.formula, given, answer, method: part.method })
 }
 
@@ -116,7 +116,7 @@ spec fn turns_on(attempt: Attempt, part: Part, question: Question) -> Bool {
       is_worth_a_second_look(attempt, part)
         and part.follow_through is some(follow)
         and question.expected == follow.formula
-        and question.given == own_givens(attempt.problem.parts, attempt.answers, follow)
+        and question.given == givens_due(attempt.problem.parts, attempt.answers, follow)
     } else {
       question.expected == part.answer and question.given.is_empty()
     }
@@ -143,15 +143,15 @@ pub spec fn earned(attempt: Attempt, part: Part) -> Marks? {
   if not attempt.answers.has(part.name) { return 0 }
   if first_verdict(attempt, part) is some(:right) { return part.marks }
   if first_verdict(attempt, part) is not some(:wrong) { return none }
-  for_a_slip = listed_marks(attempt, part) else 0
+  if_unexplained = listed_marks(attempt, part) else 0
   if is_settled_by_list(attempt, part) or builds_only_on_the_key(attempt, part) {
-    return for_a_slip
+    return if_unexplained
   }
 
   if not has_something_to_follow(attempt, part) { return none }
   match second_verdict(attempt, part) {
     some(:right) => part.follow_through?.marks else part.marks
-    some(:wrong) => for_a_slip
+    some(:wrong) => if_unexplained
     else => none
   }
 }
