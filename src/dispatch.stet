@@ -178,7 +178,7 @@ spec fn is_due_for(
   lane: Lane,
   question: Question,
 ) -> Bool {
-  book.awaits(work, key, question) and book.is_remark(work) == (lane is :remarking)
+  book.awaits(work, key, question) and book.is_remarking_spec(work) == (lane is :remarking)
 }
 
 // True if the student is in that lane's line, with a question that no checker has yet.
@@ -381,7 +381,7 @@ fn unchecked_in_work(book: Gradebook, work: Submission, key: AnswerKey) -> List<
 
   parts = book.mark(work, key)
   if not parts.any(marked => marked.outcome is :unchecked(_)) { return [] }
-  lane: Lane = if book.is_old_work(work) { :remarking } else { :new_work }
+  lane: Lane = if book.is_remarking(work) { :remarking } else { :new_work }
   parts.filter_map(marked => if marked.outcome is :unchecked(question) {
     (lane, question)
   } else {

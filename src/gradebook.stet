@@ -139,15 +139,15 @@ pub fn Gradebook.extend(edit self, extension: Extension) {
   by_assignment.get_or_insert(extension.assignment, []).push(extension)
 }
 
-spec fn only_verdicts_differ(before: Gradebook, after: Gradebook) -> Bool {
+spec fn has_same_keys_uploads_and_extensions(before: Gradebook, after: Gradebook) -> Bool {
   identical(after.publications, before.publications)
     and identical(after.submissions, before.submissions)
     and identical(after.extensions, before.extensions)
 }
 
 // True if nothing differs but what's known of this one question.
-spec fn only_verdict_differs(before: Gradebook, after: Gradebook, question: Question) -> Bool {
-  only_verdicts_differ(before, after) and every other: Question {
+spec fn differs_only_on_question(before: Gradebook, after: Gradebook, question: Question) -> Bool {
+  has_same_keys_uploads_and_extensions(before, after) and every other: Question {
     other == question or after.verdicts.get(other) == before.verdicts.get(other)
   }
 }
@@ -156,7 +156,7 @@ spec fn only_verdict_differs(before: Gradebook, after: Gradebook, question: Ques
 pub fn Gradebook.record(edit self, finding: Finding) {
   claim @verdicts.get(finding.question)
     == ((old @verdicts).get(finding.question) else finding.verdict)
-  claim only_verdict_differs(old self, self, finding.question)
+  claim differs_only_on_question(old self, self, finding.question)
 
   claim every student: Text {
     if @has_unchecked(student) { (old self).has_unchecked(student) }
@@ -164,18 +164,21 @@ pub fn Gradebook.record(edit self, finding: Finding) {
     others_are_unaffected(old self, self, student)
   }
 
-  if not @verdicts.has(finding.question) { @rule(finding) }
+  if not @verdicts.has(finding.question) { @set_verdict(finding) }
 }
 
-// Replaces whatever was known of the question, so the last ruling stands.
-pub fn Gradebook.rule(edit self, finding: Finding) {
+// Replaces whatever was known of the question, whether a checker or a teacher gave the verdict.
+fn Gradebook.set_verdict(edit self, finding: Finding) {
   claim @verdicts.get(finding.question) == finding.verdict
-  claim only_verdict_differs(old self, self, finding.question)
+  claim differs_only_on_question(old self, self, finding.question)
 
+  if finding.verdict is :undecided(_) { @give_flag_number(finding.question) }
   @verdicts[finding.question] = finding.verdict
-  if finding.verdict is :undecided(_) and not @flag_numbers.has(finding.question) {
-    @flag_numbers[finding.question] = @flag_numbers.size + 1
-  }
+}
+
+// A question that's flagged again keeps the number that it had.
+fn Gradebook.give_flag_number(edit self, question: Question) {
+  if not @flag_numbers.has(question) { @flag_numbers[question] = @flag_numbers.size + 1 }
 }
 
 // Has an undecided question checked again. One that has just been ruled on stays settled.
@@ -187,7 +190,7 @@ pub fn Gradebook.retry(edit self, question: Question) {
     not @verdicts.has(question)
   }
 
-  claim only_verdict_differs(old self, self, question)
+  claim differs_only_on_question(old self, self, question)
 
   if @verdicts.get(question) is some(:undecided(_)) { _ = @verdicts.swap_remove(question) }
 }

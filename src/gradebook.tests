@@ -44,7 +44,7 @@ test "a retry that's saved just after a ruling doesn't undo it" {
   question = Question { expected: "12", given: [], answer: "9^9^9", method: none }
   var book = Gradebook.new()
   book.record(Finding { question, verdict: :undecided("timed out") })
-  book.rule(Finding { question, verdict: :wrong })
+  book.set_verdict(Finding { question, verdict: :wrong })
   book.retry(question)
   expect book.verdicts[question] == :wrong and book.flagged_question(1) == question
 }

@@ -163,7 +163,7 @@ fn Gradebook.extend_all(edit self, extensions: [Extension]) {
 
 fn Gradebook.decide_all(edit self, decisions: [Decision]) {
   claim @has_rulings_since(old self, decisions) and @has_verdicts_since(old self, decisions)
-  claim only_verdicts_differ(old self, self)
+  claim has_same_keys_uploads_and_extensions(old self, self)
   claim if decisions.all(decision => decision is :checked(_)) { @only_gives_work_to(old self, []) }
 
   for index, decision in decisions {
@@ -173,7 +173,7 @@ fn Gradebook.decide_all(edit self, decisions: [Decision]) {
 
     match decision {
       :checked(findings) => @record_all(findings)
-      :ruled(finding) => @rule(finding)
+      :ruled(finding) => @set_verdict(finding)  // So a teacher's last ruling stands.
       :retried(questions) => @retry_all(questions)
     }
   }
@@ -181,7 +181,7 @@ fn Gradebook.decide_all(edit self, decisions: [Decision]) {
 
 fn Gradebook.record_all(edit self, findings: [Finding]) {
   claim @has_findings_since(old self, findings) and @only_gives_work_to(old self, [])
-  claim only_verdicts_differ(old self, self)
+  claim has_same_keys_uploads_and_extensions(old self, self)
 
   for index, finding in findings {
     invariant @has_findings_since(old self, findings[..index])
@@ -192,7 +192,7 @@ fn Gradebook.record_all(edit self, findings: [Finding]) {
 
 fn Gradebook.retry_all(edit self, questions: [Question]) {
   claim @has_retries_since(old self, questions)
-  claim only_verdicts_differ(old self, self)
+  claim has_same_keys_uploads_and_extensions(old self, self)
 
   for index, question in questions {
     invariant @has_retries_since(old self, questions[..index])
