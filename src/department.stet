@@ -36,15 +36,16 @@ pub fn Department.read_new(edit self) -> News {
   }
 }
 
-pub fn read_gradebook(folder: Path, warns_of_damage: Bool = false) -> Gradebook {
-  var department = Department.open(folder), book = Gradebook.new()
-  _ = book.update(department.read_new())
-  if warns_of_damage {
-    department.publications.warn_of_damage()
-    department.submissions.warn_of_damage()
-    department.extensions.warn_of_damage()
-    department.decisions.warn_of_damage()
-  }
-
+pub fn Department.read_gradebook(edit self) -> Gradebook {
+  var book = Gradebook.new()
+  _ = book.update(@read_new())
   book
+}
+
+// Call this after reading.
+pub fn Department.warnings(self) -> List<LogLine> {
+  @publications.warnings()
+    + @submissions.warnings()
+    + @extensions.warnings()
+    + @decisions.warnings()
 }

@@ -460,7 +460,8 @@ fn Term.catch_up(edit self) {
 }
 
 fn Term.compare(self) {
-  book = read_gradebook(folder)
+  var afresh = Department.open(folder)
+  book = afresh.read_gradebook()
   for assignment in Assignment.all {
     printed = reports.results(book, assignment.name, none)
     lines = printed.lines().filter(line => line != "").map(line => {
@@ -474,7 +475,7 @@ fn Term.compare(self) {
     expect rows == @model.grades(assignment)
   }
 
-  expect flags.list(folder).words().list().join(" ") == @model.flags()
+  expect flags.list(book).words().list().join(" ") == @model.flags()
 }
 
 fn Term.play(edit self, action: Action, step: Int) {

@@ -31,8 +31,8 @@ fn open_flags(book: Gradebook) -> List<OpenFlag> {
   found.values().sorted_by(flag => flag.number)
 }
 
-pub fn list(folder: Path) -> Text {
-  flags = open_flags(department.read_gradebook(folder, warns_of_damage: true))
+pub fn list(book: Gradebook) -> Text {
+  flags = open_flags(book)
   if flags.is_empty() { "nothing is flagged\n" } else { flags.map(describe).join("\n") }
 }
 
@@ -54,29 +54,31 @@ fn describe_given(given: Given) -> Text {
   given.value else panic("a part that has no formula has a value")
 }
 
-// A flag that's already settled can be ruled on again, so that a slip can be put right.
+// A flag that's already settled can be ruled on again, so that a mistake can be put right.
 pub fn rule(folder: Path, number: Int, ruling: Ruling) -> Text {
-  book = department.read_gradebook(folder)
+  var department = Department.open(folder)
+  book = department.read_gradebook()
   question = book.flagged_question(number) else fail error.other("there's no flag {number}")
   verdict: Verdict = match ruling {
     :right => :right
     :wrong => :wrong
   }
 
-  Department.open(folder).decisions.append(:ruled(Finding { question, verdict }))
+  department.decisions.append(:ruled(Finding { question, verdict }))
   "flag {number}: {question.answer} is {ruling.name} for {question.expected}"
 }
 
 // Sends the given flags back to the checkers, or else all the open ones.
 pub fn retry(folder: Path, numbers: [Int]) -> Text {
-  open = open_flags(department.read_gradebook(folder))
+  var department = Department.open(folder)
+  open = open_flags(department.read_gradebook())
   for number in numbers {
     if not open.any(flag => flag.number == number) { fail error.other("flag {number} isn't open") }
   }
 
   chosen = open.filter(flag => numbers.is_empty() or numbers.has(flag.number))
   if not chosen.is_empty() {
-    Department.open(folder).decisions.append(:retried(chosen.map(flag => flag.question)))
+    department.decisions.append(:retried(chosen.map(flag => flag.question)))
   }
 
   "{chosen.size.with_noun("flag", "flags")} sent back to the checkers"

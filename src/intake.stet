@@ -110,28 +110,32 @@ pub fn submit(folder: Path, student: Name, assignment: Name, text: [u8]) -> Text
   submission = Submission { student, assignment, arrived, answers: tidy(written, key) }
   department.submissions.append(submission)
 
-  timing = describe_timing(edit department.extensions, submission, key) catch e {
-    Log.line("warning: {e}")
-    none
+  receipt = "received {assignment} from {student} at {arrived}"
+  timing = timing_of(submission, key, edit department.extensions) catch e {
+    :in_doubt(["warning: {e}"])
   }
 
-  receipt = "received {assignment} from {student} at {arrived}"
-  if timing is some(words) { "{receipt}, {words}" } else { receipt }
+  match timing {
+    :known(delay) => "{receipt}, {records.describe_lateness(delay)}"
+    :in_doubt(warnings) => {
+      for warning in warnings { Log.line(warning) }
+      receipt
+    }
+  }
 }
 
-// Work that seems late gets a warning and none, if the student's extension may have been lost.
-fn describe_timing(edit journal: Journal<Extension>, work: Submission, key: AnswerKey) -> Text? {
-  extensions = journal.read_new()
-  extension = extensions.last_where(
-    each => each.student == work.student and each.assignment == work.assignment
-  )
-  delay = records.lateness(work, deadlines.terms_under(key, extension?.due).due)
-  if delay is not none and journal.may_lack_records() {
-    journal.warn_of_damage()
-    return none
-  }
+// Work that was on time has no delay.
+type Timing = known(delay: Duration?) | in_doubt(warnings: List<LogLine>)
 
-  records.describe_lateness(delay)
+// Work that seems late is in doubt if the student's extension may have been lost.
+fn timing_of(work: Submission, key: AnswerKey, edit extensions: Journal<Extension>) -> Timing {
+  granted = extensions.read_new()
+  extension =
+    granted.last_where(each => each.student == work.student and each.assignment == work.assignment)
+  delay = records.lateness(work, deadlines.terms_under(key, extension?.due).due)
+  if delay is none { return :known(none) }
+  warnings = extensions.warnings()
+  if warnings.is_empty() { :known(delay) } else { :in_doubt(warnings) }
 }
 
 // A json.Error's own text hides a map's keys, which here say what part is at fault.
@@ -148,7 +152,7 @@ spec fn trimmed(answer: Str?) -> Str? {
 }
 
 // Drops the blank answers. An answer to a part that doesn't exist is refused, since it's probably a
-// slip that would cost the student marks.
+// typo that would cost the student marks.
 fn tidy(written: Map<Text, Answers>, key: AnswerKey) -> Map<Text, Answers> {
   // Each answer that isn't blank is kept under its own part, and nothing is added.
   claim if succeeds {

@@ -94,20 +94,24 @@ pub fn Journal.read_new<T: Json + Owned>(edit self) -> List<T> {
   records
 }
 
-pub fn Journal.may_lack_records<T>(self) -> Bool { @ends_in_damage or io.exists(@dropped_path) }
-
-// Any bad line may have been confirmed, since damage can cut one short just as a crash does. Call
-// this after reading, so that a line that's moved meanwhile is seen in one place or the other.
-pub fn Journal.warn_of_damage<T>(self) {
+// Returns a warning for each reason to think that a record is missing. Any bad line may have been
+// confirmed, since damage can cut one short just as a crash does. Call this after reading, so that
+// a line that's moved meanwhile is seen in one place or the other.
+pub fn Journal.warnings<T>(self) -> List<LogLine> {
+  var warnings = List<LogLine>()
   if @ends_in_damage {
-    Log.line(
+    warnings.push(
       "warning: {@path.display()}: the last line is damaged or incomplete, and has been passed over"
     )
   }
 
   if io.exists(@dropped_path) {
-    Log.line("warning: {@dropped_path.display()} has dropped lines: check them, and then remove it")
+    warnings.push(
+      "warning: {@dropped_path.display()} has dropped lines: check them, and then remove it"
+    )
   }
+
+  warnings
 }
 
 // Returns where the whole lines end, and whether a bad one follows. The lock keeps out a line

@@ -171,8 +171,7 @@ test "whatever is left of the last record, it's either read or warned of" (
     return
   }
 
-  reader.warn_of_damage()
-  expect Log.lines.is_empty() == (records.has("last") or left.is_empty())
+  expect reader.warnings().is_empty() == (records.has("last") or left.is_empty())
 }
 
 // The lines of the journal and of the file beside it.

@@ -9,9 +9,10 @@ import sockets
 import system
 import tasks
 import ./checker { Checker }
-import ./department
+import ./department { Department }
 import ./dispatch { PoolSize }
 import ./flags { Ruling }
+import ./gradebook { Gradebook }
 import ./grades
 import ./intake { max_upload_bytes }
 import ./keys { Name }
@@ -81,6 +82,14 @@ fn read_roster(file: cli.FileOrDash) -> Text {
 
 fn print_line(line: Str) { io.write_stdout("{printf.replace_control_chars(line)}\n") }
 
+// Whoever reads a report is told if a record may be missing from it.
+fn print_report<E>(folder: Path, report: fn(Gradebook) -> Text fails E) {
+  var department = Department.open(folder)
+  book = department.read_gradebook()
+  for warning in department.warnings() { Log.line(warning) }
+  io.write_stdout(report(book))
+}
+
 fn run_worker(folder: Path, work: Work) {
   options = worker.Options {
     checker: Checker { program: work.checker, time_limit: work.timeout },
@@ -110,16 +119,15 @@ fn run(folder: Path, command: Command) {
     :extend(student, assignment, due) =>
       print_line(intake.extend(folder, as_typed(student), as_typed(assignment), due))
     :work(work) => run_worker(folder, work)
-    :results(assignment, student) => {
-      book = department.read_gradebook(folder, warns_of_damage: true)
-      io.write_stdout(reports.results(book, as_typed(assignment), student.map(as_typed)))
-    }
+    :results(assignment, student) => print_report(
+      folder,
+      book => reports.results(book, as_typed(assignment), student.map(as_typed)),
+    )
     :grades(assignment, options) => {
       roster = if options.roster is some(file) { read_roster(file) } else { "" }
-      book = department.read_gradebook(folder, warns_of_damage: true)
-      io.write_stdout(grades.list(book, as_typed(assignment), roster))
+      print_report(folder, book => grades.list(book, as_typed(assignment), roster))
     }
-    :flags => io.write_stdout(flags.list(folder))
+    :flags => print_report(folder, flags.list)
     :rule(number, ruling) => print_line(flags.rule(folder, number, ruling))
     :retry(numbers) => print_line(flags.retry(folder, numbers))
   }
