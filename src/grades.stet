@@ -1,6 +1,5 @@
 // One grade for each student, as CSV for a teacher's own gradebook.
 import csv
-import error
 import unicode
 import ./gradebook { Gradebook }
 import ./keys { AnswerKey, Name, Percent }
@@ -107,7 +106,7 @@ fn names_on(roster: Str) -> Set<Text> {
 
 // Has a row for everyone who has handed in or is on the roster, which has one name to a line.
 pub fn list(book: Gradebook, assignment: Name, roster: Str = "") -> Text {
-  key = book.key(assignment) else fail error.other("there's no assignment {assignment}")
+  key = book.key(assignment) else fail keys.no_such_assignment(assignment)
   out_of = key.problems.sum(problem => problem.parts.sum(part => Int(part.marks)))
   var text = "student,grade,out_of,status,penalty\n"
   enrolled = names_on(roster)

@@ -68,8 +68,7 @@ pub fn extend(folder: Path, student: Name, assignment: Name, due: Moment) -> Tex
 
   var department = Department.open(folder)
   publications = department.publications.read_new()
-  key = current_key(publications, assignment)
-    else fail error.other("there's no assignment {assignment}")
+  key = current_key(publications, assignment) else fail keys.no_such_assignment(assignment)
 
   department.extensions.append(Extension { student, assignment, granted: Clock.now(), due })
   "{assignment} is due {deadlines.terms_under(key, due).due} for {student}"
@@ -104,8 +103,7 @@ pub fn submit(folder: Path, student: Name, assignment: Name, text: [u8]) -> Text
 
   var department = Department.open(folder)
   publications = department.publications.read_new()
-  key = current_key(publications, assignment)
-    else fail error.other("there's no assignment {assignment}")
+  key = current_key(publications, assignment) else fail keys.no_such_assignment(assignment)
 
   submission = Submission { student, assignment, arrived, answers: tidy(written, key) }
   department.submissions.append(submission)

@@ -1,5 +1,6 @@
 // An assignment's answer key, as a teacher writes it. The rules on these types are checked as a key
 // is read, so the rest of the program never meets a key that breaks them.
+import error
 import json { Json }
 
 pub type Name = Text
@@ -44,6 +45,8 @@ pub data Part is Json {
 // How a part's answer is worked out from earlier parts. `formula` refers to them by name.
 pub data FollowThrough is Json { uses: List<Name>, formula: Expression, marks: Marks? = none }
   where not uses.is_empty(), "has to use at least one earlier part"
+
+pub fn no_such_assignment(name: Name) -> error.Error { error.other("there's no assignment {name}") }
 
 fn are_distinct(names: [Name]) -> Bool { Set.of(names).size == names.size }
 

@@ -1,5 +1,4 @@
 // What teachers and students read.
-import error
 import printf
 import unicode
 import ./gradebook { Gradebook, MarkedPart }
@@ -19,7 +18,7 @@ pub fn results(book: Gradebook, assignment: Name, student: Name?) -> Text {
       and is_listed(book, work, used, student)
   }
 
-  key = book.key(assignment) else fail error.other("there's no assignment {assignment}")
+  key = book.key(assignment) else fail keys.no_such_assignment(assignment)
   sheets = listed_work(book, key, student).map(work => describe(book, mark_sheet(book, work, key)))
   if sheets.is_empty() { "nothing has been handed in\n" } else { sheets.join("\n") }
 }
