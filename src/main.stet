@@ -8,6 +8,7 @@ import printf
 import sockets
 import system
 import tasks
+import ./arguments { AnyName, Utf8Name }
 import ./checker { Checker }
 import ./department { Department }
 import ./dispatch { PoolSize }
@@ -15,7 +16,6 @@ import ./flags { Ruling }
 import ./gradebook { Gradebook }
 import ./grades
 import ./intake { max_upload_bytes }
-import ./keys { Name }
 import ./reports
 import ./worker
 
@@ -27,11 +27,13 @@ data Marker {
 
 type Command =
   | publish(key: cli.FileOrDash, Publish)  // publish an assignment's key, or correct it
-  | submit(student: Utf8, assignment: Utf8, answers: cli.FileOrDash)  // hand in work, or redo it
-  | extend(student: Utf8, assignment: Utf8, due: Moment)  // give one student a later deadline
+  // hand in work, or redo it
+  | submit(student: Utf8Name, assignment: Utf8Name, answers: cli.FileOrDash)
+  // give one student a later deadline
+  | extend(student: Utf8Name, assignment: Utf8Name, due: Moment)
   | work(Work)  // mark work as it arrives
-  | results(assignment: Name, student: Name?)  // list the marks for every part
-  | grades(assignment: Name, Grades)  // print each student's grade, as CSV
+  | results(assignment: AnyName, student: AnyName?)  // list the marks for every part
+  | grades(assignment: AnyName, Grades)  // print each student's grade, as CSV
   | flags  // list the checks that need a teacher
   | rule(flag: Int, verdict: Ruling)  // settle a flag, as right or wrong
   | retry(flags: List<Int>)  // send these flags back to the checkers, or else all of them
@@ -52,7 +54,6 @@ data Grades {
 }
 
 type Timeout = Duration where it > 0s, "has to be more than 0s"
-type Utf8 = Name where system.raw_name_bytes(it).utf8() is not none, "isn't UTF-8"
 
 Work is cli.Cli {
   checker as "--checker PROGRAM", timeout as "--timeout DURATION"
@@ -60,10 +61,6 @@ Work is cli.Cli {
 
 Grades is cli.Cli { roster as "--roster FILE" }
 Marker is cli.Cli { folder as "--folder FOLDER", command as "COMMAND" }
-
-// An argument has private-use characters in place of bytes that aren't UTF-8, and in place of those
-// very characters. A name that isn't UTF-8 keeps that form, which is how older folders have it.
-fn as_typed(argument: Name) -> Name { system.raw_name_bytes(argument).into_text() else argument }
 
 fn read_key(file: cli.FileOrDash) -> List<u8> { io.reader_or_stdin(file.path()).read_all() }
 
@@ -114,18 +111,16 @@ fn run(folder: Path, command: Command) {
       print_line(intake.publish(folder, read_key(key), may_drop_parts: options.drop_parts))
     :submit(student, assignment, answers) => {
       upload = read_upload(answers)
-      print_line(intake.submit(folder, as_typed(student), as_typed(assignment), upload))
+      print_line(intake.submit(folder, student.typed, assignment.typed, upload))
     }
     :extend(student, assignment, due) =>
-      print_line(intake.extend(folder, as_typed(student), as_typed(assignment), due))
+      print_line(intake.extend(folder, student.typed, assignment.typed, due))
     :work(work) => run_worker(folder, work)
-    :results(assignment, student) => print_report(
-      folder,
-      book => reports.results(book, as_typed(assignment), student.map(as_typed)),
-    )
+    :results(assignment, student) =>
+      print_report(folder, book => reports.results(book, assignment.typed, student?.typed))
     :grades(assignment, options) => {
       roster = if options.roster is some(file) { read_roster(file) } else { "" }
-      print_report(folder, book => grades.list(book, as_typed(assignment), roster))
+      print_report(folder, book => grades.list(book, assignment.typed, roster))
     }
     :flags => print_report(folder, flags.list)
     :rule(number, ruling) => print_line(flags.rule(folder, number, ruling))

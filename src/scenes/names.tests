@@ -1,7 +1,7 @@
-// Names on the command line, which may not be UTF-8.
+// Names on the command line, and those that are refused.
 import shlex
 import system
-import server/scenarios { read_file, run_command, wait }
+import server/scenarios { CommandResult, read_file, run_command, wait }
 import ../main {
   CheckerLog, Checkers, output_of, results, sevenths_key, with_department, with_saved_folder,
 }
@@ -18,6 +18,18 @@ fn expect_not_utf8(arguments: Str) {
   expect outcome.exit_code == 2 and outcome.stdout == "" and outcome.stderr.contains("isn't UTF-8")
   expect read_file("marking/submissions.log") is none
     and read_file("marking/extensions.log") is none
+}
+
+test "a name can't be empty, or begin or end with a space" {
+  with_department(() => {
+    name = each("''", "' ann'", "'ann '")
+    command =
+      each("submit {name} hw -", "extend {name} hw 2027-03-02T00:00:00Z", "results hw {name}")
+    expect run_command(command) == CommandResult {
+      exit_code: 2,
+      stderr: "marker: STUDENT: can't be empty, or begin or end with a space (see --help)\n",
+    }
+  })
 }
 
 test "a name in Latin-1 is refused, and nothing is saved" {
