@@ -1,6 +1,8 @@
 // What a checker is given for a second look, so that it can work out the part's formula.
 part of marking
 
+const no_names = Set<Name>()
+
 // Each part that's needed has the student's answer, or its formula if it was skipped, or else the
 // key's answer. No verdict has a say in that, so a timeout can't change the question.
 fn Attempt.givens_for(self, follow: FollowThrough) -> List<Given> {
@@ -17,7 +19,7 @@ fn Attempt.givens_for(self, follow: FollowThrough) -> List<Given> {
       if follow.uses.has(part.name) { skipped_step(parts, @answers, part) is none }
     }
 
-    return @list_givens(Set(), name => follow.uses.has(name))
+    return @list_givens(no_names, name => follow.uses.has(name))
   }
 
   carriers = @carriers()
@@ -29,9 +31,10 @@ fn Attempt.givens_for(self, follow: FollowThrough) -> List<Given> {
 fn Attempt.list_givens(self, carriers: Set<Name>, is_needed: fn(Name) -> Bool) -> List<Given> {
   @problem.parts.filter_map(part => {
     if not is_needed(part.name) { return none }
+    if @answers.get(part.name) is some(answer) { return Given { part: part.name, value: answer } }
     match @skipped(part, carriers) {
       some(step) => Given { part: part.name, formula: step.formula }
-      none => Given { part: part.name, value: @answers.get(part.name) else part.answer }
+      none => Given { part: part.name, value: part.answer }
     }
   })
 }
